@@ -1,0 +1,78 @@
+// A litmus test: a few short threads, and a result that they must never give.
+//
+// Locations, threads and registers are referred to by their positions in the Test's lists.
+
+pub data Test {
+  locations: List<Location>,
+  threads: List<Text>,
+  registers: List<Text>,
+  // Each thread's instructions are together, in the order in which they're written.
+  instructions: List<Instruction>,
+  forbidden: Condition,
+}
+
+pub data Location { name: Text, initial: Int }
+pub data Instruction { thread: Size, line: Int, action: Action }
+
+pub type Action = load(register: Size, location: Size) | store(location: Size, value: Int)
+
+// Something that has a value once the threads have finished.
+pub type Variable = register(Size) | location(Size)
+
+pub data Comparison { wants_equal: Bool, value: Int }
+
+pub fn Comparison.accepts(self, value: Int) -> Bool { (value == @value) == @wants_equal }
+
+pub type Condition =
+  | compare(Variable, Comparison)
+  | all_of(List<Condition>)
+  | any_of(List<Condition>)
+
+// `passes` decides each comparison.
+pub fn Condition.holds(self, passes: fn(Variable, Comparison) -> Bool) -> Bool {
+  match self {
+    :compare(variable, comparison) => passes(variable, comparison)
+    :all_of(parts) => parts.all(part => part.holds(passes))
+    :any_of(parts) => parts.any(part => part.holds(passes))
+  }
+}
+
+pub fn Condition.mentions(self, wanted: Variable) -> Bool {
+  match self {
+    :compare(variable, _) => variable == wanted
+    :all_of(parts) | :any_of(parts) => parts.any(part => part.mentions(wanted))
+  }
+}
+
+// What an outcome is made of: every register, and the locations that the forbidden result names.
+pub fn Test.observed(self) -> List<Variable> {
+  var variables = List.filled_by(@registers.size, register => Variable.register(register))
+  for location in 0..@locations.size {
+    if @forbidden.mentions(:location(location)) { variables.push(:location(location)) }
+  }
+
+  variables
+}
+
+pub fn Test.name_of(self, variable: Variable) -> Str {
+  match variable {
+    :register(register) => @registers[register]
+    :location(location) => @locations[location].name
+  }
+}
+
+// Writes a condition as it would be written after `forbid`.
+pub fn Test.describe(self, condition: Condition) -> Text {
+  match condition {
+    :compare(variable, comparison) => {
+      operator = if comparison.wants_equal { "==" } else { "!=" }
+      "{@name_of(variable)} {operator} {comparison.value}"
+    }
+    :all_of(parts) => {
+      parts
+        .map(part => if part is :any_of(_) { "({@describe(part)})" } else { @describe(part) })
+        .join(" and ")
+    }
+    :any_of(parts) => parts.map(part => @describe(part)).join(" or ")
+  }
+}

@@ -1,0 +1,136 @@
+// Reads a litmus test. README.md describes the language.
+import scan { Scanner }
+import ./litmus { Action, Comparison, Condition, Instruction, Location, Test, Variable }
+import ./source { Name, eat_keyword, expect_symbol, expected, next_offset, read_number }
+
+const keywords: List<Text> = ["shared", "thread", "forbid", "read", "write", "and", "or"]
+
+type Parser {
+  input: Scanner,
+  lines: scan.LineIndex,
+  variables: Map<Text, Variable> = Map(),
+  locations: List<Location> = [],
+  threads: List<Text> = [],
+  registers: List<Text> = [],
+  instructions: List<Instruction> = [],
+}
+
+pub fn parse(text: Str) -> Test {
+  var parser = Parser { input: source.scanner_for(text), lines: scan.LineIndex.new(text) }
+  while not eat_keyword(edit parser.input, "forbid") {
+    if eat_keyword(edit parser.input, "shared") {
+      parser.read_locations()
+    } else if eat_keyword(edit parser.input, "thread") {
+      parser.read_thread()
+    } else {
+      fail expected(edit parser.input, "'shared', 'thread' or 'forbid'")
+    }
+  }
+
+  forbidden = parser.read_condition()
+  if parser.input.skip_to_token() is not none {
+    fail expected(edit parser.input, "'and', 'or' or the end of the test")
+  }
+
+  Test {
+    locations: parser.locations,
+    threads: parser.threads,
+    registers: parser.registers,
+    instructions: parser.instructions,
+    forbidden,
+  }
+}
+
+fn Parser.read_name(edit self, what: Str) -> Name { source.read_name(edit @input, what, keywords) }
+
+fn Parser.error(self, name: Name, problem: Str) -> scan.ParseError {
+  @input.error_at(name.offset, "'{name.text}' {problem}")
+}
+
+fn Parser.declare(edit self, name: Name, variable: Variable) {
+  match @variables.get(name.text) {
+    none => @variables[name.text] = variable
+    some(:location(_)) => fail @error(name, "is already a shared location")
+    some(:register(_)) => fail @error(name, "is already a register, and each read needs its own")
+  }
+}
+
+fn Parser.read_locations(edit self) {
+  loop {
+    name = @read_name("a location's name")
+    @declare(name, :location(@locations.size))
+    initial = if @input.eat_token("=") { read_number(edit @input) } else { 0 }
+    @locations.push(Location { name: name.text, initial })
+    if not @input.eat_token(",") { return }
+  }
+}
+
+fn Parser.read_location(edit self) -> Size {
+  name = @read_name("a location")
+  some(:location(location)) =
+    @variables.get(name.text) else fail @error(name, "isn't a location that's declared by 'shared'")
+  location
+}
+
+fn Parser.read_thread(edit self) {
+  name = @read_name("a thread's name")
+  if @threads.has(name.text) { fail @error(name, "is already a thread") }
+  thread = @threads.size
+  @threads.push(name.text)
+  expect_symbol(edit @input, "\{")
+  while not @input.eat_token("}") {
+    line = @lines.line_at(next_offset(edit @input))
+    action = @read_action()
+    @instructions.push(Instruction { thread, line, action })
+  }
+}
+
+fn Parser.read_action(edit self) -> Action {
+  if eat_keyword(edit @input, "write") {
+    location = @read_location()
+    return :store(location, read_number(edit @input))
+  }
+
+  name = @read_name("an instruction or '}'")
+  if not @input.eat_token("=") {
+    fail @error(name, "isn't an instruction, and has no '=' after it")
+  }
+
+  register = @registers.size
+  @declare(name, :register(register))
+  @registers.push(name.text)
+  source.expect_keyword(edit @input, "read")
+  :load(register, @read_location())
+}
+
+fn Parser.read_condition(edit self) -> Condition {
+  max_depth 200  // This keeps the stack from overflowing.
+
+  var choices: List<Condition> = [@read_conjunction()]
+  while eat_keyword(edit @input, "or") { choices.push(@read_conjunction()) }
+  if choices is [only] { only } else { :any_of(choices) }
+}
+
+fn Parser.read_conjunction(edit self) -> Condition {
+  var parts: List<Condition> = [@read_operand()]
+  while eat_keyword(edit @input, "and") { parts.push(@read_operand()) }
+  if parts is [only] { only } else { :all_of(parts) }
+}
+
+fn Parser.read_operand(edit self) -> Condition {
+  if @input.eat_token("(") {
+    inner = @read_condition()
+    expect_symbol(edit @input, ")")
+    return inner
+  }
+
+  name = @read_name("a register or a location")
+  variable = @variables.get(name.text) else fail @error(name, "isn't a register or a location")
+  :compare(variable, @read_comparison())
+}
+
+fn Parser.read_comparison(edit self) -> Comparison {
+  wants_equal = @input.eat_token("==")
+  if not wants_equal and not @input.eat_token("!=") { fail expected(edit @input, "'==' or '!='") }
+  Comparison { wants_equal, value: read_number(edit @input) }
+}

@@ -1,0 +1,61 @@
+fn problem_in(text: Str) -> Text {
+  _ = parse(text) catch scan.ParseError(e) { return "{e.line}:{e.column}: {e.message}" }
+  "none"
+}
+
+test "a test is read into its locations, threads and instructions" {
+  parsed = parse(`
+    shared x, y = -5  # a comment
+    thread writer { write y 1 }
+    thread reader {
+      r0 = read x
+    }
+    forbid r0 != 0
+    `)
+  expect parsed == Test {
+    locations: [Location { name: "x", initial: 0 }, Location { name: "y", initial: -5 }],
+    threads: ["writer", "reader"],
+    registers: ["r0"],
+    instructions: [
+      Instruction { thread: 0, line: 2, action: :store(1, 1) },
+      Instruction { thread: 1, line: 4, action: :load(0, 0) },
+    ],
+    forbidden: :compare(:register(0), Comparison { wants_equal: false, value: 0 }),
+  }
+}
+
+test "'and' binds more tightly than 'or'" {
+  loose = parse("shared x forbid x == 1 or x == 2 and x == 3")
+  expect loose.forbidden is :any_of([:compare(_, _), :all_of(_)])
+  grouped = parse("shared x forbid ((x == 1) or x == 2) and x != 3")
+  expect grouped.describe(grouped.forbidden) == "(x == 1 or x == 2) and x != 3"
+}
+
+test "an outcome has every register, and the locations that the forbidden result names" {
+  parsed = parse("shared x, y thread t \{ a = read x b = read x } forbid y == 1 and b == 0")
+  expect parsed.observed().map(variable => "{parsed.name_of(variable)}") == ["a", "b", "y"]
+}
+
+test "a mistake is reported where it is" {
+  expect problem_in("") == "1:1: expected 'shared', 'thread' or 'forbid'"
+  expect problem_in("shared x, x") == "1:11: 'x' is already a shared location"
+  expect problem_in("shared read")
+    == "1:8: expected a location's name, but found the keyword 'read'"
+  expect problem_in("shared x = 9223372036854775808")
+    == "1:12: expected a decimal number that fits in 64 bits"
+  expect problem_in(`thread t { } thread t { }`) == "1:21: 't' is already a thread"
+  expect problem_in(`thread t { write x 1 }`)
+    == "1:18: 'x' isn't a location that's declared by 'shared'"
+  expect problem_in(`thread t { wirte x 1 }`)
+    == "1:12: 'wirte' isn't an instruction, and has no '=' after it"
+  expect problem_in(`shared x thread t { r = read x r = read x }`)
+    == "1:32: 'r' is already a register, and each read needs its own"
+  expect problem_in(`shared x thread t { r = read x`) == "1:31: expected an instruction or '}'"
+  expect problem_in("shared x\nforbid y == 1") == "2:8: 'y' isn't a register or a location"
+  expect problem_in("shared x forbid x = 1") == "1:19: expected '==' or '!='"
+  expect problem_in("shared x forbid (x == 1") == "1:24: expected ')'"
+  expect problem_in("shared x forbid x == 1 forbid x == 2")
+    == "1:24: expected 'and', 'or' or the end of the test"
+}
+
+expect parse("forbid " + "(".repeat(10_000)) fails TooDeep {}
