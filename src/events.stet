@@ -1,0 +1,41 @@
+// The events of a test: what each thread does to memory. Each graph has these as its nodes.
+import ./litmus { Test }
+
+pub type Access = load(register: Size, location: Size) | store(location: Size, value: Int)
+
+// A location's initial value is a store that belongs to no thread.
+pub data Event { thread: Size?, access: Access }
+
+pub fn Event.location(self) -> Size? {
+  match @access {
+    :load(_, location) | :store(location, _) => location
+  }
+}
+
+pub fn Event.is_load(self) -> Bool { @access is :load(_, _) }
+
+pub fn Event.is_store(self) -> Bool { @access is :store(_, _) }
+
+pub fn Event.stores_to(self, wanted: Size) -> Bool {
+  @access is :store(location, _) and location == wanted
+}
+
+// The initial values come first, so location n's is event n. Each thread's events follow, in
+// program order.
+pub fn events_of(litmus: Test) -> List<Event> {
+  var events = List<Event>()
+  for index, location in litmus.locations {
+    events.push(Event { thread: none, access: :store(index, location.initial) })
+  }
+
+  for instruction in litmus.instructions {
+    access: Access = match instruction.action {
+      :load(register, location) => :load(register, location)
+      :store(location, value) => :store(location, value)
+    }
+
+    events.push(Event { thread: instruction.thread, access })
+  }
+
+  events
+}

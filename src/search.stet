@@ -1,0 +1,67 @@
+// Goes through the candidate graphs of a test, by ordering each location's writes and then choosing
+// a source for each read.
+import ./events { events_of }
+import ./graphs { Draft, Graph }
+import ./litmus { Test, Variable }
+
+// The final value of each variable in `Test.observed`.
+pub type Outcome = List<Int?>
+
+pub data Tally { graph_count: Int, is_forbidden: Bool }
+
+pub data Findings {
+  outcomes: Map<Outcome, Tally> = Map(),
+  // The graphs that give the forbidden result.
+  offenders: List<Graph> = [],
+}
+
+type Search { litmus: read Test, observed: List<Variable>, findings: Findings = Findings {} }
+
+pub fn explore(litmus: Test) -> Findings {
+  var search = Search { litmus, observed: litmus.observed() }
+  var draft = Draft.new(events_of(litmus), litmus.locations.size)
+  search.order_writes(edit draft, 0)
+  search.findings
+}
+
+// Tries every way to finish the order of the writes to `location`, and to those after it.
+fn Search.order_writes(edit self, edit draft: Draft, location: Size) {
+  if location == draft.write_orders.size { return @choose_sources(edit draft, 0) }
+
+  var is_complete = true
+  for store in 0..draft.events.size {
+    if not draft.is_unordered_store(store, location) { continue }
+    is_complete = false
+    draft.order_next(location, store)
+    @order_writes(edit draft, location)
+    draft.undo_order(location)
+  }
+
+  if is_complete { @order_writes(edit draft, location + 1) }
+}
+
+// Tries every source for each read from event `at` on.
+fn Search.choose_sources(edit self, edit draft: Draft, at: Size) {
+  proved require at <= draft.events.size and draft.is_linked_before(at)
+  claim draft.events == old draft.events and draft.is_linked_before(at)
+
+  if at == draft.events.size { return @record(draft.finish()) }
+  :load(_, location) = draft.events[at].access else return @choose_sources(edit draft, at + 1)
+  for store in 0..draft.events.size {
+    invariant draft.events == old draft.events and draft.is_linked_before(at)
+
+    if not draft.events[store].stores_to(location) { continue }
+    draft.link(at, store)
+    @choose_sources(edit draft, at + 1)
+  }
+
+  draft.unlink(at)
+}
+
+fn Search.record(edit self, take graph: Graph) {
+  outcome = @observed.map(variable => graph.choices.value_of(variable))
+  is_forbidden = graph.satisfies(@litmus.forbidden)
+  edit tally = @findings.outcomes.get_or_insert(outcome, Tally { graph_count: 0, is_forbidden })
+  tally.graph_count += 1
+  if is_forbidden { @findings.offenders.push(graph) }
+}
