@@ -1,0 +1,41 @@
+// A memory model: relations that are worked out from a graph, and rules about them.
+//
+// A set of events is kept as the relation that pairs each member with itself, so the same steps
+// serve for both.
+
+pub data Model { steps: List<Step>, rules: List<Rule> }
+
+// One operation. Its operands are the positions of earlier steps.
+pub type Step = builtin(Builtin) | unary(Unary, Size) | binary(Binary, Size, Size)
+
+pub table Builtin | word: Str | is_set: Bool {
+  reads           | "R"       | true
+  writes          | "W"       | true
+  initial_writes  | "IW"      | true
+  identity        | "id"      | false
+  program_order   | "po"      | false
+  same_location   | "loc"     | false
+  same_thread     | "int"     | false
+  other_thread    | "ext"     | false
+  reads_from      | "rf"      | false
+  write_order     | "co"      | false
+}
+
+pub table Unary | symbol: Str {
+  inverse       | "^-1"
+  one_or_more   | "+"
+  any_number    | "*"
+  optional      | "?"
+}
+
+// These are in order of precedence, loosest first.
+pub table Binary | symbol: Str {
+  union          | "|"
+  sequence       | ";"
+  difference     | "\\"
+  intersection   | "&"
+}
+
+pub type Demand = acyclic | irreflexive | empty
+
+pub data Rule { name: Text, demand: Demand, step: Size }
