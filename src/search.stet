@@ -1,8 +1,10 @@
 // Goes through the candidate graphs of a test, by ordering each location's writes and then choosing
-// a source for each read.
+// a source for each read, and keeps those that the model allows.
 import ./events { events_of }
+import ./filter
 import ./graphs { Draft, Graph }
 import ./litmus { Test, Variable }
+import ./models { Model }
 
 // The final value of each variable in `Test.observed`.
 pub type Outcome = List<Int?>
@@ -15,10 +17,15 @@ pub data Findings {
   offenders: List<Graph> = [],
 }
 
-type Search { litmus: read Test, observed: List<Variable>, findings: Findings = Findings {} }
+type Search {
+  litmus: read Test,
+  model: read Model,
+  observed: List<Variable>,
+  findings: Findings = Findings {},
+}
 
-pub fn explore(litmus: Test) -> Findings {
-  var search = Search { litmus, observed: litmus.observed() }
+pub fn explore(litmus: Test, model: Model) -> Findings {
+  var search = Search { litmus, model, observed: litmus.observed() }
   var draft = Draft.new(events_of(litmus), litmus.locations.size)
   search.order_writes(edit draft, 0)
   search.findings
@@ -59,6 +66,7 @@ fn Search.choose_sources(edit self, edit draft: Draft, at: Size) {
 }
 
 fn Search.record(edit self, take graph: Graph) {
+  if not filter.allows(@model, graph.choices) { return }
   outcome = @observed.map(variable => graph.choices.value_of(variable))
   is_forbidden = graph.satisfies(@litmus.forbidden)
   edit tally = @findings.outcomes.get_or_insert(outcome, Tally { graph_count: 0, is_forbidden })

@@ -1,7 +1,12 @@
 import ./litmus_parser
+import ./model_parser
 
-fn counts_for(text: Str) -> List<(Outcome, Int)> {
-  explore(litmus_parser.parse(text)).outcomes.map((outcome, tally) => (outcome, tally.graph_count))
+fn explore_text(text: Str, model: Str = "") -> Findings {
+  explore(litmus_parser.parse(text), model_parser.parse(model))
+}
+
+fn counts_for(text: Str, model: Str = "") -> List<(Outcome, Int)> {
+  explore_text(text, model).outcomes.map((outcome, tally) => (outcome, tally.graph_count))
 }
 
 test "a read may see the initial value or any write to its location" {
@@ -24,14 +29,24 @@ test "writes reach memory in every order, after the initial value" {
 }
 
 test "the graphs that give the forbidden result are kept" {
-  findings = explore(litmus_parser.parse(`
+  findings = explore_text(`
     shared x
     thread a { write x 1 }
     thread b { r = read x  s = read x }
     forbid r == 1 and s == 0
-    `))
+    `)
   expect findings.outcomes.size == 4
   expect findings.offenders.map(graph => graph.choices.sources) == [[none, none, 1, 0]]
 }
 
 expect counts_for("shared x = 3 forbid x == 3") == [([3], 1)]
+
+test "the model filters the candidates" {
+  text = `
+    shared x
+    thread a { write x 1  r = read x  write x 2 }
+    forbid x == 1
+    `
+  expect counts_for(text).size == 6
+  expect counts_for(text, "acyclic po-loc | rf | co | fr as coherence") == [([1, 2], 1)]
+}

@@ -1,0 +1,57 @@
+import ./litmus_parser
+import ./model_parser
+
+// Events 0 and 1 are the initial x and y. Thread a has events 2 and 3, and thread b has 4 and 5.
+fn sample_draft() -> Draft {
+  litmus = litmus_parser.parse(`
+    shared x, y
+    thread a { write x 1  write y 1 }
+    thread b { r = read y  s = read x }
+    forbid r == 1
+    `)
+  var draft = Draft.new(events.events_of(litmus), 2)
+  draft.order_next(0, 2)
+  draft.order_next(1, 3)
+  draft.link(4, 3)
+  draft.link(5, 0)
+  draft
+}
+
+// Writes each pair as two digits.
+fn pairs_in(expression: Str, draft: Draft) -> Text {
+  model = model_parser.parse("empty {expression} as rule")
+  value = relations_for(model, draft)[model.rules[0].step]
+  var pairs = List<Text>()
+  for from in 0..value.size {
+    for to in 0..value.size {
+      if value.has(from, to) { pairs.push("{from}{to}") }
+    }
+  }
+
+  pairs.join(" ")
+}
+
+test "the built-in sets and relations hold the right pairs" {
+  draft = sample_draft()
+  expect pairs_in("R", draft) == "44 55"
+  expect pairs_in("W", draft) == "00 11 22 33"
+  expect pairs_in("IW", draft) == "00 11"
+  expect pairs_in("po", draft) == "23 45"
+  expect pairs_in(`loc \ id`, draft) == "02 05 13 14 20 25 31 34 41 43 50 52"
+  expect pairs_in("int", draft) == "00 11 22 23 32 33 44 45 54 55"
+  expect pairs_in("[IW] ; ext ; [W]", draft) == "01 02 03 10 12 13"
+  expect pairs_in("rf", draft) == "05 34"
+  expect pairs_in("co", draft) == "02 13"
+  expect pairs_in("fr", draft) == "52"
+  expect pairs_in("rfi | coi | fri | po-loc", draft) == ""
+  expect pairs_in("[W] ; (po | rfe)+", draft) == "05 23 24 25 34 35"
+}
+
+test "a graph is allowed only if it meets every rule" {
+  draft = sample_draft()
+  expect allows(model_parser.parse(""), draft)
+  expect allows(model_parser.parse("irreflexive po | rf | fr as a  empty rfi as b"), draft)
+  expect not allows(model_parser.parse("empty rfi as a  acyclic po | rf | fr as b"), draft)
+  expect not allows(model_parser.parse("irreflexive po ; rf ; po ; fr as a"), draft)
+  expect not allows(model_parser.parse("empty R as a"), draft)
+}
