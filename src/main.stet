@@ -1,4 +1,4 @@
-// barriers TEST MODEL
+// barriers [--all] TEST MODEL
 //
 // Reads the two files and prints the report. No other module uses a port.
 import cli
@@ -11,7 +11,11 @@ import ./report
 
 // Lists the outcomes that a memory model allows for a few short threads. Exits with 0 if the test's
 // forbidden result is excluded, and with 1 if it's allowed.
-data Options { test_file: cli.File, model_file: cli.File }
+data Options {
+  test_file: cli.File,
+  model_file: cli.File,
+  all: Bool,  // draw every offending graph, and not just the first
+}
 
 Options is cli.Cli { test_file as "TEST", model_file as "MODEL" }
 
@@ -32,7 +36,7 @@ fn load<T: Owned>(file: cli.File, parse: fn(Str) -> T fails scan.ParseError | To
 fn run(options: Options) -> report.Report {
   model = load(options.model_file, text => model_parser.parse(text))
   litmus = load(options.test_file, text => litmus_parser.parse(text))
-  report.check(litmus, model)
+  report.check(litmus, model, draws_all: options.all)
 }
 
 fn main() -> u8 {

@@ -48,3 +48,14 @@ test "a reader that goes away ends the tool with 141" with scenarios {
     expect process.wait_for_exit(1m) == 141
   })
 }
+
+test "--all draws every offending graph" with scenarios {
+  with_tool(() => {
+    write_file("race", `shared x thread a { write x 1 } thread b { write x 1 } forbid x == 1`)
+    first = run_command("race sc").stdout
+    expect first.contains("Offending graph 1 of 2 (--all draws the others):\n")
+    expect first.count("initially") == 1
+    all = run_command("--all race sc").stdout
+    expect all.contains("Offending graph 2 of 2:\n") and all.count("initially") == 2
+  })
+}

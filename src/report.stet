@@ -1,20 +1,35 @@
 // Checks a test against a model, and words what was found.
 import unicode
+import ./drawing
 import ./litmus { Test }
 import ./models { Model }
 import ./search { Findings }
 
 pub data Report { text: Text, is_excluded: Bool }
 
-pub fn check(litmus: Test, model: Model) -> Report {
-  findings = search.explore(litmus, model)
+// Draws one of the offending graphs, or all of them if `draws_all`.
+pub fn check(litmus: Test, model: Model, draws_all: Bool = false) -> Report {
+  findings = search.explore(litmus, model, keeps_all: draws_all)
   is_excluded = findings.offenders.is_empty()
   verdict = if is_excluded { "EXCLUDED" } else { "ALLOWED" }
-  sections: List<Text> = [
+  var sections: List<Text> = [
     outcome_table(litmus, findings),
     "The forbidden result is {verdict}: {litmus.describe(litmus.forbidden)}\n",
   ]
+  if not is_excluded {
+    sections.append(offender_sections(litmus, findings) + [drawing.legend])
+  }
+
   Report { text: sections.join("\n"), is_excluded }
+}
+
+fn offender_sections(litmus: Test, findings: Findings) -> List<Text> {
+  total = findings.outcomes.values().filter(tally => tally.is_forbidden).sum(t => t.graph_count)
+  hint = if findings.offenders.size < total { " (--all draws the others)" } else { "" }
+  List.filled_by(findings.offenders.size, at => {
+    picture = indented(drawing.draw(litmus, findings.offenders[at]))
+    "Offending graph {at + 1} of {total}{hint}:\n{picture}"
+  })
 }
 
 fn outcome_table(litmus: Test, findings: Findings) -> Text {

@@ -13,19 +13,20 @@ pub data Tally { graph_count: Int, is_forbidden: Bool }
 
 pub data Findings {
   outcomes: Map<Outcome, Tally> = Map(),
-  // The graphs that give the forbidden result.
+  // The first graph that gives the forbidden result, or all of them if that was asked for.
   offenders: List<Graph> = [],
 }
 
 type Search {
   litmus: read Test,
   model: read Model,
+  keeps_all: Bool,
   observed: List<Variable>,
   findings: Findings = Findings {},
 }
 
-pub fn explore(litmus: Test, model: Model) -> Findings {
-  var search = Search { litmus, model, observed: litmus.observed() }
+pub fn explore(litmus: Test, model: Model, keeps_all: Bool = false) -> Findings {
+  var search = Search { litmus, model, keeps_all, observed: litmus.observed() }
   var draft = Draft.new(events_of(litmus), litmus.locations.size)
   search.order_writes(edit draft, 0)
   search.findings
@@ -71,5 +72,7 @@ fn Search.record(edit self, take graph: Graph) {
   is_forbidden = graph.satisfies(@litmus.forbidden)
   edit tally = @findings.outcomes.get_or_insert(outcome, Tally { graph_count: 0, is_forbidden })
   tally.graph_count += 1
-  if is_forbidden { @findings.offenders.push(graph) }
+  if is_forbidden and (@keeps_all or @findings.offenders.is_empty()) {
+    @findings.offenders.push(graph)
+  }
 }
