@@ -3,11 +3,13 @@ shared x, y
 
 thread left {
   write x 1
+  fence mb
   r0 = read y
 }
 
 thread right {
   write y 1
+  fence mb
   r1 = read x
 }
 

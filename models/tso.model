@@ -1,6 +1,10 @@
 # Total store order, as on x86: a write may wait in a buffer while later reads go ahead.
 
-let kept = ([M] ; po ; [M]) \ ([W] ; po ; [R])
+fences mb, rmb, wmb
+marks acquire, release
+
+let unbuffered = ([M] ; po ; [M]) \ ([W] ; po ; [R])
+let fenced = [M] ; po ; [mb] ; po ; [M]
 
 acyclic po-loc | rf | co | fr as coherence
-acyclic kept | rfe | co | fr as total-order
+acyclic unbuffered | fenced | rfe | co | fr as total-order

@@ -59,20 +59,17 @@ pub fn event_name(at: Size) -> Text { "e{at + 1}" }
 
 fn describe_event(litmus: Test, graph: Graph, at: Size) -> Text {
   event = graph.choices.events[at]
-  match event.access {
-    :store(location, value) if event.thread is none => {
-      "{litmus.locations[location].name} = {value}"
-    }
-    :store(location, value) => "write {litmus.locations[location].name} {value}"
-    :load(register, location) => {
-      value = graph.choices.value_read(at) else panic("every read in a Graph has a source")
-      "{litmus.registers[register]} = read {litmus.locations[location].name}, sees {value}"
-    }
+  instruction = event.instruction else {
+    location = litmus.locations[at]
+    return "{location.name} = {location.initial}"
   }
+
+  seen = if graph.choices.value_read(at) is some(value) { ", sees {value}" } else { "" }
+  litmus.spell(instruction) + seen
 }
 
 fn heading_for(litmus: Test, event: Event) -> Text {
-  if event.thread is some(thread) { "thread {litmus.threads[thread]}" } else { "initially" }
+  if event.thread() is some(thread) { "thread {litmus.threads[thread]}" } else { "initially" }
 }
 
 pub fn draw(litmus: Test, graph: Graph) -> Text {
@@ -88,7 +85,7 @@ pub fn draw(litmus: Test, graph: Graph) -> Text {
 
   var rows: List<Text> = [" ".repeat(width) + arrows.map(arrow => " {arrow.kind.name} ").join("")]
   for at in 0..all.size {
-    if at == 0 or all[at].thread != all[at - 1].thread {
+    if at == 0 or all[at].thread() != all[at - 1].thread() {
       rows.push(heading_row(headings[at].pad_end(width), arrows, at))
     }
 

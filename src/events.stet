@@ -1,14 +1,21 @@
 // The events of a test: what each thread does to memory. Each graph has these as its nodes.
-import ./litmus { Test }
+import ./litmus { Instruction, Test }
 
-pub type Access = load(register: Size, location: Size) | store(location: Size, value: Int)
+pub type Access = load(register: Size, location: Size) | store(location: Size, value: Int) | fence
 
-// A location's initial value is a store that belongs to no thread.
-pub data Event { thread: Size?, access: Access }
+// A location's initial value is a store that comes from no instruction.
+pub data Event { instruction: Instruction?, access: Access }
+
+pub fn Event.thread(self) -> Size? { @instruction?.thread }
+
+pub fn Event.has_barrier(self, name: Str) -> Bool {
+  @instruction is some(instruction) and instruction.barrier is some(barrier) and barrier == name
+}
 
 pub fn Event.location(self) -> Size? {
   match @access {
     :load(_, location) | :store(location, _) => location
+    :fence => none
   }
 }
 
@@ -25,16 +32,17 @@ pub fn Event.stores_to(self, wanted: Size) -> Bool {
 pub fn events_of(litmus: Test) -> List<Event> {
   var events = List<Event>()
   for index, location in litmus.locations {
-    events.push(Event { thread: none, access: :store(index, location.initial) })
+    events.push(Event { instruction: none, access: :store(index, location.initial) })
   }
 
   for instruction in litmus.instructions {
     access: Access = match instruction.action {
       :load(register, location) => :load(register, location)
       :store(location, value) => :store(location, value)
+      :fence => :fence
     }
 
-    events.push(Event { thread: instruction.thread, access })
+    events.push(Event { instruction, access })
   }
 
   events

@@ -27,6 +27,7 @@ fn meets(value: Relation, demand: Demand) -> Bool {
 fn evaluate(step: models.Step, values: [Relation], draft: Draft) -> Relation {
   match step {
     :builtin(builtin) => builtin_relation(builtin, draft)
+    :barrier(name) => set_where(draft.events, event => event.has_barrier(name))
     :unary(:inverse, operand) => values[operand].inverse()
     :unary(:one_or_more, operand) => values[operand].closure()
     :unary(:any_number, operand) => values[operand].closure().optional()
@@ -43,7 +44,8 @@ fn builtin_relation(builtin: Builtin, draft: Draft) -> Relation {
   match builtin {
     :reads => set_where(all, event => event.is_load())
     :writes => set_where(all, event => event.is_store())
-    :initial_writes => set_where(all, event => event.thread is none)
+    :fences => set_where(all, event => event.access is :fence)
+    :initial_writes => set_where(all, event => event.thread() is none)
     :identity => set_where(all, _ => true)
     :program_order => Relation.of(all.size, (a, b) => a < b and share_thread(all, a, b))
     :same_location => {
@@ -64,7 +66,7 @@ fn set_where(all: [Event], is_member: fn(Event) -> Bool) -> Relation {
 
 // Each initial value counts as a thread of its own.
 fn share_thread(all: [Event], a: Size, b: Size) -> Bool {
-  a == b or (all[a].thread is not none and all[a].thread == all[b].thread)
+  a == b or (all[a].thread() is not none and all[a].thread() == all[b].thread())
 }
 
 fn reads_from(draft: Draft) -> Relation {

@@ -19,7 +19,7 @@ fn sample_draft() -> Draft {
 
 // Writes each pair as two digits.
 fn pairs_in(expression: Str, draft: Draft) -> Text {
-  model = model_parser.parse("empty {expression} as rule")
+  model = model_parser.parse("fences mb, wmb  marks strong  empty {expression} as rule")
   value = relations_for(model, draft)[model.rules[0].step]
   var pairs = List<Text>()
   for from in 0..value.size {
@@ -54,4 +54,16 @@ test "a graph is allowed only if it meets every rule" {
   expect not allows(model_parser.parse("empty rfi as a  acyclic po | rf | fr as b"), draft)
   expect not allows(model_parser.parse("irreflexive po ; rf ; po ; fr as a"), draft)
   expect not allows(model_parser.parse("empty R as a"), draft)
+}
+
+test "a barrier's name is the set of the events that have it" {
+  litmus = litmus_parser.parse(
+    `shared x thread t { write.strong x 1  fence mb  fence wmb  r = read.strong x } forbid r == 1`,
+    models.Vocabulary { fences: ["mb", "wmb"], marks: ["strong"] },
+  )
+  draft = Draft.new(events.events_of(litmus), 1)
+  expect pairs_in("F", draft) == "22 33"
+  expect pairs_in("strong", draft) == "11 44"
+  expect pairs_in("po ; [wmb] ; po", draft) == "14 24"
+  expect pairs_in("[F] ; loc", draft) == ""
 }

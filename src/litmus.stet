@@ -12,9 +12,11 @@ pub data Test {
 }
 
 pub data Location { name: Text, initial: Int }
-pub data Instruction { thread: Size, line: Int, action: Action }
 
-pub type Action = load(register: Size, location: Size) | store(location: Size, value: Int)
+// `barrier` is a fence's kind, or the mark on a read or a write, as in `read.acquire`.
+pub data Instruction { thread: Size, line: Int, action: Action, barrier: Text? = none }
+
+pub type Action = load(register: Size, location: Size) | store(location: Size, value: Int) | fence
 
 // Something that has a value once the threads have finished.
 pub type Variable = register(Size) | location(Size)
@@ -58,6 +60,16 @@ pub fn Test.name_of(self, variable: Variable) -> Str {
   match variable {
     :register(register) => @registers[register]
     :location(location) => @locations[location].name
+  }
+}
+
+// Writes an instruction as it would be written in a thread.
+pub fn Test.spell(self, instruction: Instruction) -> Text {
+  mark = if instruction.barrier is some(name) { ".{name}" } else { "" }
+  match instruction.action {
+    :load(register, location) => "{@registers[register]} = read{mark} {@locations[location].name}"
+    :store(location, value) => "write{mark} {@locations[location].name} {value}"
+    :fence => "fence {instruction.barrier else panic("every fence has a kind")}"
   }
 }
 

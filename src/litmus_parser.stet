@@ -1,13 +1,15 @@
 // Reads a litmus test. README.md describes the language.
 import scan { Scanner }
 import ./litmus { Action, Comparison, Condition, Instruction, Location, Test, Variable }
+import ./models { Vocabulary }
 import ./source { Name, eat_keyword, expect_symbol, expected, next_offset, read_number }
 
-const keywords: List<Text> = ["shared", "thread", "forbid", "read", "write", "and", "or"]
+const keywords: List<Text> = ["shared", "thread", "forbid", "read", "write", "fence", "and", "or"]
 
 type Parser {
   input: Scanner,
   lines: scan.LineIndex,
+  vocabulary: Vocabulary,
   variables: Map<Text, Variable> = Map(),
   locations: List<Location> = [],
   threads: List<Text> = [],
@@ -15,8 +17,13 @@ type Parser {
   instructions: List<Instruction> = [],
 }
 
-pub fn parse(text: Str) -> Test {
-  var parser = Parser { input: source.scanner_for(text), lines: scan.LineIndex.new(text) }
+pub fn parse(text: Str, vocabulary: Vocabulary = Vocabulary {}) -> Test {
+  var parser = Parser {
+    input: source.scanner_for(text),
+    lines: scan.LineIndex.new(text),
+    vocabulary,
+  }
+
   while not eat_keyword(edit parser.input, "forbid") {
     if eat_keyword(edit parser.input, "shared") {
       parser.read_locations()
@@ -80,15 +87,36 @@ fn Parser.read_thread(edit self) {
   expect_symbol(edit @input, "\{")
   while not @input.eat_token("}") {
     line = @lines.line_at(next_offset(edit @input))
-    action = @read_action()
-    @instructions.push(Instruction { thread, line, action })
+    (action, barrier) = @read_action()
+    @instructions.push(Instruction { thread, line, action, barrier })
   }
 }
 
-fn Parser.read_action(edit self) -> Action {
+// A barrier that the model didn't know would order nothing, and so would look unnecessary.
+fn Parser.read_barrier(edit self, sort: Str, declared: [Text]) -> Text {
+  name = @read_name("a {sort}'s name")
+  if not declared.has(name.text) {
+    known = if declared.is_empty() { "none" } else { declared.join(", ") }
+    fail @error(name, "isn't a {sort} in the model, which has {known}")
+  }
+
+  name.text
+}
+
+fn Parser.read_mark(edit self) -> Text? {
+  if @input.eat(".") { @read_barrier("mark", @vocabulary.marks) } else { none }
+}
+
+// Returns the action and its barrier.
+fn Parser.read_action(edit self) -> (Action, Text?) {
+  if eat_keyword(edit @input, "fence") {
+    return (:fence, @read_barrier("fence", @vocabulary.fences))
+  }
+
   if eat_keyword(edit @input, "write") {
+    mark = @read_mark()
     location = @read_location()
-    return :store(location, read_number(edit @input))
+    return (:store(location, read_number(edit @input)), mark)
   }
 
   name = @read_name("an instruction or '}'")
@@ -100,7 +128,8 @@ fn Parser.read_action(edit self) -> Action {
   @declare(name, :register(register))
   @registers.push(name.text)
   source.expect_keyword(edit @input, "read")
-  :load(register, @read_location())
+  mark = @read_mark()
+  (:load(register, @read_location()), mark)
 }
 
 fn Parser.read_condition(edit self) -> Condition {

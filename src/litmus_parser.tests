@@ -1,5 +1,7 @@
+const vocabulary = Vocabulary { fences: ["mb", "wmb"], marks: ["strong"] }
+
 fn problem_in(text: Str) -> Text {
-  _ = parse(text) catch scan.ParseError(e) { return "{e.line}:{e.column}: {e.message}" }
+  _ = parse(text, vocabulary) catch scan.ParseError(e) { return "{e.line}:{e.column}: {e.message}" }
   "none"
 }
 
@@ -34,6 +36,19 @@ test "'and' binds more tightly than 'or'" {
 test "an outcome has every register, and the locations that the forbidden result names" {
   parsed = parse("shared x, y thread t \{ a = read x b = read x } forbid y == 1 and b == 0")
   expect parsed.observed().map(variable => "{parsed.name_of(variable)}") == ["a", "b", "y"]
+}
+
+test "an instruction is spelled as it was written" {
+  written = each("fence wmb", "write x -1", "write.strong x 1", "r = read x", "r = read.strong x")
+  parsed = parse("shared x thread t \{ {written} } forbid x == 0", vocabulary)
+  expect parsed.spell(parsed.instructions[0]) == written
+}
+
+test "a barrier has to be one that the model declares" {
+  expect problem_in(`thread t { fence rmb }`)
+    == "1:18: 'rmb' isn't a fence in the model, which has mb, wmb"
+  expect problem_in(`shared x thread t { write.mb x 1 }`)
+    == "1:27: 'mb' isn't a mark in the model, which has strong"
 }
 
 test "a mistake is reported where it is" {

@@ -35,7 +35,7 @@ fn load<T: Owned>(file: cli.File, parse: fn(Str) -> T fails scan.ParseError | To
 
 fn run(options: Options) -> report.Report {
   model = load(options.model_file, text => model_parser.parse(text))
-  litmus = load(options.test_file, text => litmus_parser.parse(text))
+  litmus = load(options.test_file, text => litmus_parser.parse(text, model.vocabulary))
   report.check(litmus, model, draws_all: options.all)
 }
 

@@ -8,6 +8,7 @@ const tso: Str = embed "../models/tso.model"
 fn with_tool(scene: fn()) {
   scenarios.run(main, autostart: false, () => {
     write_file("store-buffering", store_buffering)
+    write_file("unfenced", store_buffering.replace("fence mb", ""))
     write_file("sc", sc)
     write_file("tso", tso)
     scene()
@@ -20,10 +21,10 @@ fn refused(message: Str) -> CommandResult {
 
 test "it exits with 0 if the forbidden result is excluded, and 1 if it's allowed" with scenarios {
   with_tool(() => {
-    excluded = run_command("store-buffering sc")
+    excluded = run_command(each("unfenced sc", "store-buffering tso"))
     expect excluded.exit_code == 0
     expect excluded.stdout.contains("The forbidden result is EXCLUDED: r0 == 0 and r1 == 0\n")
-    allowed = run_command("store-buffering tso")
+    allowed = run_command("unfenced tso")
     expect allowed.exit_code == 1
     expect allowed.stdout.contains("The forbidden result is ALLOWED: r0 == 0 and r1 == 0\n")
   })

@@ -1,9 +1,9 @@
 // Reads a memory model. README.md describes the language.
 import scan { Scanner }
-import ./models { Binary, Builtin, Demand, Model, Rule, Step, Unary }
+import ./models { Binary, Builtin, Demand, Model, Rule, Step, Unary, Vocabulary }
 import ./source { Name, eat_keyword, expect_symbol, expected, next_offset }
 
-const keywords: List<Text> = ["let", "acyclic", "irreflexive", "empty", "as"]
+const keywords: List<Text> = ["fences", "marks", "let", "acyclic", "irreflexive", "empty", "as"]
 
 // Every model begins with these.
 const shorthands = `
@@ -21,7 +21,12 @@ const shorthands = `
 // An expression that has been read, and the step that works it out.
 data Term { step: Size, is_set: Bool }
 
-type Parser { names: Map<Text, Term> = Map(), steps: List<Step> = [], rules: List<Rule> = [] }
+type Parser {
+  names: Map<Text, Term> = Map(),
+  vocabulary: Vocabulary = Vocabulary {},
+  steps: List<Step> = [],
+  rules: List<Rule> = [],
+}
 
 pub fn parse(text: Str) -> Model {
   var parser = Parser {}
@@ -31,7 +36,7 @@ pub fn parse(text: Str) -> Model {
 
   parser.read_statements(shorthands)
   parser.read_statements(text)
-  Model { steps: parser.steps, rules: parser.rules }
+  Model { vocabulary: parser.vocabulary, steps: parser.steps, rules: parser.rules }
 }
 
 fn Parser.add_step(edit self, step: Step, is_set: Bool) -> Term {
@@ -46,6 +51,12 @@ fn Parser.read_statements(edit self, text: Str) {
       name = @read_new_name(edit input)
       expect_symbol(edit input, "=")
       @names[name.text] = @read_expression(edit input)
+    } else if eat_keyword(edit input, "fences") {
+      declared = @read_barriers(edit input)
+      @vocabulary.fences.append(declared)
+    } else if eat_keyword(edit input, "marks") {
+      declared = @read_barriers(edit input)
+      @vocabulary.marks.append(declared)
     } else {
       @read_rule(edit input)
     }
@@ -61,12 +72,23 @@ fn Parser.read_new_name(self, edit input: Scanner) -> Name {
   name
 }
 
+// Each barrier's name stands for the set of the events that have it.
+fn Parser.read_barriers(edit self, edit input: Scanner) -> List<Text> {
+  var declared = List<Text>()
+  loop {
+    name = @read_new_name(edit input)
+    @names[name.text] = @add_step(:barrier(name.text), true)
+    declared.push(name.text)
+    if not input.eat_token(",") { return declared }
+  }
+}
+
 fn read_demand(edit input: Scanner) -> Demand {
   for demand in Demand.all {
     if eat_keyword(edit input, demand.name) { return demand }
   }
 
-  fail expected(edit input, "'let', 'acyclic', 'irreflexive' or 'empty'")
+  fail expected(edit input, "'fences', 'marks', 'let', 'acyclic', 'irreflexive' or 'empty'")
 }
 
 fn Parser.read_rule(edit self, edit input: Scanner) {

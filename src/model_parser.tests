@@ -6,6 +6,7 @@ fn problem_in(text: Str) -> Text {
 fn spelled(model: Model, step: Size) -> Text {
   match model.steps[step] {
     :builtin(builtin) => builtin.word
+    :barrier(name) => name
     :unary(operator, operand) => "{spelled(model, operand)}{operator.symbol}"
     :binary(operator, left, right) => {
       "({spelled(model, left)} {operator.symbol} {spelled(model, right)})"
@@ -36,6 +37,12 @@ test "a rule has a name and a demand, and may use earlier definitions" {
     == ["coherence acyclic ((po & loc) | (rf | co))", "other irreflexive ((rf^-1 ; co) & ext)"]
 }
 
+test "a model declares its barriers" {
+  expect parse("fences mb, wmb  marks acquire  fences rmb").vocabulary
+    == Vocabulary { fences: ["mb", "wmb", "rmb"], marks: ["acquire"] }
+  expect problem_in("fences mb  marks mb") == "1:18: 'mb' is already defined"
+}
+
 test "a mistake is reported where it is" {
   brackets = "needs a relation, so put the set in brackets, as in [W]"
   expect problem_in("acyclic po | rff as a") == "1:14: 'rff' isn't defined"
@@ -43,7 +50,7 @@ test "a mistake is reported where it is" {
   expect problem_in("let fr = po") == "1:5: 'fr' is already defined"
   expect problem_in("acyclic po") == "1:11: expected 'as'"
   expect problem_in("empty W as a empty R as a") == "1:25: 'a' is already a rule"
-  expect problem_in("acylic po as a").starts_with("1:1: expected 'let', ")
+  expect problem_in("acylic po as a").starts_with("1:1: expected 'fences', 'marks', 'let', ")
   expect problem_in("let a = po & W") == "1:12: '&' {brackets}"
   expect problem_in("let a = R ; W") == "1:11: ';' {brackets}"
   expect problem_in("let a = R+") == "1:10: '+' {brackets}"

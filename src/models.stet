@@ -3,14 +3,18 @@
 // A set of events is kept as the relation that pairs each member with itself, so the same steps
 // serve for both.
 
-pub data Model { steps: List<Step>, rules: List<Rule> }
+pub data Model { vocabulary: Vocabulary, steps: List<Step>, rules: List<Rule> }
+
+// The barriers that a model declares, which are the only ones that a test may use.
+pub data Vocabulary { fences: List<Text> = [], marks: List<Text> = [] }
 
 // One operation. Its operands are the positions of earlier steps.
-pub type Step = builtin(Builtin) | unary(Unary, Size) | binary(Binary, Size, Size)
+pub type Step = builtin(Builtin) | barrier(Text) | unary(Unary, Size) | binary(Binary, Size, Size)
 
 pub table Builtin | word: Str | is_set: Bool {
   reads           | "R"       | true
   writes          | "W"       | true
+  fences          | "F"       | true
   initial_writes  | "IW"      | true
   identity        | "id"      | false
   program_order   | "po"      | false

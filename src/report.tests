@@ -2,7 +2,8 @@ import ./litmus_parser
 import ./model_parser
 
 fn report_for(test_text: Str, model_text: Str) -> Text {
-  check(litmus_parser.parse(test_text), model_parser.parse(model_text)).text
+  model = model_parser.parse(model_text)
+  check(litmus_parser.parse(test_text, model.vocabulary), model).text
 }
 
 test "outcomes are sorted by value, and the forbidden ones are marked" {
