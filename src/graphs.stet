@@ -93,3 +93,10 @@ pub fn Graph.satisfies(self, condition: litmus.Condition) -> Bool {
     @choices.value_of(variable) is some(value) and comparison.accepts(value)
   })
 }
+
+// This is false only if no choice of the remaining sources could satisfy the condition.
+pub fn Draft.could_satisfy(self, condition: litmus.Condition) -> Bool {
+  condition.holds((variable, comparison) => {
+    if @value_of(variable) is some(value) { comparison.accepts(value) } else { true }
+  })
+}

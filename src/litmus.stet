@@ -56,6 +56,36 @@ pub fn Test.observed(self) -> List<Variable> {
   variables
 }
 
+// The same test without the barrier of instruction `at`.
+pub fn Test.without_barrier(self, at: Size) -> Test {
+  require at < @instructions.size
+
+  // Only that barrier goes: a fence is deleted, and a marked read or write becomes a plain one.
+  claim result == Test { ..self, instructions: result.instructions }
+  claim result.instructions
+    == if @instructions[at].action is :fence {
+      @instructions.without(at)
+    } else {
+      @instructions.with_item_at(at, Instruction { ..@instructions[at], barrier: none })
+    }
+
+  // The test that's judged never loses, gains or reorders a read or a write.
+  claim accesses_in(result.instructions) == accesses_in(@instructions)
+
+  var smaller = copy self
+  if @instructions[at].action is :fence {
+    _ = smaller.instructions.remove(at)
+  } else {
+    smaller.instructions[at].barrier = none
+  }
+
+  smaller
+}
+
+spec fn accesses_in(instructions: [Instruction]) -> [(Size, Action)] {
+  instructions.map(each => (each.thread, each.action)).filter(pair => pair.1 is not :fence)
+}
+
 pub fn Test.name_of(self, variable: Variable) -> Str {
   match variable {
     :register(register) => @registers[register]

@@ -17,23 +17,39 @@ pub data Findings {
   offenders: List<Graph> = [],
 }
 
+type Goal = first_offender | all_outcomes | all_outcomes_and_offenders
+
 type Search {
   litmus: read Test,
   model: read Model,
-  keeps_all: Bool,
+  goal: Goal,
   observed: List<Variable>,
   findings: Findings = Findings {},
 }
 
 pub fn explore(litmus: Test, model: Model, keeps_all: Bool = false) -> Findings {
-  var search = Search { litmus, model, keeps_all, observed: litmus.observed() }
+  run(litmus, model, if keeps_all { :all_outcomes_and_offenders } else { :all_outcomes })
+}
+
+// A graph that the model allows and that gives the forbidden result, if there is one.
+pub fn find_offender(litmus: Test, model: Model) -> Graph? {
+  run(litmus, model, :first_offender).offenders.first()
+}
+
+fn run(litmus: Test, model: Model, goal: Goal) -> Findings {
+  var search = Search { litmus, model, goal, observed: litmus.observed() }
   var draft = Draft.new(events_of(litmus), litmus.locations.size)
   search.order_writes(edit draft, 0)
   search.findings
 }
 
+fn Search.is_done(self) -> Bool {
+  @goal == :first_offender and not @findings.offenders.is_empty()
+}
+
 // Tries every way to finish the order of the writes to `location`, and to those after it.
 fn Search.order_writes(edit self, edit draft: Draft, location: Size) {
+  if @is_done() { return }
   if location == draft.write_orders.size { return @choose_sources(edit draft, 0) }
 
   var is_complete = true
@@ -53,6 +69,8 @@ fn Search.choose_sources(edit self, edit draft: Draft, at: Size) {
   proved require at <= draft.events.size and draft.is_linked_before(at)
   claim draft.events == old draft.events and draft.is_linked_before(at)
 
+  if @is_done() { return }
+  if @goal == :first_offender and not draft.could_satisfy(@litmus.forbidden) { return }
   if at == draft.events.size { return @record(draft.finish()) }
   :load(_, location) = draft.events[at].access else return @choose_sources(edit draft, at + 1)
   for store in 0..draft.events.size {
@@ -72,7 +90,8 @@ fn Search.record(edit self, take graph: Graph) {
   is_forbidden = graph.satisfies(@litmus.forbidden)
   edit tally = @findings.outcomes.get_or_insert(outcome, Tally { graph_count: 0, is_forbidden })
   tally.graph_count += 1
-  if is_forbidden and (@keeps_all or @findings.offenders.is_empty()) {
+  keeps_all = @goal == :all_outcomes_and_offenders
+  if is_forbidden and (keeps_all or @findings.offenders.is_empty()) {
     @findings.offenders.push(graph)
   }
 }

@@ -1,0 +1,49 @@
+import ./litmus_parser
+import ./model_parser
+
+const tso: Str = embed "../models/tso.model"
+
+// The lines of the unnecessary barriers, and of those that can go together.
+fn spare_lines(test_text: Str, model_text: Str) -> (List<Int>, List<Int>) {
+  model = model_parser.parse(model_text)
+  litmus = litmus_parser.parse(test_text, model.vocabulary)
+  expect find_offender(litmus, model) is none
+  verdicts = judge_barriers(litmus, model)
+  alone = verdicts.filter(verdict => verdict.finding is :unnecessary)
+  together = removable_together(litmus, model, verdicts).map(index => verdicts[index])
+  (
+    alone.map(verdict => litmus.instructions[verdict.at].line),
+    together.map(verdict => litmus.instructions[verdict.at].line),
+  )
+}
+
+test "two fences that cover for each other are each unnecessary, but can't both go" {
+  text = `
+    shared x, y
+    thread a { write.release x 1
+      fence mb
+      fence mb
+      r = read y }
+    thread b { write y 1  fence mb  s = read x }
+    forbid r == 0 and s == 0
+    `
+  expect spare_lines(text, tso) == ([2, 3, 4], [2, 4])
+}
+
+test "a barrier is removed alone, even if the model forbids more without the others" {
+  model = `
+    fences f
+    # A read can't see an initial value, unless there's exactly one fence before it.
+    empty ([IW] ; rf) \ (ext ; [f] ; po) as needs-a-fence
+    empty [f] ; po ; [f] ; po ; rf^-1 ; [IW] as not-two
+    `
+  text = `
+    shared x
+    thread a { fence f
+      fence f
+      r = read x }
+    thread b { write x 1 }
+    forbid r == 0
+    `
+  expect spare_lines(text, model) == ([], [])
+}
