@@ -9,8 +9,8 @@ import ./litmus_parser
 import ./model_parser
 import ./report
 
-// Lists the outcomes that a memory model allows for a few short threads. Exits with 0 if the test's
-// forbidden result is excluded, and with 1 if it's allowed.
+// Lists the outcomes that a memory model allows for a few short threads, and says which barriers
+// are necessary. Exits with 0 if the test's forbidden result is excluded, and 1 if it's allowed.
 data Options {
   test_file: cli.File,
   model_file: cli.File,

@@ -3,6 +3,7 @@ import unicode
 import ./drawing
 import ./litmus { Test }
 import ./models { Model }
+import ./necessity { Verdict }
 import ./search { Findings }
 
 pub data Report { text: Text, is_excluded: Bool }
@@ -16,8 +17,10 @@ pub fn check(litmus: Test, model: Model, draws_all: Bool = false) -> Report {
     outcome_table(litmus, findings),
     "The forbidden result is {verdict}: {litmus.describe(litmus.forbidden)}\n",
   ]
-  if not is_excluded {
-    sections.append(offender_sections(litmus, findings) + [drawing.legend])
+  if is_excluded {
+    sections.append(barrier_sections(litmus, model))
+  } else {
+    sections.append(offender_sections(litmus, findings))
   }
 
   Report { text: sections.join("\n"), is_excluded }
@@ -26,10 +29,66 @@ pub fn check(litmus: Test, model: Model, draws_all: Bool = false) -> Report {
 fn offender_sections(litmus: Test, findings: Findings) -> List<Text> {
   total = findings.outcomes.values().filter(tally => tally.is_forbidden).sum(t => t.graph_count)
   hint = if findings.offenders.size < total { " (--all draws the others)" } else { "" }
-  List.filled_by(findings.offenders.size, at => {
+  var sections = List.filled_by(findings.offenders.size, at => {
     picture = indented(drawing.draw(litmus, findings.offenders[at]))
     "Offending graph {at + 1} of {total}{hint}:\n{picture}"
   })
+
+  sections.push(drawing.legend)
+  if litmus.instructions.any(instruction => instruction.barrier is not none) {
+    sections.push("The barriers aren't judged, since all of them together aren't enough.\n")
+  }
+
+  sections
+}
+
+// Barriers are numbered from 1, in the order in which they're written.
+fn barrier_sections(litmus: Test, model: Model) -> List<Text> {
+  verdicts = necessity.judge_barriers(litmus, model)
+  if verdicts.is_empty() { return ["The test has no barriers.\n"] }
+
+  var sections: List<Text> = [verdict_table(litmus, verdicts)]
+  spare_count = verdicts.count(verdict => verdict.finding is :unnecessary)
+  if spare_count > 1 {
+    sections.push(advice(necessity.removable_together(litmus, model, verdicts), spare_count))
+  }
+
+  for index, verdict in verdicts {
+    :necessary(graph) = verdict.finding else continue
+    picture = indented(drawing.draw(litmus, graph))
+    sections.push("Without barrier {index + 1}, the model allows this graph:\n{picture}")
+  }
+
+  if spare_count < verdicts.size { sections.push(drawing.legend) }
+  sections
+}
+
+fn verdict_table(litmus: Test, verdicts: [Verdict]) -> Text {
+  var rows = List<List<Text>>()
+  for index, verdict in verdicts {
+    instruction = litmus.instructions[verdict.at]
+    rows.push([
+      "{index + 1}",
+      if verdict.finding is :unnecessary { "unnecessary" } else { "necessary" },
+      litmus.spell(instruction),
+      "line {instruction.line}, in thread {litmus.threads[instruction.thread]}",
+    ])
+  }
+
+  lines = unicode.format_table(rows, [:right, :left, :left, :left])
+  "Barriers, each removed alone:\n{indented(lines)}"
+}
+
+fn advice(removable: [Size], spare_count: Size) -> Text {
+  if removable.size == spare_count { return "The unnecessary barriers can all go at once.\n" }
+
+  noun = if removable.size == 1 { "barrier" } else { "barriers" }
+  numbers = removable.map(index => "{index + 1}").join(", ")
+  """
+    Careful: an unnecessary barrier may be needed once another is gone.
+    The result is still excluded if you remove {noun} {numbers} and keep the rest.
+
+    """
 }
 
 fn outcome_table(litmus: Test, findings: Findings) -> Text {

@@ -1,0 +1,14 @@
+# An invented phone processor. Reads and writes of different locations may appear in any order,
+# unless something below orders them. A write becomes visible to all other cores at once.
+
+fences mb, rmb, wmb
+marks acquire, release
+
+let fenced = [M] ; po ; [mb] ; po ; [M]
+           | [R] ; po ; [rmb] ; po ; [R]
+           | [W] ; po ; [wmb] ; po ; [W]
+let marked = [R & acquire] ; po ; [M]
+           | [M] ; po ; [W & release]
+
+acyclic po-loc | rf | co | fr as coherence
+acyclic fenced | marked | rfe | co | fr as ordering
