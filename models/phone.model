@@ -11,4 +11,5 @@ let marked = [R & acquire] ; po ; [M]
            | [M] ; po ; [W & release]
 
 acyclic po-loc | rf | co | fr as coherence
-acyclic fenced | marked | rfe | co | fr as ordering
+acyclic fenced | marked | dep | rfe | co | fr as ordering
+empty rmw & (fre ; coe) as atomic-swap

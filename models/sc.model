@@ -4,3 +4,4 @@ fences mb, rmb, wmb
 marks acquire, release
 
 acyclic po | rf | co | fr as sequential
+empty rmw & (fre ; coe) as atomic-swap

@@ -64,6 +64,7 @@ fn describe_event(litmus: Test, graph: Graph, at: Size) -> Text {
     return "{location.name} = {location.initial}"
   }
 
+  if event.ends_swap() { return "  and the swap's write" }
   seen = if graph.choices.value_read(at) is some(value) { ", sees {value}" } else { "" }
   litmus.spell(instruction) + seen
 }

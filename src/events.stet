@@ -1,5 +1,5 @@
 // The events of a test: what each thread does to memory. Each graph has these as its nodes.
-import ./litmus { Instruction, Test }
+import ./litmus { Action, Instruction, Test }
 
 pub type Access = load(register: Size, location: Size) | store(location: Size, value: Int) | fence
 
@@ -23,6 +23,17 @@ pub fn Event.is_load(self) -> Bool { @access is :load(_, _) }
 
 pub fn Event.is_store(self) -> Bool { @access is :store(_, _) }
 
+// A swap's read is the event just before this one.
+pub fn Event.ends_swap(self) -> Bool {
+  @is_store() and @instruction?.action is some(:swap(_, _, _))
+}
+
+pub fn Event.depends_on(self, earlier: Event) -> Bool {
+  earlier.access is :load(register, _)
+    and @instruction is some(instruction)
+    and instruction.depends_on.has(register)
+}
+
 pub fn Event.stores_to(self, wanted: Size) -> Bool {
   @access is :store(location, _) and location == wanted
 }
@@ -36,14 +47,17 @@ pub fn events_of(litmus: Test) -> List<Event> {
   }
 
   for instruction in litmus.instructions {
-    access: Access = match instruction.action {
-      :load(register, location) => :load(register, location)
-      :store(location, value) => :store(location, value)
-      :fence => :fence
-    }
-
-    events.push(Event { instruction, access })
+    for access in accesses_of(instruction.action) { events.push(Event { instruction, access }) }
   }
 
   events
+}
+
+fn accesses_of(action: Action) -> List<Access> {
+  match action {
+    :load(register, location) => [:load(register, location)]
+    :store(location, value) => [:store(location, value)]
+    :swap(register, location, value) => [:load(register, location), :store(location, value)]
+    :fence => [:fence]
+  }
 }

@@ -67,3 +67,14 @@ test "a barrier's name is the set of the events that have it" {
   expect pairs_in("po ; [wmb] ; po", draft) == "14 24"
   expect pairs_in("[F] ; loc", draft) == ""
 }
+
+test "a swap is a read and a write, which both have its mark and its dependencies" {
+  litmus = litmus_parser.parse(
+    `shared x thread t { r = swap x 1  s = swap.strong x 2 after r  write x 3 after s } forbid r == 1`,
+    models.Vocabulary { marks: ["strong"] },
+  )
+  draft = Draft.new(events.events_of(litmus), 1)
+  expect pairs_in("rmw", draft) == "12 34"
+  expect pairs_in("strong", draft) == "33 44"
+  expect pairs_in("dep", draft) == "13 14 35"
+}

@@ -13,10 +13,21 @@ pub data Test {
 
 pub data Location { name: Text, initial: Int }
 
-// `barrier` is a fence's kind, or the mark on a read or a write, as in `read.acquire`.
-pub data Instruction { thread: Size, line: Int, action: Action, barrier: Text? = none }
+pub data Instruction {
+  thread: Size,
+  line: Int,
+  action: Action,
+  // A fence's kind, or the mark on any other instruction, as in `read.acquire`.
+  barrier: Text? = none,
+  // The registers that its address or its value is worked out from.
+  depends_on: List<Size> = [],
+}
 
-pub type Action = load(register: Size, location: Size) | store(location: Size, value: Int) | fence
+pub type Action =
+  | load(register: Size, location: Size)
+  | store(location: Size, value: Int)
+  | swap(register: Size, location: Size, value: Int)
+  | fence
 
 // Something that has a value once the threads have finished.
 pub type Variable = register(Size) | location(Size)
@@ -96,11 +107,17 @@ pub fn Test.name_of(self, variable: Variable) -> Str {
 // Writes an instruction as it would be written in a thread.
 pub fn Test.spell(self, instruction: Instruction) -> Text {
   mark = if instruction.barrier is some(name) { ".{name}" } else { "" }
-  match instruction.action {
+  action = match instruction.action {
     :load(register, location) => "{@registers[register]} = read{mark} {@locations[location].name}"
     :store(location, value) => "write{mark} {@locations[location].name} {value}"
+    :swap(register, location, value) => {
+      "{@registers[register]} = swap{mark} {@locations[location].name} {value}"
+    }
     :fence => "fence {instruction.barrier else panic("every fence has a kind")}"
   }
+
+  if instruction.depends_on.is_empty() { return action }
+  "{action} after {instruction.depends_on.map(register => @registers[register]).join(", ")}"
 }
 
 // Writes a condition as it would be written after `forbid`.

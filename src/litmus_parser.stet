@@ -4,7 +4,9 @@ import ./litmus { Action, Comparison, Condition, Instruction, Location, Test, Va
 import ./models { Vocabulary }
 import ./source { Name, eat_keyword, expect_symbol, expected, next_offset, read_number }
 
-const keywords: List<Text> = ["shared", "thread", "forbid", "read", "write", "fence", "and", "or"]
+const keywords: List<Text> = [
+  "shared", "thread", "forbid", "read", "write", "swap", "fence", "after", "and", "or",
+]
 
 type Parser {
   input: Scanner,
@@ -15,6 +17,8 @@ type Parser {
   threads: List<Text> = [],
   registers: List<Text> = [],
   instructions: List<Instruction> = [],
+  // The registers that the next instruction may use.
+  in_scope: List<Size> = [],
 }
 
 pub fn parse(text: Str, vocabulary: Vocabulary = Vocabulary {}) -> Test {
@@ -85,11 +89,30 @@ fn Parser.read_thread(edit self) {
   thread = @threads.size
   @threads.push(name.text)
   expect_symbol(edit @input, "\{")
-  while not @input.eat_token("}") {
-    line = @lines.line_at(next_offset(edit @input))
-    (action, barrier) = @read_action()
-    @instructions.push(Instruction { thread, line, action, barrier })
+  while not @input.eat_token("}") { @read_instruction(thread) }
+  @in_scope.clear()
+}
+
+fn Parser.read_instruction(edit self, thread: Size) {
+  line = @lines.line_at(next_offset(edit @input))
+  (action, barrier) = @read_action()
+  var depends_on = List<Size>()
+  if action is not :fence and eat_keyword(edit @input, "after") {
+    depends_on.push(@read_register())
+    while @input.eat_token(",") { depends_on.push(@read_register()) }
   }
+
+  if action is :load(register, _) | :swap(register, _, _) { @in_scope.push(register) }
+  @instructions.push(Instruction { thread, line, action, barrier, depends_on })
+}
+
+fn Parser.read_register(edit self) -> Size {
+  name = @read_name("a register")
+  if @variables.get(name.text) is some(:register(register)) and @in_scope.has(register) {
+    return register
+  }
+
+  fail @error(name, "isn't a register that this thread is sure to have read by now")
 }
 
 // A barrier that the model didn't know would order nothing, and so would look unnecessary.
@@ -127,9 +150,15 @@ fn Parser.read_action(edit self) -> (Action, Text?) {
   register = @registers.size
   @declare(name, :register(register))
   @registers.push(name.text)
-  source.expect_keyword(edit @input, "read")
+  is_swap = eat_keyword(edit @input, "swap")
+  if not is_swap and not eat_keyword(edit @input, "read") {
+    fail expected(edit @input, "'read' or 'swap'")
+  }
+
   mark = @read_mark()
-  (:load(register, @read_location()), mark)
+  location = @read_location()
+  if not is_swap { return (:load(register, location), mark) }
+  (:swap(register, location, read_number(edit @input)), mark)
 }
 
 fn Parser.read_condition(edit self) -> Condition {

@@ -39,9 +39,17 @@ test "an outcome has every register, and the locations that the forbidden result
 }
 
 test "an instruction is spelled as it was written" {
-  written = each("fence wmb", "write x -1", "write.strong x 1", "r = read x", "r = read.strong x")
-  parsed = parse("shared x thread t \{ {written} } forbid x == 0", vocabulary)
-  expect parsed.spell(parsed.instructions[0]) == written
+  written = each(
+    "fence wmb",
+    "write x -1",
+    "write.strong x 1",
+    "r = read x",
+    "r = read.strong x",
+    "r = swap.strong x 2 after a, b",
+  )
+  parsed =
+    parse("shared x thread t \{ a = read x  b = swap x 1  {written} } forbid x == 0", vocabulary)
+  expect parsed.spell(parsed.instructions[2]) == written
 }
 
 test "a barrier has to be one that the model declares" {
@@ -49,6 +57,16 @@ test "a barrier has to be one that the model declares" {
     == "1:18: 'rmb' isn't a fence in the model, which has mb, wmb"
   expect problem_in(`shared x thread t { write.mb x 1 }`)
     == "1:27: 'mb' isn't a mark in the model, which has strong"
+}
+
+test "an instruction can only depend on an earlier read in its own thread" {
+  text = each(
+    `shared x thread t { r = read x after r }`,
+    `shared x thread t { r = read x } thread u { write x 1 after r }`,
+    `shared r thread t { write r 1 after r }`,
+  )
+  expect problem_in(text)
+    .ends_with("'r' isn't a register that this thread is sure to have read by now")
 }
 
 test "a mistake is reported where it is" {

@@ -21,6 +21,8 @@ pub table Builtin | word: Str | is_set: Bool {
   same_location   | "loc"     | false
   same_thread     | "int"     | false
   other_thread    | "ext"     | false
+  dependency      | "dep"     | false
+  same_swap       | "rmw"     | false
   reads_from      | "rf"      | false
   write_order     | "co"      | false
 }

@@ -47,3 +47,16 @@ test "a barrier is removed alone, even if the model forbids more without the oth
     `
   expect spare_lines(text, model) == ([], [])
 }
+
+const phone: Str = embed "../models/phone.model"
+const publish: Str = embed "../examples/publish.litmus"
+const spinlock: Str = embed "../examples/spinlock.litmus"
+
+test "a dependency makes the reader's fence unnecessary" {
+  expect spare_lines(publish, phone) == ([12], [12])
+  expect spare_lines(publish.replace(" after p", ""), phone) == ([], [])
+}
+
+test "taking a lock is atomic even without its marks" {
+  expect spare_lines(spinlock, phone) == ([5, 9], [5, 9])
+}
