@@ -10,6 +10,9 @@ let fenced = [M] ; po ; [mb] ; po ; [M]
 let marked = [R & acquire] ; po ; [M]
            | [M] ; po ; [W & release]
 
+# The processor guesses at branches, so they hold back only writes.
+let dependent = dep | ctrl ; [W]
+
 acyclic po-loc | rf | co | fr as coherence
-acyclic fenced | marked | dep | rfe | co | fr as ordering
+acyclic fenced | marked | dependent | rfe | co | fr as ordering
 empty rmw & (fre ; coe) as atomic-swap

@@ -66,7 +66,11 @@ fn describe_event(litmus: Test, graph: Graph, at: Size) -> Text {
 
   if event.ends_swap() { return "  and the swap's write" }
   seen = if graph.choices.value_read(at) is some(value) { ", sees {value}" } else { "" }
-  litmus.spell(instruction) + seen
+  guards = instruction.guards.map(guard => {
+    "if {litmus.describe(:compare(:register(guard.register), guard.comparison))}: "
+  })
+
+  guards.join("") + litmus.spell(instruction) + seen
 }
 
 fn heading_for(litmus: Test, event: Event) -> Text {

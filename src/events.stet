@@ -1,10 +1,15 @@
 // The events of a test: what each thread does to memory. Each graph has these as its nodes.
-import ./litmus { Action, Instruction, Test }
+import ./litmus { Instruction }
 
 pub type Access = load(register: Size, location: Size) | store(location: Size, value: Int) | fence
 
-// A location's initial value is a store that comes from no instruction.
-pub data Event { instruction: Instruction?, access: Access }
+pub data Event {
+  // A location's initial value is a store that comes from no instruction.
+  instruction: Instruction?,
+  access: Access,
+  // The value that this instruction has to read, for its thread to branch as this path does.
+  must_see: Int? = none,
+}
 
 pub fn Event.thread(self) -> Size? { @instruction?.thread }
 
@@ -34,30 +39,19 @@ pub fn Event.depends_on(self, earlier: Event) -> Bool {
     and instruction.depends_on.has(register)
 }
 
+pub fn Event.is_controlled_by(self, earlier: Event) -> Bool {
+  earlier.access is :load(register, _)
+    and @instruction is some(instruction)
+    and instruction.is_guarded_by(register)
+}
+
+pub fn Event.can_read_from(self, source: Event) -> Bool {
+  @access is :load(_, wanted)
+    and source.access is :store(location, value)
+    and location == wanted
+    and (@must_see is none or @must_see == value)
+}
+
 pub fn Event.stores_to(self, wanted: Size) -> Bool {
   @access is :store(location, _) and location == wanted
-}
-
-// The initial values come first, so location n's is event n. Each thread's events follow, in
-// program order.
-pub fn events_of(litmus: Test) -> List<Event> {
-  var events = List<Event>()
-  for index, location in litmus.locations {
-    events.push(Event { instruction: none, access: :store(index, location.initial) })
-  }
-
-  for instruction in litmus.instructions {
-    for access in accesses_of(instruction.action) { events.push(Event { instruction, access }) }
-  }
-
-  events
-}
-
-fn accesses_of(action: Action) -> List<Access> {
-  match action {
-    :load(register, location) => [:load(register, location)]
-    :store(location, value) => [:store(location, value)]
-    :swap(register, location, value) => [:load(register, location), :store(location, value)]
-    :fence => [:fence]
-  }
 }

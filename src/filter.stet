@@ -56,6 +56,7 @@ fn builtin_relation(builtin: Builtin, draft: Draft) -> Relation {
     :same_thread => Relation.of(all.size, (a, b) => share_thread(all, a, b))
     :other_thread => Relation.of(all.size, (a, b) => not share_thread(all, a, b))
     :dependency => Relation.of(all.size, (a, b) => all[b].depends_on(all[a]))
+    :control => Relation.of(all.size, (a, b) => all[b].is_controlled_by(all[a]))
     :same_swap => Relation.of(all.size, (a, b) => a + 1 == b and all[b].ends_swap())
     :reads_from => reads_from(draft)
     :write_order => write_order(draft)

@@ -1,5 +1,13 @@
+import ./litmus { Test }
 import ./litmus_parser
 import ./model_parser
+import ./paths
+
+fn first_draft(litmus: Test) -> Draft {
+  var drafts = List<Draft>()
+  paths.each_path(litmus, events => drafts.push(Draft.new(events, litmus.locations.size)))
+  drafts[0]
+}
 
 // Events 0 and 1 are the initial x and y. Thread a has events 2 and 3, and thread b has 4 and 5.
 fn sample_draft() -> Draft {
@@ -9,7 +17,7 @@ fn sample_draft() -> Draft {
     thread b { r = read y  s = read x }
     forbid r == 1
     `)
-  var draft = Draft.new(events.events_of(litmus), 2)
+  var draft = first_draft(litmus)
   draft.order_next(0, 2)
   draft.order_next(1, 3)
   draft.link(4, 3)
@@ -61,7 +69,7 @@ test "a barrier's name is the set of the events that have it" {
     `shared x thread t { write.strong x 1  fence mb  fence wmb  r = read.strong x } forbid r == 1`,
     models.Vocabulary { fences: ["mb", "wmb"], marks: ["strong"] },
   )
-  draft = Draft.new(events.events_of(litmus), 1)
+  draft = first_draft(litmus)
   expect pairs_in("F", draft) == "22 33"
   expect pairs_in("strong", draft) == "11 44"
   expect pairs_in("po ; [wmb] ; po", draft) == "14 24"
@@ -73,8 +81,21 @@ test "a swap is a read and a write, which both have its mark and its dependencie
     `shared x thread t { r = swap x 1  s = swap.strong x 2 after r  write x 3 after s } forbid r == 1`,
     models.Vocabulary { marks: ["strong"] },
   )
-  draft = Draft.new(events.events_of(litmus), 1)
+  draft = first_draft(litmus)
   expect pairs_in("rmw", draft) == "12 34"
   expect pairs_in("strong", draft) == "33 44"
   expect pairs_in("dep", draft) == "13 14 35"
+}
+
+test "a read controls only what's inside the branches that test it" {
+  litmus = litmus_parser.parse(`
+    shared x
+    thread t {
+      r = read x
+      if r == 1 { write x 1 } else { s = read x  if s == 0 { write x 2 } }
+      write x 3
+    }
+    forbid r == 1
+    `)
+  expect pairs_in("ctrl", first_draft(litmus)) == "12 13 23"
 }

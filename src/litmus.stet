@@ -21,6 +21,14 @@ pub data Instruction {
   barrier: Text? = none,
   // The registers that its address or its value is worked out from.
   depends_on: List<Size> = [],
+  // It only runs if all of these hold. There's one for each enclosing `if`, outermost first.
+  guards: List<Guard> = [],
+}
+
+pub data Guard { register: Size, comparison: Comparison }
+
+pub fn Instruction.is_guarded_by(self, register: Size) -> Bool {
+  @guards.any(guard => guard.register == register)
 }
 
 pub type Action =
@@ -35,6 +43,10 @@ pub type Variable = register(Size) | location(Size)
 pub data Comparison { wants_equal: Bool, value: Int }
 
 pub fn Comparison.accepts(self, value: Int) -> Bool { (value == @value) == @wants_equal }
+
+pub fn Comparison.negated(self) -> Comparison {
+  Comparison { ..self, wants_equal: not @wants_equal }
+}
 
 pub type Condition =
   | compare(Variable, Comparison)

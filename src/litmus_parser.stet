@@ -1,11 +1,12 @@
 // Reads a litmus test. README.md describes the language.
 import scan { Scanner }
-import ./litmus { Action, Comparison, Condition, Instruction, Location, Test, Variable }
+import ./litmus { Action, Comparison, Condition, Guard, Instruction, Location, Test, Variable }
 import ./models { Vocabulary }
 import ./source { Name, eat_keyword, expect_symbol, expected, next_offset, read_number }
 
 const keywords: List<Text> = [
-  "shared", "thread", "forbid", "read", "write", "swap", "fence", "after", "and", "or",
+  "shared", "thread", "forbid", "read", "write", "swap", "fence", "after", "if", "else", "and",
+  "or",
 ]
 
 type Parser {
@@ -88,12 +89,35 @@ fn Parser.read_thread(edit self) {
   if @threads.has(name.text) { fail @error(name, "is already a thread") }
   thread = @threads.size
   @threads.push(name.text)
-  expect_symbol(edit @input, "\{")
-  while not @input.eat_token("}") { @read_instruction(thread) }
-  @in_scope.clear()
+  @read_block(thread, [])
 }
 
-fn Parser.read_instruction(edit self, thread: Size) {
+fn Parser.read_block(edit self, thread: Size, guards: [Guard]) {
+  max_depth 200  // This keeps the stack from overflowing.
+
+  outer_count = @in_scope.size
+  expect_symbol(edit @input, "\{")
+  while not @input.eat_token("}") {
+    if eat_keyword(edit @input, "if") {
+      @read_branches(thread, guards)
+    } else {
+      @read_instruction(thread, guards)
+    }
+  }
+
+  @in_scope.truncate(outer_count)
+}
+
+fn Parser.read_branches(edit self, thread: Size, guards: [Guard]) {
+  register = @read_register()
+  comparison = @read_comparison()
+  @read_block(thread, guards + [Guard { register, comparison }])
+  if eat_keyword(edit @input, "else") {
+    @read_block(thread, guards + [Guard { register, comparison: comparison.negated() }])
+  }
+}
+
+fn Parser.read_instruction(edit self, thread: Size, guards: [Guard]) {
   line = @lines.line_at(next_offset(edit @input))
   (action, barrier) = @read_action()
   var depends_on = List<Size>()
@@ -103,7 +127,7 @@ fn Parser.read_instruction(edit self, thread: Size) {
   }
 
   if action is :load(register, _) | :swap(register, _, _) { @in_scope.push(register) }
-  @instructions.push(Instruction { thread, line, action, barrier, depends_on })
+  @instructions.push(Instruction { thread, line, action, barrier, depends_on, guards })
 }
 
 fn Parser.read_register(edit self) -> Size {

@@ -63,6 +63,8 @@ test "an instruction can only depend on an earlier read in its own thread" {
   text = each(
     `shared x thread t { r = read x after r }`,
     `shared x thread t { r = read x } thread u { write x 1 after r }`,
+    `shared x thread t { a = read x  if a == 1 { r = read x } else { write x 1 after r } }`,
+    `shared x thread t { a = read x  if a == 1 { r = read x }  if r == 1 { } }`,
     `shared r thread t { write r 1 after r }`,
   )
   expect problem_in(text)

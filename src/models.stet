@@ -22,6 +22,7 @@ pub table Builtin | word: Str | is_set: Bool {
   same_thread     | "int"     | false
   other_thread    | "ext"     | false
   dependency      | "dep"     | false
+  control         | "ctrl"    | false
   same_swap       | "rmw"     | false
   reads_from      | "rf"      | false
   write_order     | "co"      | false

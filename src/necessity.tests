@@ -60,3 +60,9 @@ test "a dependency makes the reader's fence unnecessary" {
 test "taking a lock is atomic even without its marks" {
   expect spare_lines(spinlock, phone) == ([5, 9], [5, 9])
 }
+
+const ring_buffer: Str = embed "../examples/ring-buffer.litmus"
+
+test "a branch orders a later write, so the acquire before it is unnecessary" {
+  expect spare_lines(ring_buffer, phone) == ([11], [11])
+}

@@ -1,12 +1,12 @@
 // Goes through the candidate graphs of a test, by ordering each location's writes and then choosing
 // a source for each read, and keeps those that the model allows.
-import ./events { events_of }
 import ./filter
 import ./graphs { Draft, Graph }
 import ./litmus { Test, Variable }
 import ./models { Model }
+import ./paths
 
-// The final value of each variable in `Test.observed`.
+// The final value of each variable in `Test.observed`. A read that's skipped leaves none.
 pub type Outcome = List<Int?>
 
 pub data Tally { graph_count: Int, is_forbidden: Bool }
@@ -38,8 +38,11 @@ pub fn find_offender(litmus: Test, model: Model) -> Graph? {
 
 fn run(litmus: Test, model: Model, goal: Goal) -> Findings {
   var search = Search { litmus, model, goal, observed: litmus.observed() }
-  var draft = Draft.new(events_of(litmus), litmus.locations.size)
-  search.order_writes(edit draft, 0)
+  paths.each_path(litmus, events => {
+    var draft = Draft.new(events, litmus.locations.size)
+    search.order_writes(edit draft, 0)
+  })
+
   search.findings
 }
 
@@ -72,11 +75,11 @@ fn Search.choose_sources(edit self, edit draft: Draft, at: Size) {
   if @is_done() { return }
   if @goal == :first_offender and not draft.could_satisfy(@litmus.forbidden) { return }
   if at == draft.events.size { return @record(draft.finish()) }
-  :load(_, location) = draft.events[at].access else return @choose_sources(edit draft, at + 1)
+  if not draft.events[at].is_load() { return @choose_sources(edit draft, at + 1) }
   for store in 0..draft.events.size {
     invariant draft.events == old draft.events and draft.is_linked_before(at)
 
-    if not draft.events[store].stores_to(location) { continue }
+    if not draft.events[at].can_read_from(draft.events[store]) { continue }
     draft.link(at, store)
     @choose_sources(edit draft, at + 1)
   }

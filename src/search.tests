@@ -50,3 +50,27 @@ test "the model filters the candidates" {
   expect counts_for(text).size == 6
   expect counts_for(text, "acyclic po-loc | rf | co | fr as coherence") == [([1, 2], 1)]
 }
+
+test "a branch runs only if its read saw a value that leads there" {
+  text = `
+    shared x, y
+    thread a { write x 1  write x 2 }
+    thread b { r = read x  if r == 1 { s = read y } else { write y 5 } }
+    forbid s != 0 or y == 9
+    `
+  expect counts_for(text) == [([0, none, 5], 2), ([1, 0, 0], 2), ([2, none, 5], 2)]
+
+  // A register that was never read is neither equal nor unequal to anything.
+  expect explore_text(text).offenders.is_empty()
+}
+
+test "writes that justify each other are candidates, and it's up to the model to reject them" {
+  text = `
+    shared x, y
+    thread a { r = read x  if r == 1 { write y 1 } }
+    thread b { s = read y  if s == 1 { write x 1 } }
+    forbid r == 1
+    `
+  expect counts_for(text) == [([0, 0], 1), ([1, 1], 1)]
+  expect counts_for(text, "acyclic ctrl | rf as no-thin-air") == [([0, 0], 1)]
+}
