@@ -1,0 +1,104 @@
+// Runs programs on a machine, step by step in every order, and compares the outcomes with those of
+// the two textbook models. The machine knows nothing of graphs.
+import random
+import ./litmus_parser
+import ./model_parser
+import ./samples { Operation, Program }
+import ./search
+
+const sc: Str = embed "../models/sc.model"
+const tso: Str = embed "../models/tso.model"
+
+data Machine {
+  is_done: List<Bool>,
+  registers: List<Int?>,
+  memory: List<Int>,
+  // The stores that haven't reached memory yet, oldest first.
+  buffered: List<Size>,
+}
+
+// Returns none if operation `at` can't run yet.
+fn after_running(take machine: Machine, all: [Operation], at: Size, has_buffers: Bool) -> Machine? {
+  operation = all[at]
+  is_next = at == 0 or all[at - 1].thread != operation.thread or machine.is_done[at - 1]
+  if machine.is_done[at] or not is_next { return none }
+  machine.is_done[at] = true
+  if operation.only_if is some(check) and not check.passes(machine.registers[check.register]) {
+    return machine
+  }
+
+  own = machine.buffered.map(store => all[store]).filter(store => store.thread == operation.thread)
+  if operation.kind is :swap | :fence and not own.is_empty() { return none }
+  if operation.reads() {
+    forwarded = own.last_where(store => store.location == operation.location)?.value
+    machine.registers[at] = forwarded else machine.memory[operation.location]
+  }
+
+  if operation.kind == :store and has_buffers {
+    machine.buffered.push(at)
+  } else if operation.writes() {
+    machine.memory[operation.location] = operation.value
+  }
+
+  machine
+}
+
+// Returns none unless this is the oldest store in its thread's buffer.
+fn after_draining(take machine: Machine, all: [Operation], index: Size) -> Machine? {
+  store = all[machine.buffered[index]]
+  if machine.buffered[..index].any(older => all[older].thread == store.thread) { return none }
+  _ = machine.buffered.remove(index)
+  machine.memory[store.location] = store.value
+  machine
+}
+
+fn machine_outcomes(program: Program, has_buffers: Bool) -> Set<List<Int?>> {
+  all = program.operations
+  start = Machine {
+    is_done: List.filled(all.size, false),
+    registers: List<Int?>.filled(all.size, none),
+    memory: [0, 0],
+    buffered: [],
+  }
+
+  var waiting: List<Machine> = [start], seen = Set<Machine>(), outcomes = Set<List<Int?>>()
+  while waiting.pop() is some(machine) {
+    if seen.has(machine) { continue }
+    seen.add(machine)
+    if machine.buffered.is_empty() and not machine.is_done.has(false) {
+      outcomes.add(program.outcome(machine.registers, machine.memory))
+    }
+
+    for at in 0..all.size {
+      if after_running(machine, all, at, has_buffers) is some(next) { waiting.push(next) }
+    }
+
+    for index in 0..machine.buffered.size {
+      if after_draining(machine, all, index) is some(next) { waiting.push(next) }
+    }
+  }
+
+  outcomes
+}
+
+fn model_outcomes(program: Program, model_text: Str) -> Set<List<Int?>> {
+  model = model_parser.parse(model_text)
+  litmus = litmus_parser.parse(program.source(), model.vocabulary)
+  Set.of(search.explore(litmus, model).outcomes.keys())
+}
+
+test "sc.model and tso.model allow just what their machines can do" {
+  set_time_limit(120s)
+  var rng = random.new(1), differing_count = 0
+  for _ in 0..1500 {
+    program = samples.random_program(edit rng, 6)
+    in_turn = machine_outcomes(program, false)
+    buffered = machine_outcomes(program, true)
+    expect (program.source(), model_outcomes(program, sc)) == (program.source(), in_turn)
+    expect (program.source(), model_outcomes(program, tso)) == (program.source(), buffered)
+    if in_turn != buffered { differing_count += 1 }
+  }
+
+  // Enough of the programs tell the two machines apart.
+  expect differing_count >= 5
+}
