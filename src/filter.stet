@@ -1,19 +1,72 @@
 // Works out a model's relations for a graph, and decides whether the model allows it.
 import ./events { Event }
-import ./graphs { Draft }
+import ./graphs { Draft, Graph }
 import ./models { Builtin, Demand, Model }
 import ./relation { Relation }
 
-pub fn allows(model: Model, draft: Draft) -> Bool {
-  values = relations_for(model, draft)
-  model.rules.all(rule => meets(values[rule.step], rule.demand))
+// How a relation changes as the search adds choices to a draft.
+type Trend = fixed | grows | may_shrink
+
+// A model that's been prepared for the graphs of one path.
+pub type Filter {
+  model: read Model,
+  trends: List<Trend>,
+  // For each rule, the steps that it needs, in order.
+  plans: List<List<Size>>,
+  // The last value of each step. A fixed step's is good for every graph.
+  values: List<Relation>,
 }
 
-// The value of each of the model's steps.
-fn relations_for(model: Model, draft: Draft) -> List<Relation> {
-  var values = List<Relation>()
-  for step in model.steps { values.push(evaluate(step, values, draft)) }
-  values
+pub fn Filter.new(model: Model, draft: Draft) -> Filter {
+  from model
+
+  var trends = List<Trend>(), values = List<Relation>()
+  for step in model.steps {
+    trend = trend_of(step, trends)
+    trends.push(trend)
+    values.push(if trend == :fixed { evaluate(step, values, draft) } else { Relation.empty(0) })
+  }
+
+  Filter { model, trends, plans: model.rules.map(rule => model.steps_for(rule)), values }
+}
+
+// Only what's taken away by `\` can make a relation lose a pair.
+fn trend_of(step: models.Step, trends: [Trend]) -> Trend {
+  match step {
+    :builtin(builtin) => if builtin is :reads_from | :write_order { :grows } else { :fixed }
+    :barrier(_) => :fixed
+    :unary(_, operand) => trends[operand]
+    :binary(operator, left, right) => combined_trend(operator, trends[left], trends[right])
+  }
+}
+
+table combined_trend(operator: models.Binary, left: Trend, right: Trend) -> Trend {
+  _           | :fixed           | :fixed           => :fixed
+  :difference | _                | :grows           => :may_shrink
+  _           | :fixed or :grows | :fixed or :grows => :grows
+  _           | _                | _                => :may_shrink
+}
+
+pub fn Filter.allows(edit self, graph: Graph) -> Bool { @meets_rules(graph.choices, true) }
+
+// This is false only if the model rejects every graph that the draft could become. More pairs can't
+// mend a broken rule, so that's known as soon as a relation that never shrinks breaks one.
+pub fn Filter.could_allow(edit self, draft: Draft) -> Bool { @meets_rules(draft, false) }
+
+fn Filter.meets_rules(edit self, draft: Draft, is_finished: Bool) -> Bool {
+  var is_current = @trends.map(trend => trend == :fixed)
+  for index, rule in @model.rules {
+    if not is_finished and @trends[rule.step] == :may_shrink { continue }
+    for step in @plans[index] {
+      if is_current[step] { continue }
+      @values[step] = evaluate(@model.steps[step], @values, draft)
+      is_current[step] = true
+    }
+
+    if not meets(@values[rule.step], rule.demand) { return false }
+  }
+
+  true
 }
 
 fn meets(value: Relation, demand: Demand) -> Bool {
@@ -81,11 +134,14 @@ fn reads_from(draft: Draft) -> Relation {
   pairs
 }
 
+// A write that's been put in order comes before every write to its location that hasn't yet.
 fn write_order(draft: Draft) -> Relation {
   var pairs = Relation.empty(draft.events.size)
-  for order in draft.write_orders {
-    for rank, store in order {
-      for earlier in order[..rank] { pairs.add(earlier, store) }
+  for later, event in draft.events {
+    :store(location, _) = event.access else continue
+    for earlier in draft.write_orders[location] {
+      if earlier == later { break }
+      pairs.add(earlier, later)
     }
   }
 

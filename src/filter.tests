@@ -28,7 +28,9 @@ fn sample_draft() -> Draft {
 // Writes each pair as two digits.
 fn pairs_in(expression: Str, draft: Draft) -> Text {
   model = model_parser.parse("fences mb, wmb  marks strong  empty {expression} as rule")
-  value = relations_for(model, draft)[model.rules[0].step]
+  var filter = Filter.new(model, draft)
+  _ = filter.meets_rules(draft, true)
+  value = filter.values[model.rules[0].step]
   var pairs = List<Text>()
   for from in 0..value.size {
     for to in 0..value.size {
@@ -53,6 +55,11 @@ test "the built-in sets and relations hold the right pairs" {
   expect pairs_in("fr", draft) == "52"
   expect pairs_in("rfi | coi | fri | po-loc", draft) == ""
   expect pairs_in("[W] ; (po | rfe)+", draft) == "05 23 24 25 34 35"
+}
+
+fn allows(model: Model, draft: Draft) -> Bool {
+  var filter = Filter.new(model, draft)
+  filter.meets_rules(draft, true)
 }
 
 test "a graph is allowed only if it meets every rule" {
@@ -98,4 +105,16 @@ test "a read controls only what's inside the branches that test it" {
     forbid r == 1
     `)
   expect pairs_in("ctrl", first_draft(litmus)) == "12 13 23"
+}
+
+test "a draft is dropped early only for a rule that more choices can't mend" {
+  var draft = sample_draft()
+  draft.unlink(5)
+  hopeless = model_parser.parse("empty rf as reads-nothing")
+  var strict = Filter.new(hopeless, draft)
+  expect not strict.could_allow(draft)
+
+  mendable = model_parser.parse(`empty [R] \ (rf^-1 ; rf) as reads-something`)
+  var patient = Filter.new(mendable, draft)
+  expect patient.could_allow(draft) and not allows(mendable, draft)
 }

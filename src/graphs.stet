@@ -53,8 +53,13 @@ pub fn Draft.link(edit self, load: Size, store: Size) {
 
 pub fn Draft.unlink(edit self, load: Size) { @sources[load] = none }
 
-pub fn Draft.is_unordered_store(self, at: Size, location: Size) -> Bool {
-  @events[at].stores_to(location) and not @write_orders[location].has(at)
+pub fn Draft.unordered_stores(self, location: Size) -> List<Size> {
+  var stores = List<Size>()
+  for at, event in @events {
+    if event.stores_to(location) and not @write_orders[location].has(at) { stores.push(at) }
+  }
+
+  stores
 }
 
 pub fn Draft.order_next(edit self, location: Size, store: Size) {

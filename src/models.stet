@@ -46,3 +46,23 @@ pub table Binary | symbol: Str {
 pub type Demand = acyclic | irreflexive | empty
 
 pub data Rule { name: Text, demand: Demand, step: Size }
+
+// The steps that have to be worked out, in this order, to test the rule.
+pub fn Model.steps_for(self, rule: Rule) -> List<Size> {
+  var is_needed = List.filled(rule.step + 1, false), needed = List<Size>()
+  is_needed[rule.step] = true
+  for step in reverse 0..is_needed.size {
+    if not is_needed[step] { continue }
+    needed.push(step)
+    match @steps[step] {
+      :builtin(_) | :barrier(_) => {}
+      :unary(_, operand) => is_needed[operand] = true
+      :binary(_, left, right) => {
+        is_needed[left] = true
+        is_needed[right] = true
+      }
+    }
+  }
+
+  needed.reversed()
+}

@@ -1,6 +1,7 @@
 // Goes through the candidate graphs of a test, by ordering each location's writes and then choosing
-// a source for each read, and keeps those that the model allows.
-import ./filter
+// a source for each read, and keeps those that the model allows. It drops a draft as soon as the
+// model is sure to reject it, which is what makes more than a handful of writes affordable.
+import ./filter { Filter }
 import ./graphs { Draft, Graph }
 import ./litmus { Test, Variable }
 import ./models { Model }
@@ -21,7 +22,6 @@ type Goal = first_offender | all_outcomes | all_outcomes_and_offenders
 
 type Search {
   litmus: read Test,
-  model: read Model,
   goal: Goal,
   observed: List<Variable>,
   findings: Findings = Findings {},
@@ -37,10 +37,11 @@ pub fn find_offender(litmus: Test, model: Model) -> Graph? {
 }
 
 fn run(litmus: Test, model: Model, goal: Goal) -> Findings {
-  var search = Search { litmus, model, goal, observed: litmus.observed() }
+  var search = Search { litmus, goal, observed: litmus.observed() }
   paths.each_path(litmus, events => {
     var draft = Draft.new(events, litmus.locations.size)
-    search.order_writes(edit draft, 0)
+    var filter = Filter.new(model, draft)
+    search.order_writes(edit draft, edit filter, 0)
   })
 
   search.findings
@@ -51,44 +52,47 @@ fn Search.is_done(self) -> Bool {
 }
 
 // Tries every way to finish the order of the writes to `location`, and to those after it.
-fn Search.order_writes(edit self, edit draft: Draft, location: Size) {
+fn Search.order_writes(edit self, edit draft: Draft, edit filter: Filter, location: Size) {
   if @is_done() { return }
-  if location == draft.write_orders.size { return @choose_sources(edit draft, 0) }
+  if location == draft.write_orders.size { return @choose_sources(edit draft, edit filter, 0) }
 
-  var is_complete = true
-  for store in 0..draft.events.size {
-    if not draft.is_unordered_store(store, location) { continue }
-    is_complete = false
+  unordered = draft.unordered_stores(location)
+  if unordered.is_empty() { return @order_writes(edit draft, edit filter, location + 1) }
+  if unordered.size > 1 and not filter.could_allow(draft) { return }
+  for store in unordered {
     draft.order_next(location, store)
-    @order_writes(edit draft, location)
+    @order_writes(edit draft, edit filter, location)
     draft.undo_order(location)
   }
-
-  if is_complete { @order_writes(edit draft, location + 1) }
 }
 
 // Tries every source for each read from event `at` on.
-fn Search.choose_sources(edit self, edit draft: Draft, at: Size) {
+fn Search.choose_sources(edit self, edit draft: Draft, edit filter: Filter, at: Size) {
   proved require at <= draft.events.size and draft.is_linked_before(at)
   claim draft.events == old draft.events and draft.is_linked_before(at)
 
   if @is_done() { return }
   if @goal == :first_offender and not draft.could_satisfy(@litmus.forbidden) { return }
-  if at == draft.events.size { return @record(draft.finish()) }
-  if not draft.events[at].is_load() { return @choose_sources(edit draft, at + 1) }
+  if at == draft.events.size {
+    graph = draft.finish()
+    if filter.allows(graph) { @record(graph) }
+    return
+  }
+
+  if not draft.events[at].is_load() { return @choose_sources(edit draft, edit filter, at + 1) }
+  if not filter.could_allow(draft) { return }
   for store in 0..draft.events.size {
     invariant draft.events == old draft.events and draft.is_linked_before(at)
 
     if not draft.events[at].can_read_from(draft.events[store]) { continue }
     draft.link(at, store)
-    @choose_sources(edit draft, at + 1)
+    @choose_sources(edit draft, edit filter, at + 1)
   }
 
   draft.unlink(at)
 }
 
 fn Search.record(edit self, take graph: Graph) {
-  if not filter.allows(@model, graph.choices) { return }
   outcome = @observed.map(variable => graph.choices.value_of(variable))
   is_forbidden = graph.satisfies(@litmus.forbidden)
   edit tally = @findings.outcomes.get_or_insert(outcome, Tally { graph_count: 0, is_forbidden })

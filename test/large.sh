@@ -1,0 +1,34 @@
+#!/bin/sh
+# Runs the built program, $PROGRAM, on tests that are far larger than the usual ones.
+set -eu
+
+cat > model <<'END'
+fences mb
+acyclic po-loc | rf | co | fr as coherence
+acyclic [M] ; po ; [mb] ; po ; [M] | rfe | co | fr as ordering
+END
+
+# Fourteen threads in a ring. Every outcome but one is allowed, and every fence is needed.
+forbidden="r0 == 0"
+{
+  for i in $(seq 0 13); do echo "shared x$i"; done
+  for i in $(seq 0 13); do
+    echo "thread t$i { write x$i 1  fence mb  r$i = read x$(((i + 1) % 14)) }"
+    forbidden="$forbidden and r$i == 0"
+  done
+  echo "forbid $forbidden"
+} > ring
+"$PROGRAM" ring model > out
+grep -qx 'Allowed outcomes: 16383' out
+test "$(grep -c '^ *[0-9]*  necessary ' out)" = 14
+
+# Forty writes to one location have 40! orders, so this ends only if drafts are dropped early. It
+# also has more events than fit in one word of a relation's row.
+{
+  echo "shared x thread t {"
+  for i in $(seq 1 40); do echo "write x $i  r$i = read x"; done
+  echo "fence mb } forbid r40 != 40"
+} > long
+"$PROGRAM" long model > out
+grep -qx 'Allowed outcomes: 1' out
+grep -q '1  unnecessary  fence mb' out
