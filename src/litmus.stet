@@ -62,21 +62,49 @@ pub fn Condition.holds(self, passes: fn(Variable, Comparison) -> Bool) -> Bool {
   }
 }
 
-pub fn Condition.mentions(self, wanted: Variable) -> Bool {
+pub fn Condition.comparisons(self) -> List<(Variable, Comparison)> {
   match self {
-    :compare(variable, _) => variable == wanted
-    :all_of(parts) | :any_of(parts) => parts.any(part => part.mentions(wanted))
+    :compare(variable, comparison) => [(variable, comparison)]
+    :all_of(parts) | :any_of(parts) => parts.flat_map(part => part.comparisons())
   }
 }
 
 // What an outcome is made of: every register, and the locations that the forbidden result names.
 pub fn Test.observed(self) -> List<Variable> {
+  named = @forbidden.comparisons().map(((variable, _)) => variable)
   var variables = List.filled_by(@registers.size, register => Variable.register(register))
   for location in 0..@locations.size {
-    if @forbidden.mentions(:location(location)) { variables.push(:location(location)) }
+    if named.has(:location(location)) { variables.push(:location(location)) }
   }
 
   variables
+}
+
+// Each value that the variable could have under some model, once.
+pub fn Test.possible_values(self, variable: Variable) -> List<Int> {
+  wanted = @location_of(variable)
+  var values: List<Int> = [@locations[wanted].initial]
+  for instruction in @instructions {
+    if instruction.action is :store(location, value) | :swap(_, location, value)
+        and location == wanted {
+      values.push_unique(value)
+    }
+  }
+
+  values
+}
+
+// For a register, this is the location that it's read from.
+fn Test.location_of(self, variable: Variable) -> Size {
+  if variable is :location(location) { return location }
+  for instruction in @instructions {
+    if instruction.action is :load(register, location) | :swap(register, location, _)
+        and variable == :register(register) {
+      return location
+    }
+  }
+
+  panic("every register has a read")
 }
 
 // The same test without the barrier of instruction `at`.

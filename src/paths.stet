@@ -25,7 +25,7 @@ fn follow(litmus: Test, take path: Path, start: Size, visit: fn([Event])) {
     if not path.reaches(instruction) { continue }
     if instruction.action is :load(register, location) | :swap(register, location, _)
         and is_tested(litmus, register) {
-      for value in possible_values(litmus, location) {
+      for value in litmus.possible_values(:location(location)) {
         var fork = copy path
         fork.assumed[register] = value
         fork.add(instruction, value)
@@ -65,16 +65,4 @@ fn accesses_of(action: Action) -> List<Access> {
 
 fn is_tested(litmus: Test, register: Size) -> Bool {
   litmus.instructions.any(instruction => instruction.is_guarded_by(register))
-}
-
-fn possible_values(litmus: Test, wanted: Size) -> List<Int> {
-  var values: List<Int> = [litmus.locations[wanted].initial]
-  for instruction in litmus.instructions {
-    if instruction.action is :store(location, value) | :swap(_, location, value)
-        and location == wanted {
-      values.push_unique(value)
-    }
-  }
-
-  values
 }

@@ -17,6 +17,7 @@ pub fn check(litmus: Test, model: Model, draws_all: Bool = false) -> Report {
     outcome_table(litmus, findings),
     "The forbidden result is {verdict}: {litmus.describe(litmus.forbidden)}\n",
   ]
+  sections.append(warnings(litmus))
   if is_excluded {
     sections.append(barrier_sections(litmus, model))
   } else {
@@ -24,6 +25,15 @@ pub fn check(litmus: Test, model: Model, draws_all: Bool = false) -> Report {
   }
 
   Report { text: sections.join("\n"), is_excluded }
+}
+
+// A mistyped value would exclude the result under any model, and make every barrier unnecessary.
+fn warnings(litmus: Test) -> List<Text> {
+  litmus.forbidden.comparisons().filter_map(((variable, comparison)) => {
+    if litmus.possible_values(variable).any(value => comparison.accepts(value)) { return none }
+    never_true = litmus.describe(:compare(variable, comparison))
+    "Warning: {never_true} is never true, since no write gives it such a value.\n"
+  })
 }
 
 fn offender_sections(litmus: Test, findings: Findings) -> List<Text> {

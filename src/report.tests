@@ -57,3 +57,10 @@ test "no barrier is called unnecessary while the forbidden result is allowed" {
   expect text.ends_with("The barriers aren't judged, since all of them together aren't enough.\n")
   expect not text.contains("necessary")
 }
+
+test "a comparison that no write could satisfy gets a warning" {
+  expect not report_for(message_passing, phone).contains("Warning")
+  expect report_for(message_passing.replace("ready == 1", "ready == 42"), phone)
+    .contains("Warning: ready == 42 is never true, since no write gives it such a value.\n")
+  expect report_for("shared x = 3 forbid x != 3", "").contains("Warning: x != 3 is never true")
+}
