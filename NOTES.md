@@ -16,3 +16,20 @@
 4. A graph that's shown as offending really gives the forbidden result, and my model really allows
    it.
 5. A misspelled name in my test or my model is an error, and never a quiet "all is well".
+
+## Other rules
+- Outcomes are sorted by value. They show every register, and the locations that `forbid` names.
+- A test has one `forbid`, at its end. Registers and locations all have different names, even in
+  different threads.
+- A name is ASCII letters, digits, `_` and `-`, and doesn't begin with a digit or `-`. A value is a
+  decimal number that fits in a signed 64 bits.
+- `if` and `after` may name only a register that the same thread is sure to have read by then.
+- A swap's mark and dependencies are on both its read and its write. It's atomic only if the model
+  says so.
+- Each initial value is first in `co`, is outside `po`, and counts as a thread of its own.
+- A model can't define a name twice, or use one before it's defined.
+- If several barriers are unnecessary, the report names a set that can go at once. It's found by
+  trying them from the last to the first, so it may not be the largest.
+- A model that allows no graph gets a warning, and so does a comparison in `forbid` that no write
+  could satisfy. Neither changes the exit code.
+- Parentheses, brackets or branches that are nested about 200 deep are refused.
