@@ -10,3 +10,6 @@ thread second {
 }
 
 forbid was0 == 0 and was1 == 0
+
+# The marks come out as unnecessary, because this result says nothing of the data that a lock
+# protects. A verdict is only ever about the test's own forbidden result.

@@ -283,6 +283,14 @@ test "outcomes, offending graphs and verdicts are those of the plain version" {
       if not answer.offenders.is_empty() { continue }
       if offenders.is_empty() { unnecessary_count += 1 } else { necessary_count += 1 }
     }
+
+    if not answer.offenders.is_empty() { continue }
+    var leanest = copy program
+    for index in necessity.removable_together(litmus, model, verdicts) {
+      leanest.operations[verdicts[index].at].is_barrier = false
+    }
+
+    expect (inputs, plain_answer(leanest, rules).offenders.size) == (inputs, 0)
   }
 
   // Both verdicts came up in programs whose forbidden result is excluded.
