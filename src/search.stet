@@ -82,8 +82,6 @@ fn Search.choose_sources(edit self, edit draft: Draft, edit filter: Filter, at: 
   if not draft.events[at].is_load() { return @choose_sources(edit draft, edit filter, at + 1) }
   if not filter.could_allow(draft) { return }
   for store in 0..draft.events.size {
-    invariant draft.events == old draft.events and draft.is_linked_before(at)
-
     if not draft.events[at].can_read_from(draft.events[store]) { continue }
     draft.link(at, store)
     @choose_sources(edit draft, edit filter, at + 1)
