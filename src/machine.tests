@@ -23,12 +23,11 @@ fn after_running(take machine: Machine, all: [Operation], at: Size, has_buffers:
   is_next = at == 0 or all[at - 1].thread != operation.thread or machine.is_done[at - 1]
   if machine.is_done[at] or not is_next { return none }
   machine.is_done[at] = true
-  if operation.only_if is some(check) and not check.passes(machine.registers[check.register]) {
-    return machine
-  }
+  if not operation.runs(machine.registers) { return machine }
 
   own = machine.buffered.map(store => all[store]).filter(store => store.thread == operation.thread)
-  if operation.kind is :swap | :fence and not own.is_empty() { return none }
+  waits_for_buffer = operation.kind == :swap or operation.barrier == "mb"
+  if waits_for_buffer and not own.is_empty() { return none }
   if operation.reads() {
     forwarded = own.last_where(store => store.location == operation.location)?.value
     machine.registers[at] = forwarded else machine.memory[operation.location]
@@ -57,7 +56,7 @@ fn machine_outcomes(program: Program, has_buffers: Bool) -> Set<List<Int?>> {
   start = Machine {
     is_done: List.filled(all.size, false),
     registers: List<Int?>.filled(all.size, none),
-    memory: [0, 0],
+    memory: program.initial,
     buffered: [],
   }
 
@@ -90,8 +89,14 @@ fn model_outcomes(program: Program, model_text: Str) -> Set<List<Int?>> {
 test "sc.model and tso.model allow just what their machines can do" {
   set_time_limit(120s)
   var rng = random.new(1), differing_count = 0
-  for _ in 0..1500 {
-    program = samples.random_program(edit rng, 6)
+  for round in 0..1800 {
+    drawn = if round < 1500 {
+      samples.random_program(edit rng, 6)
+    } else {
+      samples.random_ring(edit rng, 2)
+    }
+
+    program = drawn.naming_every_location()
     in_turn = machine_outcomes(program, false)
     buffered = machine_outcomes(program, true)
     expect (program.source(), model_outcomes(program, sc)) == (program.source(), in_turn)
@@ -100,5 +105,5 @@ test "sc.model and tso.model allow just what their machines can do" {
   }
 
   // Enough of the programs tell the two machines apart.
-  expect differing_count >= 5
+  expect differing_count >= 15
 }

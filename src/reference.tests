@@ -6,7 +6,7 @@ import ./graphs { Graph }
 import ./litmus_parser
 import ./model_parser
 import ./necessity
-import ./samples { Operation, Program }
+import ./samples { Operation, Program, pick }
 import ./search
 
 // `at` is the operation that it comes from, which an initial value doesn't have.
@@ -20,19 +20,18 @@ data PlainRule { demand: Text, expression: Expression }
 
 const relation_names: List<Text> = [
   "po", "po", "po-loc", "rf", "rf", "rfe", "co", "co", "fr", "fr", "fre", "loc", "int", "ext", "id",
-  "dep", "ctrl", "rmw", "[R]", "[W]", "[IW]", "[F]", "[mb]", "[acquire]",
+  "dep", "ctrl", "rmw", "[R]", "[W]", "[IW]", "[F]", "[mb]", "[acquire]", "[wmb]",
+  "[release]", "rfi", "coe", "coi", "fri", "[M]",
 ]
-
-fn pick(edit rng: Rng, choices: [Text]) -> Text { choices[rng.below(choices.size)] }
 
 fn random_expression(edit rng: Rng, depth: Size) -> Expression {
   if depth == 0 or rng.below(6) == 0 { return :named(pick(edit rng, relation_names)) }
   left = random_expression(edit rng, depth - 1)
   if rng.below(5) == 0 {
-    return :postfix(pick(edit rng, ["^-1", "+", "*", "?"]), left)
+    return :postfix(pick<Str>(edit rng, ["^-1", "+", "*", "?"]), left)
   }
 
-  operator = pick(edit rng, ["|", "|", "|", ";", ";", "&", "\\", "\\"])
+  operator = pick<Str>(edit rng, ["|", "|", "|", ";", ";", "&", "\\", "\\"])
   :infix(operator, left, random_expression(edit rng, depth - 1))
 }
 
@@ -41,22 +40,54 @@ fn chain(operator: Str, take parts: List<Expression>) -> Expression {
   if parts.is_empty() { last } else { :infix(operator, chain(operator, parts), last) }
 }
 
-// Wholly random rules seldom depend on a barrier, so half of the models begin with one that does.
-fn random_rules(edit rng: Rng) -> List<PlainRule> {
+const orderings: List<Text> = [
+  "po [mb] po",
+  "[mb] po",
+  "po [mb]",
+  "[W] po [wmb] po [W]",
+  "[acquire] po",
+  "po [release]",
+  "dep",
+  "ctrl",
+]
+
+// Wholly random rules seldom depend on a barrier, so this makes one that does. Sometimes it's
+// turned inside out, so that a barrier allows more.
+fn random_ordering(edit rng: Rng) -> PlainRule {
+  var parts = List<Expression>()
+  for at, ordering in orderings {
+    if rng.below(if at == 0 { 8 } else { 3 }) == 0 { continue }
+    parts.push(chain(";", ordering.words().map(name => Expression.named(name))))
+  }
+
+  parts.push(:named("rmw"))
+  var ordered = chain("|", parts)
+  if rng.below(8) == 0 { ordered = :infix("\\", :named("po"), ordered) }
+  expression = chain("|", [ordered, :named("rf"), :named("co"), :named("fr")])
+  PlainRule { demand: "acyclic", expression }
+}
+
+fn random_rule(edit rng: Rng) -> PlainRule {
+  demand = pick<Str>(edit rng, ["acyclic", "acyclic", "irreflexive", "empty"])
+  PlainRule { demand, expression: random_expression(edit rng, 3) }
+}
+
+// A program, and a model to check it under.
+data Trial { program: Program, rules: List<PlainRule> }
+
+fn random_trial(edit rng: Rng, is_ring: Bool) -> Trial {
   var rules = List<PlainRule>()
-  if rng.below(2) == 0 {
-    barrier = chain("|", [:named("[mb]"), :named("[acquire]")])
-    near = chain("|", [chain(";", [:named("po"), barrier]), chain(";", [barrier, :named("po")])])
-    expression = chain("|", [near, :named("rf"), :named("co"), :named("fr")])
-    rules.push(PlainRule { demand: "acyclic", expression })
+  if is_ring or rng.below(2) == 0 { rules.push(random_ordering(edit rng)) }
+  if rules.is_empty() or rng.below(if is_ring { 5 } else { 2 }) == 0 {
+    rules.push(random_rule(edit rng))
   }
 
-  for _ in 0..1 + rng.below(2) - rules.size {
-    demand = pick(edit rng, ["acyclic", "acyclic", "irreflexive", "empty"])
-    rules.push(PlainRule { demand, expression: random_expression(edit rng, 3) })
+  if rules.size == 1 and not is_ring and rng.below(3) == 0 { rules.push(random_rule(edit rng)) }
+  if is_ring {
+    return Trial { program: samples.random_ring(edit rng, pick(edit rng, [2, 2, 3])), rules }
   }
 
-  rules
+  Trial { program: samples.random_program(edit rng, pick(edit rng, [2, 3, 4, 4, 5, 5, 6])), rules }
 }
 
 fn Expression.source(self) -> Text {
@@ -68,7 +99,7 @@ fn Expression.source(self) -> Text {
 }
 
 fn model_source(rules: [PlainRule]) -> Text {
-  var text = "fences mb marks acquire\n"
+  var text = "fences mb, wmb marks acquire, release\n"
   for at, rule in rules {
     text += "{rule.demand} {rule.expression.source()} as rule{at}\n"
   }
@@ -76,16 +107,15 @@ fn model_source(rules: [PlainRule]) -> Text {
   text
 }
 
+const brackets = ascii_set("[]")
+
 fn Candidate.relates(self, name: Str, a: Size, b: Size) -> Bool {
   from = @nodes[a]
   to = @nodes[b]
-  later = to.at.map(at => @operations[at])
-  is_barrier = later?.is_barrier == true
   match name {
     "po" => from.thread == to.thread and a < b
     "po-loc" => @relates("po", a, b) and @relates("loc", a, b)
     "rf" => to.is_read and @picks[b] == a
-    "rfe" => @relates("rf", a, b) and from.thread != to.thread
     "co" => {
       from.written is not none
         and to.written is not none
@@ -93,20 +123,27 @@ fn Candidate.relates(self, name: Str, a: Size, b: Size) -> Bool {
         and @picks[a] < @picks[b]
     }
     "fr" => from.is_read and @relates("co", @picks[a], b)
-    "fre" => @relates("fr", a, b) and from.thread != to.thread
+    "rfe" | "coe" | "fre" => @relates(name[..2], a, b) and from.thread != to.thread
+    "rfi" | "coi" | "fri" => @relates(name[..2], a, b) and from.thread == to.thread
     "loc" => from.location is not none and from.location == to.location
     "int" => from.thread == to.thread
     "ext" => from.thread != to.thread
     "id" => a == b
-    "dep" => from.is_read and later?.after == from.at
-    "ctrl" => from.is_read and later?.only_if?.register == from.at
+    "dep" => from.is_read and to.at is some(at) and @operations[at].after.any(r => r == from.at)
+    "ctrl" => {
+      from.is_read
+        and to.at is some(at)
+        and @operations[at].branches.any(branch => branch.register == from.at)
+    }
     "rmw" => from.is_read and to.written is not none and from.at == to.at
     "[R]" => a == b and to.is_read
     "[W]" => a == b and to.written is not none
     "[IW]" => a == b and to.at is none
     "[F]" => a == b and to.location is none
-    "[mb]" => a == b and is_barrier and to.location is none
-    "[acquire]" => a == b and is_barrier and to.location is not none
+    "[M]" => a == b and to.location is not none
+    "[mb]" | "[wmb]" | "[acquire]" | "[release]" => {
+      a == b and to.at is some(at) and @operations[at].barrier == name.trim_chars(brackets)
+    }
     else => panic("no such relation")
   }
 }
@@ -163,14 +200,17 @@ fn Candidate.obeys(self, rule: PlainRule) -> Bool {
 }
 
 // Bit n of `running` says whether operation n runs.
-fn nodes_for(operations: [Operation], running: Int) -> List<Node> {
-  var nodes = List.filled_by(2, n => Node { at: none, thread: -1 - n, written: 0, location: n })
-  for at, operation in operations {
+fn nodes_for(program: Program, running: Int) -> List<Node> {
+  var nodes = List.filled_by(program.initial.size, n => {
+    Node { at: none, thread: -1 - n, written: program.initial[n], location: n }
+  })
+
+  for at, operation in program.operations {
     if ((running >> at) & 1) == 0 { continue }
     node = Node { at, thread: operation.thread, location: operation.location }
     if operation.reads() { nodes.push(Node { ..node, is_read: true }) }
     if operation.writes() { nodes.push(Node { ..node, written: operation.value }) }
-    if operation.kind == :fence and operation.is_barrier {
+    if operation.kind == :fence and operation.barrier is not none {
       nodes.push(Node { ..node, location: none })
     }
   }
@@ -197,20 +237,21 @@ fn all_picks(nodes: [Node]) -> List<List<Size>> {
   lists
 }
 
-// `offenders` has the picks of each offending graph.
-data Answer { counts: Map<List<Int?>, Int> = Map(), offenders: List<List<Size>> = [] }
+// What tells a program's graphs apart: each event's line, or 0 for an initial value, and its pick.
+type Fingerprint = List<(Int, Size)>
+
+data Answer { counts: Map<List<Int?>, Int> = Map(), offenders: List<Fingerprint> = [] }
 
 fn plain_answer(program: Program, rules: [PlainRule]) -> Answer {
   var answer = Answer {}
   operations = program.operations
+  unconditional = running_set(operations, List<Int?>.filled(operations.size, none))
   for running in 0..(1 << operations.size) {
-    if (running | running_set(operations, List<Int?>.filled(operations.size, none))) != running {
-      continue
-    }
-
-    nodes = nodes_for(operations, running)
+    if (running | unconditional) != running { continue }
+    nodes = nodes_for(program, running)
     for picks in all_picks(nodes) {
-      var registers = List<Int?>.filled(operations.size, none), memory = [0, 0], ranks = [0, 0]
+      var registers = List<Int?>.filled(operations.size, none)
+      var memory = copy program.initial, ranks = List.filled(program.initial.size, 0)
       for n, node in nodes {
         some(at) = node.at else continue
         if node.is_read { registers[at] = nodes[picks[n]].written }
@@ -224,7 +265,10 @@ fn plain_answer(program: Program, rules: [PlainRule]) -> Answer {
       candidate = Candidate { operations, nodes, picks }
       if not rules.all(rule => candidate.obeys(rule)) { continue }
       answer.counts.increment(program.outcome(registers, memory))
-      if program.forbids(registers, memory) { answer.offenders.push(picks) }
+      if not program.forbidden.is_true(registers, memory) { continue }
+      answer.offenders.push(
+        List.filled_by(nodes.size, n => (nodes[n].at.map(at => at + 2) else 0, picks[n]))
+      )
     }
   }
 
@@ -235,64 +279,93 @@ fn plain_answer(program: Program, rules: [PlainRule]) -> Answer {
 fn running_set(operations: [Operation], registers: [Int?]) -> Int {
   var running = 0
   for at, operation in operations {
-    is_skipped = operation.only_if is some(check) and not check.passes(registers[check.register])
-    if not is_skipped { running |= 1 << at }
+    if operation.runs(registers) { running |= 1 << at }
   }
 
   running
 }
 
-fn picks_in(graph: Graph) -> List<Size> {
+fn fingerprint_of(graph: Graph) -> Fingerprint {
   var picks = graph.choices.sources.map(source => source else 0)
   for order in graph.choices.write_orders {
     for rank, store in order { picks[store] = rank }
   }
 
-  picks
+  List.filled_by(picks.size, n => (graph.choices.events[n].instruction?.line else 0, picks[n]))
+}
+
+// Returns the barriers that were needed to exclude the forbidden result, and those that weren't.
+fn compare_with_plain(trial: Trial) -> (List<Text>, List<Text>) {
+  Trial { program, rules } = trial
+  inputs = "{program.source()}\n{model_source(rules)}"
+  model = model_parser.parse(model_source(rules))
+  litmus = litmus_parser.parse(program.source(), model.vocabulary)
+  findings = search.explore(litmus, model, keeps_all: true)
+  answer = Answer {
+    counts: Map.of(findings.outcomes.entry_list(), entry => (entry.key, entry.value.graph_count)),
+    offenders: findings.offenders.map(graph => fingerprint_of(graph)).sorted(),
+  }
+
+  expect (inputs, answer) == (inputs, plain_answer(program, rules))
+
+  var needed = List<Text>(), spare = List<Text>()
+  verdicts = necessity.judge_barriers(litmus, model)
+  expect verdicts.size == program.operations.count(operation => operation.barrier is not none)
+  for verdict in verdicts {
+    var weaker = copy program
+    barrier = weaker.operations[verdict.at].barrier.take() else panic("it has no barrier")
+    offenders = plain_answer(weaker, rules).offenders
+    is_right = match verdict.finding {
+      :necessary(graph) => offenders.has(fingerprint_of(graph))
+      :unnecessary => offenders.is_empty()
+    }
+
+    expect (inputs, verdict.at, is_right) == (inputs, verdict.at, true)
+    if offenders.is_empty() { spare.push(barrier) } else { needed.push(barrier) }
+  }
+
+  if not answer.offenders.is_empty() { return ([], []) }
+  var leanest = copy program
+  for index in necessity.removable_together(litmus, model, verdicts) {
+    leanest.operations[verdicts[index].at].barrier = none
+  }
+
+  expect (inputs, plain_answer(leanest, rules).offenders.size) == (inputs, 0)
+  (needed, spare)
 }
 
 test "outcomes, offending graphs and verdicts are those of the plain version" {
   set_time_limit(120s)
-  var rng = random.new(each(1..=4)), necessary_count = 0, unnecessary_count = 0
-  for _ in 0..500 {
-    program = samples.random_program(edit rng, 2 + rng.below(4))
-    rules = random_rules(edit rng)
-    inputs = "{program.source()}\n{model_source(rules)}"
-    model = model_parser.parse(model_source(rules))
-    litmus = litmus_parser.parse(program.source(), model.vocabulary)
-    findings = search.explore(litmus, model, keeps_all: true)
-    answer = Answer {
-      counts: Map.of(findings.outcomes.entry_list(), entry => (entry.key, entry.value.graph_count)),
-      offenders: findings.offenders.map(graph => picks_in(graph)).sorted(),
-    }
-
-    expect (inputs, answer) == (inputs, plain_answer(program, rules))
-
-    verdicts = necessity.judge_barriers(litmus, model)
-    expect verdicts.size == program.operations.count(operation => operation.is_barrier)
-    for verdict in verdicts {
-      var weaker = copy program
-      weaker.operations[verdict.at].is_barrier = false
-      offenders = plain_answer(weaker, rules).offenders
-      is_right = match verdict.finding {
-        :necessary(graph) => offenders.has(picks_in(graph))
-        :unnecessary => offenders.is_empty()
-      }
-
-      expect (inputs, verdict.at, is_right) == (inputs, verdict.at, true)
-      if not answer.offenders.is_empty() { continue }
-      if offenders.is_empty() { unnecessary_count += 1 } else { necessary_count += 1 }
-    }
-
-    if not answer.offenders.is_empty() { continue }
-    var leanest = copy program
-    for index in necessity.removable_together(litmus, model, verdicts) {
-      leanest.operations[verdicts[index].at].is_barrier = false
-    }
-
-    expect (inputs, plain_answer(leanest, rules).offenders.size) == (inputs, 0)
+  var rng = random.new(each(1..=4)), needed = List<Text>(), spare = List<Text>()
+  for round in 0..650 {
+    (more_needed, more_spare) = compare_with_plain(random_trial(edit rng, is_ring: round >= 500))
+    needed.append(more_needed)
+    spare.append(more_spare)
   }
 
-  // Both verdicts came up in programs whose forbidden result is excluded.
-  expect necessary_count > 0 and unnecessary_count > 0
+  // Each kind of barrier got both verdicts, in programs whose forbidden result is excluded.
+  expect needed.size >= 50
+  for barrier in ["mb", "wmb", "acquire", "release"] {
+    expect needed.has(barrier) and spare.has(barrier)
+  }
+}
+
+// The comparison is only as good as the programs that it's given.
+test "the random programs use every part of the language" {
+  var rng = random.new(1), programs = List<Program>()
+  for _ in 0..500 {
+    programs.push(random_trial(edit rng, is_ring: false).program)
+  }
+
+  operations = programs.flat_map(program => program.operations)
+  expect operations.count(operation => operation.after.size > 1) >= 10
+  expect operations.count(operation => {
+    operation.branches.any(inner => inner.register != operation.branches[0].register)
+  }) >= 10
+
+  expect programs.count(program => program.initial.any(value => value != 0)) >= 100
+  for shape in ["\n} else \{", "\{ } else \{", ") and ", " and (", " or ", " != "] {
+    expect (shape, programs.count(program => program.source().contains(shape)) >= 10)
+      == (shape, true)
+  }
 }
