@@ -15,8 +15,8 @@ data Node { at: Size?, thread: Int, is_read: Bool = false, written: Int? = none,
 // `picks` has the source of each read, and the rank of each write among those to its location.
 data Candidate { operations: List<Operation>, nodes: List<Node>, picks: List<Size> }
 
-type Expression = named(Text) | postfix(Text, Expression) | infix(Text, Expression, Expression)
-data PlainRule { demand: Text, expression: Expression }
+pub type Expression = named(Text) | postfix(Text, Expression) | infix(Text, Expression, Expression)
+pub data PlainRule { demand: Text, expression: Expression }
 
 const relation_names: List<Text> = [
   "po", "po", "po-loc", "rf", "rf", "rfe", "co", "co", "fr", "fr", "fre", "loc", "int", "ext", "id",
@@ -73,9 +73,9 @@ fn random_rule(edit rng: Rng) -> PlainRule {
 }
 
 // A program, and a model to check it under.
-data Trial { program: Program, rules: List<PlainRule> }
+pub data Trial { program: Program, rules: List<PlainRule> }
 
-fn random_trial(edit rng: Rng, is_ring: Bool) -> Trial {
+pub fn random_trial(edit rng: Rng, is_ring: Bool) -> Trial {
   var rules = List<PlainRule>()
   if is_ring or rng.below(2) == 0 { rules.push(random_ordering(edit rng)) }
   if rules.is_empty() or rng.below(if is_ring { 5 } else { 2 }) == 0 {
@@ -98,7 +98,7 @@ fn Expression.source(self) -> Text {
   }
 }
 
-fn model_source(rules: [PlainRule]) -> Text {
+pub fn model_source(rules: [PlainRule]) -> Text {
   var text = "fences mb, wmb marks acquire, release\n"
   for at, rule in rules {
     text += "{rule.demand} {rule.expression.source()} as rule{at}\n"
@@ -238,11 +238,15 @@ fn all_picks(nodes: [Node]) -> List<List<Size>> {
 }
 
 // What tells a program's graphs apart: each event's line, or 0 for an initial value, and its pick.
-type Fingerprint = List<(Int, Size)>
+pub type Fingerprint = List<(Int, Size)>
 
-data Answer { counts: Map<List<Int?>, Int> = Map(), offenders: List<Fingerprint> = [] }
+pub data Answer {
+  counts: Map<List<Int?>, Int> = Map(),
+  forbidden: Set<List<Int?>> = Set(),
+  offenders: List<Fingerprint> = [],
+}
 
-fn plain_answer(program: Program, rules: [PlainRule]) -> Answer {
+pub fn plain_answer(program: Program, rules: [PlainRule]) -> Answer {
   var answer = Answer {}
   operations = program.operations
   unconditional = running_set(operations, List<Int?>.filled(operations.size, none))
@@ -266,6 +270,7 @@ fn plain_answer(program: Program, rules: [PlainRule]) -> Answer {
       if not rules.all(rule => candidate.obeys(rule)) { continue }
       answer.counts.increment(program.outcome(registers, memory))
       if not program.forbidden.is_true(registers, memory) { continue }
+      answer.forbidden.add(program.outcome(registers, memory))
       answer.offenders.push(
         List.filled_by(nodes.size, n => (nodes[n].at.map(at => at + 2) else 0, picks[n]))
       )
@@ -303,6 +308,11 @@ fn compare_with_plain(trial: Trial) -> (List<Text>, List<Text>) {
   findings = search.explore(litmus, model, keeps_all: true)
   answer = Answer {
     counts: Map.of(findings.outcomes.entry_list(), entry => (entry.key, entry.value.graph_count)),
+    forbidden: Set.of(findings.outcomes.filter_map((outcome, tally) => if tally.is_forbidden {
+      outcome
+    } else {
+      none
+    })),
     offenders: findings.offenders.map(graph => fingerprint_of(graph)).sorted(),
   }
 

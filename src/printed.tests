@@ -1,0 +1,265 @@
+// Reads the printed report back, as its user would, and compares every line and every picture with
+// what the plain version finds.
+import random
+import ./drawing
+import ./litmus_parser
+import ./model_parser
+import ./reference { Answer, Fingerprint, Trial, plain_answer }
+import ./report
+import ./samples { Program, location_names }
+
+// `rows` has the headings and the events. An arrow is its kind, and the events that it joins.
+data Picture { rows: List<Text>, arrows: List<(Text, Size, Size)> }
+
+// `lines` has all that isn't a picture, a warning about a value or the key to the arrows.
+data Printed { lines: List<Text> = [], pictures: List<Picture> = [] }
+
+fn squeezed(line: Str) -> Text { line.words().list().join(" ") }
+
+// Follows one column from its ● to its point. There mustn't be a gap, or anything else in it.
+fn read_arrow(kind: Str, rows: [Str], column: Size) -> (Text, Size, Size) {
+  symbols = rows.map(row => row.char_list().get(column) else ' ')
+  drawn = symbols.map(symbol => if symbol == '·' { " " } else { "{symbol}" }).join("").trim()
+  shaft = "│".repeat(drawn.char_count() - 2)
+  expect drawn == "●{shaft}▼" or drawn == "▲{shaft}●"
+  from = symbols.find('●') else panic("it has no start")
+  to = symbols.find_where(symbol => symbol is '▼' | '▲') else panic("it has no point")
+  (kind, event_in(rows[from]), event_in(rows[to]))
+}
+
+fn event_in(row: Str) -> Size {
+  number = row.words().first()?.strip_prefix("e")?.to_int() else panic("not an event: {row}")
+  number - 1
+}
+
+const strokes: List<Char> = ['·', '│', '●', '▼', '▲']
+
+fn read_picture(header: Str, rows: [Str]) -> Picture {
+  var arrows = List<(Text, Size, Size)>()
+  for column in 1..header.size {
+    if header[column - 1] == ' ' and header[column] != ' ' {
+      arrows.push(read_arrow(header[column..column + 2], rows, column))
+    }
+  }
+
+  labels = rows.map(row => row.char_list().filter(c => not strokes.has(c)).map(c => "{c}").join(""))
+  Picture { rows: labels.map(label => squeezed(label)), arrows: arrows.sorted() }
+}
+
+fn read_report(text: Str) -> Printed {
+  without_key = text.replace(drawing.legend, "")
+  lines = without_key.lines()
+  var printed = Printed {}, at = 0
+  while lines.get(at) is some(line) {
+    at += 1
+    if line.is_empty() or line.ends_with("no write gives it such a value.") { continue }
+    printed.lines.push(squeezed(line))
+    if not line.starts_with("Offending graph") and not line.starts_with("Without") { continue }
+    rows = lines[at + 1..]
+    count = rows.find("") else rows.size
+    printed.pictures.push(read_picture(lines[at], rows[..count]))
+    at += 1 + count
+  }
+
+  printed
+}
+
+data Write { location: Size, value: Int, rank: Size }
+
+// What each of a graph's events writes, if anything. A swap's read has the same line as its write.
+fn writes_in(program: Program, graph: Fingerprint) -> List<Write?> {
+  List<Write?>.filled_by(graph.size, n => {
+    (line, rank) = graph[n]
+    if line == 0 {
+      return Write { location: n, value: program.initial[n], rank }
+    }
+
+    operation = program.operations[line - 2]
+    if operation.kind != :store and graph[n - 1].0 != line { return none }
+    Write { location: operation.location, value: operation.value, rank }
+  })
+}
+
+fn next_write(writes: [Write?], n: Size) -> Size? {
+  earlier = try writes[n]
+  writes.find_where(
+    later => later?.location == earlier.location and later?.rank == earlier.rank + 1
+  )
+}
+
+// How one of the plain version's graphs should look.
+fn picture_of(program: Program, graph: Fingerprint) -> Picture {
+  writes = writes_in(program, graph)
+  var rows: List<Text> = ["initially"], arrows = List<(Text, Size, Size)>(), thread: Size? = none
+  for n, (line, source) in graph {
+    if next_write(writes, n) is some(next) { arrows.push(("co", n, next)) }
+    if line == 0 {
+      rows.push("e{n + 1} {location_names[n]} = {program.initial[n]}")
+      continue
+    }
+
+    operation = program.operations[line - 2]
+    if operation.thread != thread { rows.push("thread t{operation.thread}") }
+    thread = operation.thread
+    if graph[n - 1].0 == line {
+      rows.push("e{n + 1} and the swap's write")
+      continue
+    }
+
+    guards =
+      operation.branches.map(branch => "if r{branch.register} {branch.taken_if().source()}: ")
+    var row = "e{n + 1} {guards.join("")}{operation.source(line - 2)}"
+    if operation.reads() {
+      seen = writes[source] else panic("a read sees a write")
+      row += ", sees {seen.value}"
+      arrows.push(("rf", source, n))
+      if next_write(writes, source) is some(next) { arrows.push(("fr", n, next)) }
+    }
+
+    rows.push(row)
+  }
+
+  Picture { rows, arrows: arrows.sorted() }
+}
+
+fn outcome_lines(program: Program, answer: Answer) -> List<Text> {
+  if answer.counts.is_empty() {
+    return ["Warning: the model allows no graph at all, so it excludes every result."]
+  }
+
+  var names = List<Text>()
+  for at, operation in program.operations {
+    if operation.reads() { names.push("r{at}") }
+  }
+
+  for location, name in location_names {
+    if program.forbidden.names(location) { names.push(name) }
+  }
+
+  var lines: List<Text> = ["Allowed outcomes: {answer.counts.size}", "{names.join(" ")} (graphs)"]
+  for outcome in answer.counts.keys().sorted_by(outcome => outcome.map(value => value else -9)) {
+    values = outcome.map(value => if value is some(number) { "{number}" } else { "-" })
+    flag = if answer.forbidden.has(outcome) { " <- forbidden" } else { "" }
+    lines.push("{values.join(" ")} {answer.counts[outcome]}{flag}")
+  }
+
+  lines
+}
+
+// What should be printed. Each picture may be any one of its `choices`.
+data Wanted { lines: List<Text>, choices: List<List<Picture>> = [] }
+
+fn Wanted.add_offenders(edit self, program: Program, answer: Answer, draws_all: Bool) {
+  total = answer.offenders.size
+  pictures = answer.offenders.map(graph => picture_of(program, graph))
+  hint = if total > 1 and not draws_all { " (--all draws the others)" } else { "" }
+  for number in 1..=if draws_all { total } else { 1 } {
+    @lines.push("Offending graph {number} of {total}{hint}:")
+    @choices.push(pictures)
+  }
+
+  if program.operations.any(operation => operation.barrier is not none) {
+    @lines.push("The barriers aren't judged, since all of them together aren't enough.")
+  }
+}
+
+// The graphs that offend once the barriers of these operations are gone.
+fn offenders_without(trial: Trial, removed: [Size]) -> List<Picture> {
+  var weaker = copy trial.program
+  for at in removed { weaker.operations[at].barrier = none }
+  plain_answer(weaker, trial.rules).offenders.map(graph => picture_of(weaker, graph))
+}
+
+fn Wanted.add_verdicts(edit self, trial: Trial) {
+  operations = trial.program.operations
+  barriers =
+    List<Size>.filled_by(operations.size, at => at).filter(at => operations[at].barrier is not none)
+  if barriers.is_empty() { return @lines.push("The test has no barriers.") }
+
+  @lines.push("Barriers, each removed alone:")
+  var spare = List<Size>(), titles = List<Text>()
+  for index, at in barriers {
+    pictures = offenders_without(trial, [at])
+    verdict = if pictures.is_empty() { "unnecessary" } else { "necessary" }
+    place = "line {at + 2}, in thread t{operations[at].thread}"
+    @lines.push("{index + 1} {verdict} {operations[at].source(at)} {place}")
+    if pictures.is_empty() {
+      spare.push(index)
+    } else {
+      titles.push("Without barrier {index + 1}, the model allows this graph:")
+      @choices.push(pictures)
+    }
+  }
+
+  if spare.size > 1 { @add_advice(trial, barriers, spare) }
+  @lines.append(titles)
+}
+
+// `spare` has positions in `barriers`.
+fn Wanted.add_advice(edit self, trial: Trial, barriers: [Size], spare: [Size]) {
+  var going = List<Size>()
+  for index in reverse spare {
+    more = [index] + going
+    if offenders_without(trial, more.map(each => barriers[each])).is_empty() { going = more }
+  }
+
+  if going == spare {
+    return @lines.push("The unnecessary barriers can all go at once.")
+  }
+
+  noun = if going.size == 1 { "barrier" } else { "barriers" }
+  numbers = going.map(index => "{index + 1}").join(", ")
+  @lines.push("Careful: an unnecessary barrier may be needed once another is gone.")
+  @lines.push("The result is still excluded if you remove {noun} {numbers} and keep the rest.")
+}
+
+fn compare_report(trial: Trial, draws_all: Bool) -> Printed {
+  Trial { program, rules } = trial
+  model = model_parser.parse(reference.model_source(rules))
+  checked = report.check(litmus_parser.parse(program.source(), model.vocabulary), model, draws_all)
+  shown = "{program.source()}\n{reference.model_source(rules)}\n{checked.text}"
+  answer = plain_answer(program, rules)
+  is_excluded = answer.offenders.is_empty()
+  expect (shown, checked.is_excluded) == (shown, is_excluded)
+
+  var wanted = Wanted { lines: outcome_lines(program, answer) }
+  verdict = if is_excluded { "EXCLUDED" } else { "ALLOWED" }
+  wanted.lines.push("The forbidden result is {verdict}: {program.forbidden.source()}")
+  if is_excluded {
+    wanted.add_verdicts(trial)
+  } else {
+    wanted.add_offenders(program, answer, draws_all)
+  }
+
+  printed = read_report(checked.text)
+  expect (shown, printed.lines) == (shown, wanted.lines)
+  for at, picture in printed.pictures {
+    expect (shown, at, wanted.choices[at].has(picture)) == (shown, at, true)
+  }
+
+  if draws_all and not is_excluded { expect Set.of(printed.pictures) == Set.of(wanted.choices[0]) }
+  printed
+}
+
+test "each printed outcome, verdict and picture is one that the plain version gives" {
+  set_time_limit(120s)
+  var rng = random.new(each(5..=8)), lines = List<Text>(), pictures = List<Picture>()
+  for round in 0..200 {
+    trial = reference.random_trial(edit rng, is_ring: round % 2 == 0)
+    printed = compare_report(trial, draws_all: round % 3 == 0)
+    lines.append(printed.lines)
+    pictures.append(printed.pictures)
+  }
+
+  // Each part of a report came up.
+  for start in [
+    "Offending graph 2 ", "Without barrier 1", "Without barrier 3", "Careful", "The unn",
+  ] {
+    expect (start, lines.any(line => line.starts_with(start))) == (start, true)
+  }
+
+  for part in ["the swap's write", ": if r", " after r", "fence wmb", "sees -1"] {
+    is_drawn = pictures.any(picture => picture.rows.any(row => row.contains(part)))
+    expect (part, is_drawn) == (part, true)
+  }
+}
