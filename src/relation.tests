@@ -11,16 +11,16 @@ table Event | number: Size {
 
 const event_count = 130
 
-type Pairs = Set<(Event, Event)>
+type PairSet = Set<(Event, Event)>
 
-fn relation_of(pairs: Pairs) -> Relation {
+fn relation_of(pairs: PairSet) -> Relation {
   var relation = Relation.empty(event_count)
   for (from, to) in pairs { relation.add(from.number, to.number) }
   relation
 }
 
-fn pairs_where(is_related: fn(Event, Event) -> Bool) -> Pairs {
-  var pairs = Pairs()
+fn pairs_where(is_related: fn(Event, Event) -> Bool) -> PairSet {
+  var pairs = PairSet()
   for from in Event.all {
     for to in Event.all {
       if is_related(from, to) { pairs.add((from, to)) }
@@ -30,17 +30,17 @@ fn pairs_where(is_related: fn(Event, Event) -> Bool) -> Pairs {
   pairs
 }
 
-fn joined(a: Pairs, b: Pairs) -> Pairs {
+fn joined(a: PairSet, b: PairSet) -> PairSet {
   pairs_where((from, to) => Event.all.any(middle => a.has((from, middle)) and b.has((middle, to))))
 }
 
-fn closed(pairs: Pairs) -> Pairs {
+fn closed(pairs: PairSet) -> PairSet {
   var reached = copy pairs
   for _ in Event.all { reached = reached.union(joined(reached, pairs)) }
   reached
 }
 
-test "operations on two relations match their definitions" (a: Pairs, b: Pairs) {
+test "operations on two relations match their definitions" (a: PairSet, b: PairSet) {
   left = relation_of(a)
   right = relation_of(b)
   expect left.union(right) == relation_of(a.union(b))
@@ -49,7 +49,7 @@ test "operations on two relations match their definitions" (a: Pairs, b: Pairs) 
   expect left.then(right) == relation_of(joined(a, b))
 }
 
-test "operations on one relation match their definitions" (pairs: Pairs) {
+test "operations on one relation match their definitions" (pairs: PairSet) {
   relation = relation_of(pairs)
   expect relation.inverse() == relation_of(pairs_where((from, to) => pairs.has((to, from))))
   expect relation.closure() == relation_of(closed(pairs))
