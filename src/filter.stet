@@ -1,37 +1,65 @@
 // Works out a model's relations for a graph, and decides whether the model allows it.
 import ./events { Event }
 import ./graphs { Draft, Graph }
-import ./models { Builtin, Demand, Model }
+import ./meaning { is_allowed, obeys, step_pairs }
+import ./models { Builtin, Demand, Model, Step }
+import ./pairs { Pairs, same_pairs }
 import ./relation { Relation }
+
+part proofs/filter
 
 // How a relation changes as the search adds choices to a draft.
 type Trend = fixed | grows | may_shrink
 
 // A model that's been prepared for the graphs of one path.
 pub type Filter {
-  model: read Model,
+  pub readonly model: read Model,
+  pub readonly first_draft: ProofOnly<Draft>,
   trends: List<Trend>,
   // For each rule, the steps that it needs, in order.
   plans: List<List<Size>>,
   // The last value of each step. A fixed step's is good for every graph.
   values: List<Relation>,
 }
+  claim @trends.size == @model.steps.size, are_trends(@trends, @model.steps)
+  claim are_plans(@plans, @model)
+  claim @values.size == @trends.size
+  claim every step, trend in @trends {
+    if trend == :fixed {
+      @values[step].pairs() == step_pairs(@model.steps, step, @first_draft)
+    }
+  }
+
+pub spec fn Filter.is_for(self, model: Model, all: [Event]) -> Bool {
+  @model == model and @first_draft.events == all
+}
 
 pub fn Filter.new(model: Model, draft: Draft) -> Filter {
   from model
+  claim result.is_for(model, draft.events)
 
   var trends = List<Trend>(), values = List<Relation>()
-  for step in model.steps {
+  for at, step in model.steps {
+    invariant trends.size == at and values.size == at and are_trends(trends, model.steps)
+    invariant every done in 0..at {
+      if trends[done] == :fixed { values[done].pairs() == step_pairs(model.steps, done, draft) }
+    }
+
     trend = trend_of(step, trends)
+    proof one_more_trend(trends, model.steps, trend)
+    proof step_is_applied(model.steps, at, draft)
     trends.push(trend)
     values.push(if trend == :fixed { evaluate(step, values, draft) } else { Relation.empty(0) })
   }
 
-  Filter { model, trends, plans: model.rules.map(rule => model.steps_for(rule)), values }
+  plans = model.rules.map(rule => model.steps_for(rule))
+  Filter { model, first_draft: proof_only(draft), trends, plans, values }
 }
 
 // Only what's taken away by `\` can make a relation lose a pair.
-fn trend_of(step: models.Step, trends: [Trend]) -> Trend {
+fn trend_of(step: Step, trends: [Trend]) -> Trend {
+  claim step.uses_only_before(trends.size) and is_trend(result, step, trends)
+
   match step {
     :builtin(builtin) => if builtin is :reads_from | :write_order { :grows } else { :fixed }
     :barrier(_) => :fixed
@@ -47,29 +75,89 @@ table combined_trend(operator: models.Binary, left: Trend, right: Trend) -> Tren
   _           | _                | _                => :may_shrink
 }
 
-pub fn Filter.allows(edit self, graph: Graph) -> Bool { @meets_rules(graph.choices, true) }
+pub fn Filter.allows(edit self, graph: Graph) -> Bool {
+  proved require graph.choices.events == @first_draft.events
+  claim @model == old @model and @first_draft == old @first_draft
+  claim result == is_allowed(@model, graph.choices)
+
+  @meets_rules(graph.choices, true)
+}
 
 // This is false only if the model rejects every graph that the draft could become. More pairs can't
 // mend a broken rule, so that's known as soon as a relation that never shrinks breaks one.
-pub fn Filter.could_allow(edit self, draft: Draft) -> Bool { @meets_rules(draft, false) }
+pub fn Filter.could_allow(edit self, draft: Draft) -> Bool {
+  proved require draft.events == @first_draft.events
+  claim @model == old @model and @first_draft == old @first_draft
+  claim result or is_hopeless(@model, draft)
+
+  @meets_rules(draft, false)
+}
+
+pub spec fn is_hopeless(model: Model, draft: Draft) -> Bool {
+  every later: Draft {
+    if draft.can_become(later) { not is_allowed(model, later) }
+  }
+}
 
 fn Filter.meets_rules(edit self, draft: Draft, is_finished: Bool) -> Bool {
+  proved require draft.events == @first_draft.events
+  claim @model == old @model and @first_draft == old @first_draft
+  claim if is_finished {
+    result == is_allowed(@model, draft)
+  } else {
+    result or is_hopeless(@model, draft)
+  }
+
   var is_current = @trends.map(trend => trend == :fixed)
+  proof fixed_values_are_current(self, is_current, draft)
   for index, rule in @model.rules {
-    if not is_finished and @trends[rule.step] == :may_shrink { continue }
-    for step in @plans[index] {
-      if is_current[step] { continue }
-      @values[step] = evaluate(@model.steps[step], @values, draft)
-      is_current[step] = true
+    invariant @is_up_to_date(is_current, draft)
+    invariant @model == old @model and @first_draft == old @first_draft
+    invariant if is_finished {
+      every done in 0..index { obeys(@model, @model.rules[done], draft) }
     }
 
-    if not meets(@values[rule.step], rule.demand) { return false }
+    if not is_finished and @trends[rule.step] == :may_shrink { continue }
+    @work_out(index, edit is_current, draft)
+    if not meets(@values[rule.step], rule.demand) {
+      proof if not is_finished { broken_rule_stays_broken(@model, @trends, index, draft) }
+      prove not obeys(@model, @model.rules[index], draft)
+      return false
+    }
   }
 
   true
 }
 
+// Works out the steps that a rule needs, apart from those that are current for this draft already.
+fn Filter.work_out(edit self, rule_index: Size, edit is_current: List<Bool>, draft: Draft) {
+  proved require rule_index < @model.rules.size and @is_up_to_date(is_current, draft)
+  claim @model == old @model and @first_draft == old @first_draft and @trends == old @trends
+  claim @is_up_to_date(is_current, draft)
+  claim is_current.get(@model.rules[rule_index].step) == true
+
+  for position, step in @plans[rule_index] {
+    invariant @is_up_to_date(is_current, draft)
+    invariant every at, trend in @trends {
+      if trend == :fixed { @values[at] == (old @values)[at] }
+    }
+
+    invariant every done in 0..position { is_current[@plans[rule_index][done]] }
+
+    if is_current[step] { continue }
+    prove every operand in 0..step {
+      if @model.steps[step].uses(operand) { is_current[operand] }
+    }
+
+    proof step_is_applied(@model.steps, step, draft)
+    @values[step] = evaluate(@model.steps[step], @values, draft)
+    is_current[step] = true
+  }
+}
+
 fn meets(value: Relation, demand: Demand) -> Bool {
+  claim result == meaning.is_met(demand, value.pairs())
+
   match demand {
     :acyclic => value.is_acyclic()
     :irreflexive => value.is_irreflexive()
@@ -77,10 +165,13 @@ fn meets(value: Relation, demand: Demand) -> Bool {
   }
 }
 
-fn evaluate(step: models.Step, values: [Relation], draft: Draft) -> Relation {
+fn evaluate(step: Step, values: [Relation], draft: Draft) -> Relation {
+  proved require step.uses_only_before(values.size)
+  claim result.pairs() == applied(step, values, draft)
+
   match step {
     :builtin(builtin) => builtin_relation(builtin, draft)
-    :barrier(name) => set_where(draft.events, event => event.has_barrier(name))
+    :barrier(name) => barrier_set(name, draft.events)
     :unary(:inverse, operand) => values[operand].inverse()
     :unary(:one_or_more, operand) => values[operand].closure()
     :unary(:any_number, operand) => values[operand].closure().optional()
@@ -92,7 +183,20 @@ fn evaluate(step: models.Step, values: [Relation], draft: Draft) -> Relation {
   }
 }
 
+fn barrier_set(name: Text, all: [Event]) -> Relation {
+  claim result.pairs() == meaning.barrier_pairs(name, all) by {
+    same_pairs(result.pairs(), meaning.barrier_pairs(name, all))
+  }
+
+  set_where(all, event => event.has_barrier(name))
+}
+
 fn builtin_relation(builtin: Builtin, draft: Draft) -> Relation {
+  claim holds_builtin(result, builtin, draft)
+  claim result.pairs() == meaning.builtin_pairs(builtin, draft) by {
+    same_pairs(result.pairs(), meaning.builtin_pairs(builtin, draft))
+  }
+
   all = draft.events
   match builtin {
     :reads => set_where(all, event => event.is_load())
@@ -126,8 +230,17 @@ fn share_thread(all: [Event], a: Size, b: Size) -> Bool {
 }
 
 fn reads_from(draft: Draft) -> Relation {
+  claim holds_builtin(result, :reads_from, draft)
+
   var pairs = Relation.empty(draft.events.size)
   for load, source in draft.sources {
+    invariant pairs.size == draft.events.size
+    invariant every a in 0..pairs.size {
+      every b in 0..pairs.size {
+        pairs.holds(a, b) == (b < load and meaning.relates(:reads_from, draft, a, b))
+      }
+    }
+
     if source is some(store) { pairs.add(store, load) }
   }
 
@@ -136,14 +249,39 @@ fn reads_from(draft: Draft) -> Relation {
 
 // A write that's been put in order comes before every write to its location that hasn't yet.
 fn write_order(draft: Draft) -> Relation {
+  claim holds_builtin(result, :write_order, draft)
+
   var pairs = Relation.empty(draft.events.size)
   for later, event in draft.events {
-    :store(location, _) = event.access else continue
-    for earlier in draft.write_orders[location] {
-      if earlier == later { break }
-      pairs.add(earlier, later)
+    invariant pairs.size == draft.events.size
+    invariant every a in 0..pairs.size {
+      every b in 0..pairs.size {
+        pairs.holds(a, b) == (b < later and meaning.relates(:write_order, draft, a, b))
+      }
     }
+
+    :store(location, _) = event.access else continue
+    add_earlier_writes(edit pairs, draft.write_orders[location], later)
   }
 
   pairs
+}
+
+fn add_earlier_writes(edit pairs: Relation, order: [Size], later: Size) {
+  claim pairs.size == old pairs.size
+  claim every a: Int, b: Int {
+    pairs.holds(a, b)
+      == ((old pairs).holds(a, b) or b == later and meaning.comes_before(order, a, later))
+  }
+
+  for rank, earlier in order {
+    invariant pairs.size == old pairs.size and every done in 0..rank { order[done] != later }
+    invariant every a: Int, b: Int {
+      pairs.holds(a, b)
+        == ((old pairs).holds(a, b) or b == later and any done in 0..rank { order[done] == a })
+    }
+
+    if earlier == later { break }
+    pairs.add(earlier, later)
+  }
 }

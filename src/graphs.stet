@@ -39,6 +39,16 @@ pub spec fn Draft.is_linked_before(self, end: Int) -> Bool {
   }
 }
 
+// Whether `later` has the same events, and all the choices that this draft has made.
+pub spec fn Draft.can_become(self, later: Draft) -> Bool {
+  later.events == @events
+    and later.write_orders.size == @write_orders.size
+    and (every location, order in @write_orders {
+      order.is_prefix_of(later.write_orders[location])
+    })
+    and every load, source in @sources { source is none or later.sources[load] == source }
+}
+
 pub fn Draft.new(take events: List<Event>, location_count: Size) -> Draft {
   sources = List<Size?>.filled(events.size, none)
   write_orders = List<List<Size>>.filled_by(location_count, location => [location])

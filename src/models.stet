@@ -47,11 +47,59 @@ pub type Demand = acyclic | irreflexive | empty
 
 pub data Rule { name: Text, demand: Demand, step: Size }
 
+pub spec fn Step.uses(self, operand: Int) -> Bool {
+  match self {
+    :builtin(_) | :barrier(_) => false
+    :unary(_, only) => operand == only
+    :binary(_, left, right) => operand == left or operand == right
+  }
+}
+
+pub spec fn Step.uses_only_before(self, end: Int) -> Bool {
+  match self {
+    :builtin(_) | :barrier(_) => true
+    :unary(_, operand) => operand < end
+    :binary(_, left, right) => left < end and right < end
+  }
+}
+
+// The plan has the goal, and each step in it comes after its operands.
+pub spec fn is_plan(steps: [Step], plan: [Size], goal: Size) -> Bool {
+  plan.has(goal)
+    and (every j in 0..plan.size {
+      every i in 0..j { plan[i] < plan[j] }
+    })
+    and every at in plan {
+      at < steps.size and every operand in 0..at {
+        if steps[at].uses(operand) { plan.has(operand) }
+      }
+    }
+}
+
 // The steps that have to be worked out, in this order, to test the rule.
 pub fn Model.steps_for(self, rule: Rule) -> List<Size> {
+  proved require every at, step in @steps { step.uses_only_before(at) }
+  claim is_plan(@steps, result, rule.step)
+
   var is_needed = List.filled(rule.step + 1, false), needed = List<Size>()
   is_needed[rule.step] = true
   for step in reverse 0..is_needed.size {
+    invariant is_needed.size == rule.step + 1 and is_needed[rule.step]
+    invariant every at in step..is_needed.size {
+      if is_needed[at] { needed.has(at) }
+    }
+
+    invariant every at in needed { step <= at < is_needed.size and at < @steps.size }
+    invariant every j in 0..needed.size {
+      every i in 0..j { needed[i] > needed[j] }
+    }
+
+    invariant every at in needed {
+      every operand in 0..is_needed.size {
+        if @steps[at].uses(operand) { is_needed[operand] }
+      }
+    }
+
     if not is_needed[step] { continue }
     needed.push(step)
     match @steps[step] {

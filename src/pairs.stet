@@ -114,3 +114,22 @@ pub proof fn closure_is_transitive(steps: Pairs) {
 
   unfold steps.closure()
 }
+
+// More pairs in an operand never make fewer in the result, unless they're subtracted.
+pub proof fn unary_operators_grow(less: Pairs, more: Pairs) {
+  require more.includes(less)
+  claim more.inverse().includes(less.inverse())
+  claim more.optional().includes(less.optional())
+  claim more.closure().includes(less.closure())
+
+  closure_is_transitive(more)
+  closure_is_least(less, more.closure())
+}
+
+pub proof fn binary_operators_grow(less: Pairs, more: Pairs, other_less: Pairs, other_more: Pairs) {
+  require more.includes(less), other_more.includes(other_less), less.size() == other_less.size()
+  claim more.union(other_more).includes(less.union(other_less))
+  claim more.intersection(other_more).includes(less.intersection(other_less))
+  claim more.then(other_more).includes(less.then(other_less))
+  claim more.difference(other_less).includes(less.difference(other_less))
+}

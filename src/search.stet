@@ -53,6 +53,9 @@ fn Search.is_done(self) -> Bool {
 
 // Tries every way to finish the order of the writes to `location`, and to those after it.
 fn Search.order_writes(edit self, edit draft: Draft, edit filter: Filter, location: Size) {
+  proved require filter.first_draft.events == draft.events
+  claim draft.events == old draft.events and filter.first_draft == old filter.first_draft
+
   if @is_done() { return }
   if location == draft.write_orders.size { return @choose_sources(edit draft, edit filter, 0) }
 
@@ -69,7 +72,9 @@ fn Search.order_writes(edit self, edit draft: Draft, edit filter: Filter, locati
 // Tries every source for each read from event `at` on.
 fn Search.choose_sources(edit self, edit draft: Draft, edit filter: Filter, at: Size) {
   proved require at <= draft.events.size and draft.is_linked_before(at)
+  proved require filter.first_draft.events == draft.events
   claim draft.events == old draft.events and draft.is_linked_before(at)
+  claim filter.first_draft == old filter.first_draft
 
   if @is_done() { return }
   if @goal == :first_offender and not draft.could_satisfy(@litmus.forbidden) { return }
