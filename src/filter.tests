@@ -1,12 +1,11 @@
 import ./litmus { Test }
 import ./litmus_parser
 import ./model_parser
-import ./paths
+import ./paths { Paths }
 
 fn first_draft(litmus: Test) -> Draft {
-  var drafts = List<Draft>()
-  paths.each_path(litmus, events => drafts.push(Draft.new(events, litmus.locations.size)))
-  drafts[0]
+  var paths = Paths.new(litmus)
+  Draft.new(paths.next() else panic("a test has a path"), litmus.locations.size)
 }
 
 // Events 0 and 1 are the initial x and y. Thread a has events 2 and 3, and thread b has 4 and 5.

@@ -53,15 +53,6 @@ pub type Condition =
   | all_of(List<Condition>)
   | any_of(List<Condition>)
 
-// `passes` decides each comparison.
-pub fn Condition.holds(self, passes: fn(Variable, Comparison) -> Bool) -> Bool {
-  match self {
-    :compare(variable, comparison) => passes(variable, comparison)
-    :all_of(parts) => parts.all(part => part.holds(passes))
-    :any_of(parts) => parts.any(part => part.holds(passes))
-  }
-}
-
 pub fn Condition.comparisons(self) -> List<(Variable, Comparison)> {
   match self {
     :compare(variable, comparison) => [(variable, comparison)]
@@ -80,8 +71,23 @@ pub fn Test.observed(self) -> List<Variable> {
   variables
 }
 
+// Whether the location starts with the value, or some instruction writes it there.
+pub spec fn Test.gives(self, location: Size, value: Int) -> Bool {
+  @locations.get(location)?.initial == value or any instruction in @instructions {
+    instruction.action is :store(to, written) | :swap(_, to, written)
+      and to == location
+      and written == value
+  }
+}
+
 // Each value that the variable could have under some model, once.
 pub fn Test.possible_values(self, variable: Variable) -> List<Int> {
+  claim if variable is :location(location) {
+    every value: Int {
+      if @gives(location, value) { result.has(value) }
+    }
+  }
+
   wanted = @location_of(variable)
   var values: List<Int> = [@locations[wanted].initial]
   for instruction in @instructions {

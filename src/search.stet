@@ -5,7 +5,7 @@ import ./filter { Filter }
 import ./graphs { Draft, Graph }
 import ./litmus { Test, Variable }
 import ./models { Model }
-import ./paths
+import ./paths { Paths }
 
 // The final value of each variable in `Test.observed`. A read that's skipped leaves none.
 pub type Outcome = List<Int?>
@@ -38,11 +38,12 @@ pub fn find_offender(litmus: Test, model: Model) -> Graph? {
 
 fn run(litmus: Test, model: Model, goal: Goal) -> Findings {
   var search = Search { litmus, goal, observed: litmus.observed() }
-  paths.each_path(litmus, events => {
+  var paths = Paths.new(litmus)
+  while paths.next() is some(events) {
     var draft = Draft.new(events, litmus.locations.size)
     var filter = Filter.new(model, draft)
     search.order_writes(edit draft, edit filter, 0)
-  })
+  }
 
   search.findings
 }
@@ -54,7 +55,9 @@ fn Search.is_done(self) -> Bool {
 // Tries every way to finish the order of the writes to `location`, and to those after it.
 fn Search.order_writes(edit self, edit draft: Draft, edit filter: Filter, location: Size) {
   proved require filter.first_draft.events == draft.events
-  claim draft.events == old draft.events and filter.first_draft == old filter.first_draft
+  proved require location <= draft.write_orders.size and draft.is_ordered_before(location)
+  claim draft.events == old draft.events and draft.write_orders == old draft.write_orders
+  claim filter.first_draft == old filter.first_draft
 
   if @is_done() { return }
   if location == draft.write_orders.size { return @choose_sources(edit draft, edit filter, 0) }
@@ -73,7 +76,9 @@ fn Search.order_writes(edit self, edit draft: Draft, edit filter: Filter, locati
 fn Search.choose_sources(edit self, edit draft: Draft, edit filter: Filter, at: Size) {
   proved require at <= draft.events.size and draft.is_linked_before(at)
   proved require filter.first_draft.events == draft.events
-  claim draft.events == old draft.events and draft.is_linked_before(at)
+  proved require draft.is_ordered_before(draft.write_orders.size)
+  claim draft.events == old draft.events and draft.write_orders == old draft.write_orders
+  claim draft.is_linked_before(at)
   claim filter.first_draft == old filter.first_draft
 
   if @is_done() { return }
