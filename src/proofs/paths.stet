@@ -147,3 +147,24 @@ proof fn read_has_possible_value(path: Path, litmus: Test, location: Size) {
     run_writes_given_values(litmus, graph.choices, litmus.instructions.size)
   }
 }
+
+proof fn run_notes_what_is_seen(litmus: Test, draft: Draft, count: Int) {
+  require 0 <= count <= litmus.instructions.size
+  decreases count
+  claim every at, event in run(litmus, draft, count).events {
+    if event.access is :load(_, _) and event.must_see is some(value) {
+      (value_seen(draft, at) else 0) == value
+    }
+  }
+
+  if count > 0 { run_notes_what_is_seen(litmus, draft, count - 1) }
+  unfold run(litmus, draft, count)
+}
+
+pub proof fn runs_see_as_assumed(litmus: Test) {
+  claim every graph: Graph {
+    if is_run_of(litmus, graph.choices) { sees_as_assumed(graph.choices, graph.choices.events) }
+  } by {
+    run_notes_what_is_seen(litmus, graph.choices, litmus.instructions.size)
+  }
+}

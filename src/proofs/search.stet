@@ -1,0 +1,121 @@
+// Why the search comes to every graph that the model allows.
+part of search
+
+// The findings have all that the goal needs to know about this graph.
+spec fn Search.has_found(self, graph: Graph) -> Bool {
+  (@goal == :first_offender or @findings.lists(outcome_of(@observed, graph)))
+    and if is_true(@litmus.forbidden, graph.choices) {
+      not @findings.offenders.is_empty()
+        and (@goal != :all_outcomes_and_offenders or @findings.offenders.has(graph))
+    }
+}
+
+// It's the same search, and has lost nothing that it had found.
+spec fn Search.follows(self, earlier: Search) -> Bool {
+  @litmus == earlier.litmus
+    and @model == earlier.model
+    and @goal == earlier.goal
+    and @observed == earlier.observed
+    and every graph: Graph {
+      if earlier.has_found(graph) { @has_found(graph) }
+    }
+}
+
+spec fn Search.is_wanted(self, draft: Draft, graph: Graph) -> Bool {
+  draft.can_become(graph.choices)
+    and sees_as_assumed(graph.choices, draft.events)
+    and meaning.is_allowed(@model, graph.choices)
+}
+
+spec fn Search.has_searched(self, draft: Draft) -> Bool {
+  every graph: Graph {
+    if @is_wanted(draft, graph) { @has_found(graph) }
+  }
+}
+
+spec fn Search.is_ready_for(self, draft: Draft, filter: Filter) -> Bool {
+  filter.is_for(@model, draft.events)
+    and paths.is_path(@litmus, draft.events)
+    and draft.write_orders.size == @litmus.locations.size
+}
+
+// The reads before `end` see what their path assumes, and the others have no source yet.
+spec fn is_chosen_before(draft: Draft, end: Int) -> Bool {
+  draft.is_linked_before(end) and every at, event in draft.events {
+    if at >= end {
+      draft.sources[at] is none
+    } else {
+      event.access is not :load(_, _)
+        or event.must_see is none
+        or results.value_seen(draft, at) == event.must_see
+    }
+  }
+}
+
+spec fn differs_only_at(draft: Draft, changed: Draft, load: Int) -> Bool {
+  changed.events == draft.events
+    and changed.write_orders == draft.write_orders
+    and every at, source in draft.sources { at == load or changed.sources[at] == source }
+}
+
+// The write that the graph puts after those that the draft has ordered.
+spec fn next_write(draft: Draft, graph: Graph, location: Size) -> Size? {
+  order = try draft.write_orders.get(location)
+  graph.choices.write_orders.get(location)?.get(order.size)
+}
+
+proof fn ordering_keeps_graphs(draft: Draft, longer: Draft, location: Size, store: Size) {
+  require location < draft.write_orders.size
+  require longer.events == draft.events, longer.sources == draft.sources
+  require longer.write_orders
+    == draft.write_orders.with_item_at(location, draft.write_orders[location] + [store])
+  claim every graph: Graph {
+    if draft.can_become(graph.choices) and next_write(draft, graph, location) == store {
+      longer.can_become(graph.choices)
+    }
+  }
+}
+
+proof fn some_write_is_next(draft: Draft, location: Size, unordered: Size) {
+  require location < draft.write_orders.size
+
+  spec order = draft.write_orders[location]
+
+  require graphs.writes_to(draft.events, unordered, location) and not order.has(unordered)
+
+  claim every graph: Graph {
+    if draft.can_become(graph.choices) {
+      next_write(draft, graph, location) is some(next)
+        and graphs.writes_to(draft.events, next, location)
+        and not order.has(next)
+    }
+  } by {
+    prove graph.choices.write_orders[location].has(unordered)
+  }
+}
+
+proof fn linking_keeps_graphs(draft: Draft, linked: Draft, load: Size, store: Size) {
+  require load < draft.events.size
+    and differs_only_at(draft, linked, load)
+    and linked.sources[load] == store
+  claim every graph: Graph {
+    if draft.can_become(graph.choices) and graph.choices.sources[load] == store {
+      linked.can_become(graph.choices)
+    }
+  }
+}
+
+proof fn nothing_is_left_to_choose(finished: Graph) {
+  claim every graph: Graph {
+    if finished.choices.can_become(graph.choices) { graph == finished }
+  } by {
+    prove every location in 0..finished.choices.write_orders.size {
+      graph.choices.write_orders[location] == finished.choices.write_orders[location]
+    } by {
+      graphs.full_order_is_kept(finished.choices, graph.choices, location)
+    }
+
+    prove graph.choices.write_orders == finished.choices.write_orders
+    prove graph.choices.sources == finished.choices.sources
+  }
+}
