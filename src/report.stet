@@ -10,6 +10,21 @@ pub data Report { text: Text, is_excluded: Bool }
 
 // Draws one of the offending graphs, or all of them if `draws_all`.
 pub fn check(litmus: Test, model: Model, draws_all: Bool = false) -> Report {
+  claim result.is_excluded == search.is_excluded(litmus, model)
+
+  // Rule 4: each graph that's drawn offends in the test, or in the test without one barrier.
+  claim before drawing.draw(_, graph) {
+    search.is_offender(litmus, model, graph) or any at, instruction in litmus.instructions {
+      instruction.barrier is not none
+        and search.is_offender(litmus.without_barrier(at), model, graph)
+    }
+  }
+
+  // No barrier is called unnecessary while the forbidden result is allowed.
+  claim before necessity.judge_barriers(judged, under) {
+    judged == litmus and under == model and search.is_excluded(litmus, model)
+  }
+
   findings = search.explore(litmus, model, keeps_all: draws_all)
   is_excluded = findings.offenders.is_empty()
   verdict = if is_excluded { "EXCLUDED" } else { "ALLOWED" }
