@@ -46,8 +46,6 @@ pub fn Filter.new(model: Model, draft: Draft) -> Filter {
     }
 
     trend = trend_of(step, trends)
-    proof one_more_trend(trends, model.steps, trend)
-    proof step_is_applied(model.steps, at, draft)
     trends.push(trend)
     values.push(if trend == :fixed { evaluate(step, values, draft) } else { Relation.empty(0) })
   }
@@ -111,17 +109,13 @@ fn Filter.meets_rules(edit self, draft: Draft, is_finished: Bool) -> Bool {
   var is_current = @trends.map(trend => trend == :fixed)
   proof fixed_values_are_current(self, is_current, draft)
   for index, rule in @model.rules {
+    // The values that are marked as current are this draft's, and not an earlier one's.
     invariant @is_up_to_date(is_current, draft)
-    invariant @model == old @model and @first_draft == old @first_draft
-    invariant if is_finished {
-      every done in 0..index { obeys(@model, @model.rules[done], draft) }
-    }
 
     if not is_finished and @trends[rule.step] == :may_shrink { continue }
     @work_out(index, edit is_current, draft)
     if not meets(@values[rule.step], rule.demand) {
       proof if not is_finished { broken_rule_stays_broken(@model, @trends, index, draft) }
-      prove not obeys(@model, @model.rules[index], draft)
       return false
     }
   }
@@ -137,11 +131,6 @@ fn Filter.work_out(edit self, rule_index: Size, edit is_current: List<Bool>, dra
   claim is_current.get(@model.rules[rule_index].step) == true
 
   for position, step in @plans[rule_index] {
-    invariant @is_up_to_date(is_current, draft)
-    invariant every at, trend in @trends {
-      if trend == :fixed { @values[at] == (old @values)[at] }
-    }
-
     invariant every done in 0..position { is_current[@plans[rule_index][done]] }
 
     if is_current[step] { continue }
@@ -184,9 +173,7 @@ fn evaluate(step: Step, values: [Relation], draft: Draft) -> Relation {
 }
 
 fn barrier_set(name: Text, all: [Event]) -> Relation {
-  claim result.pairs() == meaning.barrier_pairs(name, all) by {
-    same_pairs(result.pairs(), meaning.barrier_pairs(name, all))
-  }
+  claim result.pairs() == meaning.barrier_pairs(name, all)
 
   set_where(all, event => event.has_barrier(name))
 }
@@ -234,7 +221,6 @@ fn reads_from(draft: Draft) -> Relation {
 
   var pairs = Relation.empty(draft.events.size)
   for load, source in draft.sources {
-    invariant pairs.size == draft.events.size
     invariant every a in 0..pairs.size {
       every b in 0..pairs.size {
         pairs.holds(a, b) == (b < load and meaning.relates(:reads_from, draft, a, b))
@@ -253,7 +239,6 @@ fn write_order(draft: Draft) -> Relation {
 
   var pairs = Relation.empty(draft.events.size)
   for later, event in draft.events {
-    invariant pairs.size == draft.events.size
     invariant every a in 0..pairs.size {
       every b in 0..pairs.size {
         pairs.holds(a, b) == (b < later and meaning.relates(:write_order, draft, a, b))
@@ -274,13 +259,7 @@ fn add_earlier_writes(edit pairs: Relation, order: [Size], later: Size) {
       == ((old pairs).holds(a, b) or b == later and meaning.comes_before(order, a, later))
   }
 
-  for rank, earlier in order {
-    invariant pairs.size == old pairs.size and every done in 0..rank { order[done] != later }
-    invariant every a: Int, b: Int {
-      pairs.holds(a, b)
-        == ((old pairs).holds(a, b) or b == later and any done in 0..rank { order[done] == a })
-    }
-
+  for earlier in order {
     if earlier == later { break }
     pairs.add(earlier, later)
   }

@@ -163,7 +163,6 @@ pub fn Draft.could_satisfy(self, condition: Condition) -> Bool {
     if @can_become(later) { not is_true(condition, later) }
   }
 
-  proof values_are_kept(self)
   @meets(condition, if_unknown: true)
 }
 
@@ -187,28 +186,5 @@ spec fn Draft.shares_values_with(self, later: Draft) -> Bool {
   every variable: Variable {
     final_value(self, variable) is none
       or final_value(later, variable) == final_value(self, variable)
-  }
-}
-
-// Once a location's writes are all in order, no more can follow them.
-pub proof fn full_order_is_kept(draft: Draft, later: Draft, location: Int) {
-  require 0 <= location < draft.write_orders.size
-  require draft.is_ordered_before(location + 1), draft.can_become(later)
-  claim later.write_orders[location] == draft.write_orders[location]
-
-  order = draft.write_orders[location]
-  if later.write_orders[location].get(order.size) is some(extra) { prove order.has(extra) }
-}
-
-proof fn values_are_kept(draft: Draft) {
-  require draft.is_ordered_before(draft.write_orders.size)
-  claim every later: Draft {
-    if draft.can_become(later) { draft.shares_values_with(later) }
-  } by {
-    prove every location in 0..draft.write_orders.size {
-      later.write_orders[location] == draft.write_orders[location]
-    } by {
-      full_order_is_kept(draft, later, location)
-    }
   }
 }

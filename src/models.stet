@@ -90,10 +90,6 @@ pub fn Model.steps_for(self, rule: Rule) -> List<Size> {
     }
 
     invariant every at in needed { step <= at < is_needed.size and at < @steps.size }
-    invariant every j in 0..needed.size {
-      every i in 0..j { needed[i] > needed[j] }
-    }
-
     invariant every at in needed {
       every operand in 0..is_needed.size {
         if @steps[at].uses(operand) { is_needed[operand] }

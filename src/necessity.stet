@@ -116,6 +116,5 @@ pub fn removable_together(litmus: Test, model: Model, verdicts: [Verdict]) -> Li
     }
   }
 
-  proof stripping_the_same(litmus.instructions, verdicts, removed, removed.reversed(), 0)
   removed.reversed()
 }

@@ -92,27 +92,16 @@ pub proof fn same_pairs(left: Pairs, right: Pairs) {
   }
 
   claim left == right
-
-  prove every a in 0..left.size() { left.rows[a] == right.rows[a] } by {
-    prove every b in 0..left.size() { left.rows[a][b] == right.rows[a][b] } by {
-      unfold left.has(a, b)
-      unfold right.has(a, b)
-    }
-  }
 }
 
 pub proof fn closure_is_least(steps: Pairs, wider: Pairs) {
   require wider.includes(steps), wider.is_transitive()
   claim wider.includes(steps.closure())
-
-  unfold steps.closure()
 }
 
 pub proof fn closure_is_transitive(steps: Pairs) {
   claim steps.closure().includes(steps)
   claim steps.closure().is_transitive()
-
-  unfold steps.closure()
 }
 
 // More pairs in an operand never make fewer in the result, unless they're subtracted.
@@ -122,7 +111,6 @@ pub proof fn unary_operators_grow(less: Pairs, more: Pairs) {
   claim more.optional().includes(less.optional())
   claim more.closure().includes(less.closure())
 
-  closure_is_transitive(more)
   closure_is_least(less, more.closure())
 }
 

@@ -38,9 +38,7 @@ pub fn Paths.new(litmus: Test) -> Paths {
     Event { instruction: none, access: :store(at, litmus.locations[at].initial) }
   })
 
-  path = Path { events }
-  proof first_path_fits(path, litmus)
-  Paths { litmus, waiting: [path] }
+  Paths { litmus, waiting: [Path { events }] }
 }
 
 // The next path's events. The initial values come first, so location n's is event n. Each thread's
@@ -58,7 +56,6 @@ pub fn Paths.next(edit self) -> List<Event>? {
   claim if result is some(events) { is_path(@litmus, events) }
 
   while @waiting.pop() is some(path) {
-    invariant every waiting in @waiting { waiting.is_sound(@litmus) }
     invariant every graph: Graph {
       if is_run_of(@litmus, graph.choices) and (old self).lead_to(graph) { @lead_to(graph) }
     }
@@ -91,43 +88,19 @@ fn Path.continuations(take self, litmus: Test) -> List<Path> {
   }
 
   instruction = litmus.instructions[@done]
-  if not @reaches(instruction) { return [@skipping(litmus)] }
+  if not @reaches(instruction) {
+    @done += 1
+    return [self]
+  }
+
   if instruction.action is :load(register, location) | :swap(register, location, _)
       and is_tested(litmus, register) {
     proof read_has_possible_value(self, litmus, location)
     return @forks(litmus, register, litmus.possible_values(:location(location)))
   }
 
-  [@taking(litmus)]
-}
-
-fn Path.skipping(take self, litmus: Test) -> Path {
-  proved require @is_sound(litmus) and @done < litmus.instructions.size
-  proved require not @passes_guards(litmus.instructions[@done])
-  claim result.is_sound(litmus)
-  claim every draft: Draft {
-    if (old self).fits(litmus, draft) { result.fits(litmus, draft) }
-  }
-
-  spec before = self
-  @done += 1
-  proof skipping_fits(before, self, litmus)
-  self
-}
-
-fn Path.taking(take self, litmus: Test) -> Path {
-  proved require @is_sound(litmus) and @done < litmus.instructions.size
-  proved require @passes_guards(litmus.instructions[@done])
-  proved require tested_register(litmus, litmus.instructions[@done]) is none
-  claim result.is_sound(litmus)
-  claim every draft: Draft {
-    if (old self).fits(litmus, draft) { result.fits(litmus, draft) }
-  }
-
-  spec before = self
-  @add(litmus.instructions[@done], none)
-  proof taking_fits(before, self, litmus, none)
-  self
+  @add(instruction, none)
+  [self]
 }
 
 fn Path.forks(self, litmus: Test, register: Size, values: [Int]) -> List<Path> {
@@ -144,16 +117,7 @@ fn Path.forks(self, litmus: Test, register: Size, values: [Int]) -> List<Path> {
   }
 
   var forks = List<Path>()
-  for at, value in reverse values {
-    invariant every made in forks { made.is_sound(litmus) }
-    invariant every draft: Draft {
-      every tried in at..values.size {
-        if @fits(litmus, draft) and value_seen(draft, @events.size) == values[tried] {
-          any made in forks { made.fits(litmus, draft) }
-        }
-      }
-    }
-
+  for value in reverse values {
     var fork = copy self
     fork.assumed[register] = value
     fork.add(litmus.instructions[@done], value)

@@ -74,7 +74,6 @@ pub fn Relation.has(self, from: Size, to: Size) -> Bool {
   require from < @size, to < @size
   claim result == @holds(from, to)
 
-  proof unfold bit_at(@words, @row_words, from, to)
   (@words[from * @row_words + to / 64] & bit_for(to)) != 0
 }
 
@@ -117,7 +116,6 @@ fn Relation.add_row(edit self, from: Size, other: Relation, middle: Size) {
   }
 
   for at in 0..@row_words {
-    invariant @words.size == old @words.size
     invariant every a: Int, b: Int {
       bit_at(@words, @row_words, a, b)
         == ((old self).holds(a, b) or a == from and b < at * 64 and other.holds(middle, b))
@@ -137,7 +135,6 @@ fn Relation.add_own_row(edit self, from: Size, middle: Size) {
   }
 
   for at in 0..@row_words {
-    invariant @words.size == old @words.size
     invariant every a: Int, b: Int {
       bit_at(@words, @row_words, a, b)
         == ((old self).holds(a, b) or a == from and b < at * 64 and (old self).holds(middle, b))
@@ -188,7 +185,6 @@ pub fn Relation.then(self, next: Relation) -> Relation {
 
   var joined = Relation.empty(@size)
   for from in 0..@size {
-    invariant joined.size == @size
     invariant every a in 0..@size {
       every b in 0..@size {
         joined.holds(a, b) == (a < from and @joins(next, a, b, @size))
@@ -197,7 +193,6 @@ pub fn Relation.then(self, next: Relation) -> Relation {
 
     var start: Size = 0
     while @next_successor(from, start) is some(middle) {
-      invariant joined.size == @size and start <= @size
       invariant every a in 0..@size {
         every b in 0..@size {
           joined.holds(a, b)
@@ -219,12 +214,10 @@ pub fn Relation.inverse(self) -> Relation {
 
   var inverse = Relation.empty(@size)
   for from in 0..@size {
-    invariant inverse.size == @size
     invariant every a: Int, b: Int { inverse.holds(b, a) == (a < from and @holds(a, b)) }
 
     var start: Size = 0
     while @next_successor(from, start) is some(to) {
-      invariant inverse.size == @size
       invariant every a: Int, b: Int {
         inverse.holds(b, a) == ((a < from or a == from and b < start) and @holds(a, b))
       }
@@ -250,7 +243,6 @@ fn Relation.bypass(edit self, middle: Size) {
   }
 
   for from in 0..@size {
-    invariant @size == old @size
     invariant every a in 0..@size {
       every b in 0..@size {
         @holds(a, b)
@@ -270,6 +262,7 @@ pub fn Relation.closure(self) -> Relation {
   var closed = copy self
   proof closure_begins(@pairs())
   for middle in 0..@size {
+    // No pair is needless, and every route through the events below `middle` has its shortcut.
     invariant closed.size == @size and is_closed_below(closed.pairs(), @pairs(), middle)
 
     spec before = closed.pairs()
@@ -287,7 +280,6 @@ pub fn Relation.optional(self) -> Relation {
 
   var widened = copy self
   for event in 0..@size {
-    invariant widened.size == @size
     invariant every a: Int, b: Int {
       widened.holds(a, b) == (@holds(a, b) or 0 <= a < event and a == b)
     }
@@ -303,10 +295,6 @@ pub fn Relation.is_empty(self) -> Bool {
   claim result == @pairs().is_empty()
 
   for from in 0..@size {
-    invariant every a in 0..from {
-      every b in 0..@size { not @pairs().has(a, b) }
-    }
-
     if @next_successor(from, 0) is some(to) {
       prove @pairs().has(from, to)
       return false
@@ -320,9 +308,6 @@ pub fn Relation.is_irreflexive(self) -> Bool {
   claim result == @pairs().is_irreflexive()
 
   for event in 0..@size {
-    invariant every a in 0..event { not @pairs().has(a, a) }
-
-    prove @pairs().has(event, event) == @holds(event, event)
     if @has(event, event) { return false }
   }
 

@@ -107,8 +107,6 @@ fn run(litmus: Test, model: Model, goal: Goal) -> Search {
   var ways = Paths.new(litmus)
   proof paths.runs_see_as_assumed(litmus)
   while ways.next() is some(events) {
-    invariant ways.litmus == litmus and search.litmus == litmus and search.model == model
-    invariant search.goal == goal and search.observed == litmus.observed()
     invariant every graph: Graph {
       if is_possible(litmus, model, graph) { ways.lead_to(graph) or search.has_found(graph) }
     }
@@ -153,7 +151,6 @@ fn Search.order_writes(edit self, edit draft: Draft, edit filter: Filter, locati
     }
 
     draft.order_next(location, store)
-    proof ordering_keeps_graphs(old draft, draft, location, store)
     @order_writes(edit draft, edit filter, location)
     draft.undo_order(location)
   }
@@ -180,8 +177,6 @@ fn Search.choose_sources(edit self, edit draft: Draft, edit filter: Filter, at: 
   if not draft.events[at].is_load() { return @choose_sources(edit draft, edit filter, at + 1) }
   if not filter.could_allow(draft) { return }
   for store in 0..draft.events.size {
-    invariant differs_only_at(old draft, draft, at)
-    invariant filter.is_for(@model, draft.events) and @follows(old self)
     invariant every graph: Graph {
       if @is_wanted(old draft, graph)
           and graph.choices.sources[at] is some(source)
@@ -205,7 +200,6 @@ fn Search.record(edit self, take graph: Graph) {
 
   outcome = @observed.map(variable => graph.choices.value_of(variable))
   prove outcome == outcome_of(@observed, graph)
-  prove is_outcome(@litmus, @model, @observed, outcome)
   is_forbidden = graph.satisfies(@litmus.forbidden)
   edit tally = @findings.outcomes.get_or_insert(outcome, Tally { graph_count: 0, is_forbidden })
   tally.graph_count += 1

@@ -34,8 +34,6 @@ proof fn step_is_applied(steps: [Step], at: Int, draft: Draft) {
       step_pairs(steps, right, draft),
     )
   }
-
-  unfold step_pairs(steps, at, draft)
 }
 
 // Whether it's safe to give the step this trend, if its operands have these.
@@ -59,13 +57,6 @@ spec fn are_trends(trends: [Trend], steps: [Step]) -> Bool {
   }
 }
 
-proof fn one_more_trend(trends: [Trend], steps: [Step], trend: Trend) {
-  require are_trends(trends, steps), trends.size < steps.size
-  require steps[trends.size].uses_only_before(trends.size)
-    and is_trend(trend, steps[trends.size], trends)
-  claim are_trends(trends + [trend], steps)
-}
-
 spec fn are_plans(plans: [List<Size>], model: Model) -> Bool {
   plans.size == model.rules.size
     and every index, plan in plans { models.is_plan(model.steps, plan, model.rules[index].step) }
@@ -86,12 +77,6 @@ proof fn fixed_step_is_the_same(steps: [Step], trends: [Trend], at: Int, one: Dr
   require one.events == other.events
   decreases at
   claim step_pairs(steps, at, one) == step_pairs(steps, at, other)
-
-  step_is_applied(steps, at, one)
-  step_is_applied(steps, at, other)
-  if steps[at] is :builtin(builtin) {
-    same_pairs(meaning.builtin_pairs(builtin, one), meaning.builtin_pairs(builtin, other))
-  }
 
   if steps[at] is :unary(_, operand) { fixed_step_is_the_same(steps, trends, operand, one, other) }
   if steps[at] is :binary(_, left, right) {
@@ -115,24 +100,15 @@ proof fn fixed_values_are_current(filter: Filter, is_current: [Bool], draft: Dra
   }
 }
 
-proof fn builtin_grows(builtin: Builtin, draft: Draft, later: Draft, a: Int, b: Int) {
-  require draft.can_become(later), meaning.relates(builtin, draft, a, b)
-  claim meaning.relates(builtin, later, a, b)
-}
-
 proof fn step_grows(steps: [Step], trends: [Trend], at: Int, draft: Draft, later: Draft) {
   require are_trends(trends, steps), 0 <= at < trends.size, trends[at] != :may_shrink
   require draft.can_become(later)
   decreases at
   claim step_pairs(steps, at, later).includes(step_pairs(steps, at, draft))
 
-  step_is_applied(steps, at, draft)
-  step_is_applied(steps, at, later)
   if steps[at] is :builtin(builtin) {
     prove every a: Int, b: Int {
       if meaning.relates(builtin, draft, a, b) { meaning.relates(builtin, later, a, b) }
-    } by {
-      builtin_grows(builtin, draft, later, a, b)
     }
   }
 
@@ -160,7 +136,6 @@ proof fn unary_grows(operator: models.Unary, less: Pairs, more: Pairs) {
   claim meaning.unary_pairs(operator, more).includes(meaning.unary_pairs(operator, less))
 
   pairs.unary_operators_grow(less, more)
-  pairs.unary_operators_grow(less.closure(), more.closure())
 }
 
 proof fn binary_grows(
@@ -202,6 +177,5 @@ proof fn broken_rule_stays_broken(model: Model, trends: [Trend], index: Int, dra
       step_pairs(model.steps, rule.step, draft),
       step_pairs(model.steps, rule.step, later),
     )
-    unfold is_allowed(model, later)
   }
 }

@@ -14,11 +14,7 @@ proof fn stripping_nothing(
   claim stripped(all, verdicts, chosen, at) == all[at..end] + stripped(all, verdicts, chosen, end)
   claim stripped(all, verdicts, chosen, all.size).is_empty()
 
-  unfold stripped(all, verdicts, chosen, all.size)
-  if at < end {
-    stripping_nothing(all, verdicts, chosen, at + 1, end)
-    unfold stripped(all, verdicts, chosen, at)
-  }
+  if at < end { stripping_nothing(all, verdicts, chosen, at + 1, end) }
 }
 
 proof fn stripping_the_same(
@@ -37,8 +33,6 @@ proof fn stripping_the_same(
   claim stripped(all, verdicts, one, at) == stripped(all, verdicts, other, at)
 
   if at < all.size { stripping_the_same(all, verdicts, one, other, at + 1) }
-  unfold stripped(all, verdicts, one, at)
-  unfold stripped(all, verdicts, other, at)
 }
 
 proof fn stripping_one_more(all: [Instruction], verdicts: [Verdict], chosen: [Size], index: Size) {
@@ -59,5 +53,4 @@ proof fn stripping_one_more(all: [Instruction], verdicts: [Verdict], chosen: [Si
   stripping_nothing(all, verdicts, chosen, 0, at + 1)
   stripping_nothing(all, verdicts, chosen + [index], 0, at)
   stripping_the_same(all, verdicts, chosen, chosen + [index], at + 1)
-  unfold stripped(all, verdicts, chosen + [index], at)
 }

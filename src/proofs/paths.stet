@@ -33,37 +33,6 @@ spec fn tested_register(litmus: Test, instruction: Instruction) -> Size? {
   if runs.is_tested(litmus, register) { register } else { none }
 }
 
-proof fn first_path_fits(path: Path, litmus: Test) {
-  require path.done == 0, path.assumed.is_empty(), path.events == runs.initial_events(litmus)
-  claim every draft: Draft { path.fits(litmus, draft) } by { unfold run(litmus, draft, 0) }
-}
-
-proof fn guards_agree(path: Path, litmus: Test, draft: Draft) {
-  require path.done < litmus.instructions.size, path.fits(litmus, draft)
-
-  spec instruction = litmus.instructions[path.done]
-  claim run(litmus, draft, path.done).reaches(instruction) == path.passes_guards(instruction)
-
-  unfold path.fits(litmus, draft)
-  prove every guard in instruction.guards { runs.is_tested(litmus, guard.register) }
-}
-
-proof fn skipping_fits(path: Path, longer: Path, litmus: Test) {
-  require path.done < litmus.instructions.size
-    and not path.passes_guards(litmus.instructions[path.done])
-  require longer.done == path.done + 1,
-    longer.events == path.events,
-    identical(longer.assumed, path.assumed)
-  claim every draft: Draft {
-    if path.fits(litmus, draft) { longer.fits(litmus, draft) }
-  } by {
-    guards_agree(path, litmus, draft)
-    unfold run(litmus, draft, longer.done)
-    unfold path.fits(litmus, draft)
-    unfold longer.fits(litmus, draft)
-  }
-}
-
 proof fn taking_fits(path: Path, longer: Path, litmus: Test, must_see: Int?) {
   require path.done < litmus.instructions.size, path.is_sound(litmus)
 
@@ -86,23 +55,9 @@ proof fn taking_fits(path: Path, longer: Path, litmus: Test, must_see: Int?) {
         and (must_see is none or value_seen(draft, path.events.size) == must_see) {
       longer.fits(litmus, draft)
     }
-  } by {
-    guards_agree(path, litmus, draft)
-    unfold run(litmus, draft, longer.done)
-    unfold path.fits(litmus, draft)
-    unfold longer.fits(litmus, draft)
   }
 
-  claim longer.is_sound(litmus) by {
-    prove every draft: Draft {
-      if sees_as_assumed(draft, longer.events) {
-        sees_as_assumed(draft, path.events)
-          and (must_see is none or value_seen(draft, path.events.size) == must_see)
-      }
-    } by {
-      prove longer.events[path.events.size] == runs.events_of(instruction, must_see)[0]
-    }
-  }
+  claim longer.is_sound(litmus)
 }
 
 proof fn run_grows(litmus: Test, draft: Draft, count: Int, more: Int) {
@@ -110,10 +65,7 @@ proof fn run_grows(litmus: Test, draft: Draft, count: Int, more: Int) {
   decreases more
   claim run(litmus, draft, count).events.is_prefix_of(run(litmus, draft, more).events)
 
-  if count < more {
-    run_grows(litmus, draft, count, more - 1)
-    unfold run(litmus, draft, more)
-  }
+  if count < more { run_grows(litmus, draft, count, more - 1) }
 }
 
 proof fn run_writes_given_values(litmus: Test, draft: Draft, count: Int) {
@@ -124,7 +76,6 @@ proof fn run_writes_given_values(litmus: Test, draft: Draft, count: Int) {
   }
 
   if count > 0 { run_writes_given_values(litmus, draft, count - 1) }
-  unfold run(litmus, draft, count)
 }
 
 proof fn read_has_possible_value(path: Path, litmus: Test, location: Size) {
@@ -137,13 +88,7 @@ proof fn read_has_possible_value(path: Path, litmus: Test, location: Size) {
       value_seen(graph.choices, path.events.size) is some(value) and litmus.gives(location, value)
     }
   } by {
-    guards_agree(path, litmus, graph.choices)
-    unfold path.fits(litmus, graph.choices)
-    unfold run(litmus, graph.choices, path.done + 1)
     run_grows(litmus, graph.choices, path.done + 1, litmus.instructions.size)
-    prove run(litmus, graph.choices, path.done + 1).events[path.events.size].access is :load(_, at)
-      and at == location
-    prove graph.choices.events[path.events.size].access is :load(_, at) and at == location
     run_writes_given_values(litmus, graph.choices, litmus.instructions.size)
   }
 }
@@ -158,7 +103,6 @@ proof fn run_notes_what_is_seen(litmus: Test, draft: Draft, count: Int) {
   }
 
   if count > 0 { run_notes_what_is_seen(litmus, draft, count - 1) }
-  unfold run(litmus, draft, count)
 }
 
 pub proof fn runs_see_as_assumed(litmus: Test) {

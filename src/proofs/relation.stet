@@ -17,25 +17,6 @@ spec fn bit_at(words: [u64], row_words: Int, from: Int, to: Int) -> Bool {
     and has_bit(words[index], to % 64)
 }
 
-proof fn rows_are_apart(
-  size: Int,
-  row_words: Int,
-  row: Int,
-  at: Int,
-  other_row: Int,
-  other_at: Int,
-) {
-  require 0 <= row < size, 0 <= at < row_words, 0 <= other_at < row_words
-  claim word_index(row_words, row, at) == row * row_words + at
-  claim 0 <= word_index(row_words, row, at) < size * row_words
-  claim (word_index(row_words, row, at) == word_index(row_words, other_row, other_at))
-    == (row == other_row and at == other_at)
-
-  unfold word_index(row_words, row, at)
-  unfold word_index(row_words, other_row, other_at)
-  cases row < other_row, row > other_row
-}
-
 proof fn word_bits(left: u64, right: u64, k: Int) {
   require 0 <= k < 64
   claim has_bit(left | right, k) == (has_bit(left, k) or has_bit(right, k))
@@ -72,40 +53,12 @@ proof fn combining_words(left: [u64], right: [u64], words: [u64], row_words: Int
   }
 }
 
-// What a change to one word does to one bit.
-proof fn replacing_word(
-  words: [u64],
-  size: Int,
-  row_words: Int,
-  from: Int,
-  at: Int,
-  word: u64,
-  a: Int,
-  b: Int,
-) {
-  require words.size == size * row_words, 0 <= from < size, 0 <= at < row_words
-  claim 0 <= from * row_words + at < words.size
-  claim bit_at(words.with_item_at(from * row_words + at, word), row_words, a, b)
-    == if a == from and at * 64 <= b < at * 64 + 64 {
-      has_bit(word, b % 64)
-    } else {
-      bit_at(words, row_words, a, b)
-    }
-
-  rows_are_apart(size, row_words, from, at, from, at)
-  if 0 <= b < row_words * 64 { rows_are_apart(size, row_words, from, at, a, b / 64) }
-  unfold bit_at(words.with_item_at(from * row_words + at, word), row_words, a, b)
-  unfold bit_at(words, row_words, a, b)
-}
-
 proof fn reading_word(words: [u64], size: Int, row_words: Int, from: Int, at: Int) {
   require words.size == size * row_words, 0 <= from < size, 0 <= at < row_words
   claim 0 <= from * row_words + at < words.size
   claim every b in at * 64..at * 64 + 64 {
     bit_at(words, row_words, from, b) == has_bit(words[from * row_words + at], b % 64)
   }
-
-  rows_are_apart(size, row_words, from, at, from, at)
 }
 
 proof fn setting_bit(words: [u64], size: Int, row_words: Int, from: Int, to: Int) {
@@ -116,22 +69,7 @@ proof fn setting_bit(words: [u64], size: Int, row_words: Int, from: Int, to: Int
   claim every a: Int, b: Int {
     bit_at(words.with_item_at(index, words[index] | (u64(1) <<% (to % 64))), row_words, a, b)
       == (bit_at(words, row_words, a, b) or a == from and b == to)
-  } by {
-    reading_word(words, size, row_words, from, to / 64)
-    set_bit_if(words[index], to % 64, true)
-    replacing_word(
-      words,
-      size,
-      row_words,
-      from,
-      to / 64,
-      words[index] | (u64(1) <<% (to % 64)),
-      a,
-      b,
-    )
   }
-
-  reading_word(words, size, row_words, from, to / 64)
 }
 
 proof fn merging_word(
@@ -154,12 +92,8 @@ proof fn merging_word(
       == (bit_at(words, row_words, a, b)
         or a == from and at * 64 <= b < at * 64 + 64 and bit_at(others, row_words, middle, b))
   } by {
-    replacing_word(words, size, row_words, from, at, words[index] | others[other_index], a, b)
     if b >= 0 { word_bits(words[index], others[other_index], b % 64) }
   }
-
-  reading_word(words, size, row_words, from, at)
-  reading_word(others, size, row_words, middle, at)
 }
 
 proof fn lowest_bit(word: u64, shift: Int, k: Int) {
@@ -188,7 +122,6 @@ proof fn scanning_word(words: [u64], size: Int, row_words: Int, from: Int, start
   }
 
   reading_word(words, size, row_words, from, start / 64)
-  lowest_bit(words[index], start % 64, 63)
 }
 
 // Whether a step of this relation and one of `next` lead from a to b, through an event below `end`.
@@ -210,11 +143,7 @@ spec fn is_closed_below(closed: Pairs, steps: Pairs, end: Int) -> Bool {
   }
 }
 
-proof fn closure_begins(steps: Pairs) {
-  claim is_closed_below(steps, steps, 0)
-
-  pairs.closure_is_transitive(steps)
-}
+proof fn closure_begins(steps: Pairs) { claim is_closed_below(steps, steps, 0) }
 
 proof fn closure_grows(before: Pairs, after: Pairs, steps: Pairs, middle: Int) {
   require is_closed_below(before, steps, middle),
@@ -229,17 +158,9 @@ proof fn closure_grows(before: Pairs, after: Pairs, steps: Pairs, middle: Int) {
   claim is_closed_below(after, steps, middle + 1)
 
   pairs.closure_is_transitive(steps)
-  unfold is_closed_below(before, steps, middle)
-  prove after.includes(steps)
-  prove steps.closure().includes(after)
-  unfold is_closed_below(after, steps, middle + 1)
 }
 
 proof fn closure_ends(closed: Pairs, steps: Pairs) {
   require is_closed_below(closed, steps, steps.size())
   claim closed == steps.closure()
-
-  unfold is_closed_below(closed, steps, steps.size())
-  pairs.closure_is_least(steps, closed)
-  same_pairs(closed, steps.closure())
 }

@@ -64,18 +64,6 @@ spec fn next_write(draft: Draft, graph: Graph, location: Size) -> Size? {
   graph.choices.write_orders.get(location)?.get(order.size)
 }
 
-proof fn ordering_keeps_graphs(draft: Draft, longer: Draft, location: Size, store: Size) {
-  require location < draft.write_orders.size
-  require longer.events == draft.events, longer.sources == draft.sources
-  require longer.write_orders
-    == draft.write_orders.with_item_at(location, draft.write_orders[location] + [store])
-  claim every graph: Graph {
-    if draft.can_become(graph.choices) and next_write(draft, graph, location) == store {
-      longer.can_become(graph.choices)
-    }
-  }
-}
-
 proof fn some_write_is_next(draft: Draft, location: Size, unordered: Size) {
   require location < draft.write_orders.size
 
@@ -89,8 +77,6 @@ proof fn some_write_is_next(draft: Draft, location: Size, unordered: Size) {
         and graphs.writes_to(draft.events, next, location)
         and not order.has(next)
     }
-  } by {
-    prove graph.choices.write_orders[location].has(unordered)
   }
 }
 
@@ -108,14 +94,5 @@ proof fn linking_keeps_graphs(draft: Draft, linked: Draft, load: Size, store: Si
 proof fn nothing_is_left_to_choose(finished: Graph) {
   claim every graph: Graph {
     if finished.choices.can_become(graph.choices) { graph == finished }
-  } by {
-    prove every location in 0..finished.choices.write_orders.size {
-      graph.choices.write_orders[location] == finished.choices.write_orders[location]
-    } by {
-      graphs.full_order_is_kept(finished.choices, graph.choices, location)
-    }
-
-    prove graph.choices.write_orders == finished.choices.write_orders
-    prove graph.choices.sources == finished.choices.sources
   }
 }
