@@ -113,18 +113,43 @@ is only tested on finished graphs, so it doesn't shorten the search.
 
 ## What's proved, and what's tested
 
-Proved, for every test and model:
+Proved, for every test and model once they've been read:
 - In every graph, each read has exactly one source, which is a write to the same location or its
-  initial value. The `rf` arrows that are handed to the drawing are one for each read, each from
-  such a write.
-- Every barrier gets a verdict when barriers are judged. It's "unnecessary" exactly when the search
-  finds no offending graph for the test without that one barrier.
-- Removing a barrier changes nothing else in the test.
+  initial value, and each write reaches memory once. The `rf` arrows that are handed to the drawing
+  are one for each read, each from such a write.
+- The outcomes that are found are exactly those of the test's graphs that the model allows. The
+  forbidden result is excluded exactly when none of those graphs gives it.
+- Barriers are judged only if the result is excluded, and then each gets one verdict. It's
+  "unnecessary" exactly when the result is still excluded without that one barrier. Removing a
+  barrier changes nothing else in the test.
+- Each graph that's handed to the drawing gives the forbidden result, and the model allows it. It's
+  a graph of the test, or for a necessary barrier, of the test without it. For `--all`, every
+  offending graph is found.
+- The result is still excluded without all the barriers that are found to be able to go at once.
+
+These hold however early the search drops a draft, and down to the bits of each relation. They rest
+on definitions that call none of the checker's code, so read those to see just what's promised:
+
+| File | What it defines |
+|-|-|
+| src/graphs.stet | What a graph is, in the claims on `Draft` and `Graph` |
+| src/runs.stet | Which graphs belong to a test, given its branches |
+| src/results.stet | What a read sees, each final value, and when `forbid` is true |
+| src/meaning.stet, src/pairs.stet | The built-in relations, the operators and the rules |
+
+The proofs stop where text is read or written, and they're about runs that finish. They don't rule
+out a panic, or a search that takes too long. No rule is left to a check at run time.
 
 Only tested:
-- That the search finds all the graphs that the model allows, and no others. Outcomes, offending
-  graphs and verdicts are compared with a plain version that skips nothing, on 2,000 random programs
-  under random models.
-- That sc.model and tso.model allow what machines that run step by step can do, on 1,500 programs.
-- Reading the two languages, the advice on removing several barriers, the warnings, and turning
-  verdicts and arrows into text.
+- Reading the two languages. That includes `M`, `fr`, `po-loc` and the names like `rfe`, which are
+  shorthands that the model's reader defines. Each word of a test and of a model is misspelled in
+  turn, and has to be refused unless it's a name that nothing refers to.
+- Which variables an outcome shows, its count of graphs, and its `<- forbidden` mark. Outcomes,
+  offending graphs and verdicts are compared with a plain version that skips nothing, on 2,600
+  random programs under random models. 600 of them are shapes like message passing, in which
+  barriers matter.
+- What's printed. On 800 more, the report is read back and compared with the plain version: each
+  outcome, each verdict beside its barrier, the advice, and each picture's events, values and
+  arrows.
+- That sc.model and tso.model allow what machines that run step by step can do, on 1,800 programs.
+- The warnings and the exit codes, by examples.
