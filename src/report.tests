@@ -64,3 +64,22 @@ test "a comparison that no write could satisfy gets a warning" {
     .contains("Warning: ready == 42 is never true, since no write gives it such a value.\n")
   expect report_for("shared x = 3 forbid x != 3", "").contains("Warning: x != 3 is never true")
 }
+
+test "an `if` with a mistyped value gets one warning" {
+  branches = each(
+    `if ready == 11 { fence rmb  got = read data }`,
+    `if ready == 11 { fence rmb  got = read data } else { fence mb }`,
+    `if ready != 11 { fence rmb }  got = read data`,
+  )
+  text = report_for(
+    """
+      shared data, flag
+      thread writer \{ write data 42  fence wmb  write flag 1 }
+      thread reader \{ ready = read flag  {branches} }
+      forbid ready == 1 and got == 0
+      """,
+    phone,
+  )
+  expect text.lines().filter(line => line.starts_with("Warning"))
+    == ["Warning: an 'if' always goes the same way, since no write makes ready == 11 true."]
+}
