@@ -6,12 +6,12 @@ import ./litmus_parser
 import ./model_parser
 import ./reference { Answer, Fingerprint, Trial, plain_answer }
 import ./report
-import ./samples { Program, location_names }
+import ./samples { Check, Formula, Program, location_names }
 
 // `rows` has the headings and the events. An arrow is its kind, and the events that it joins.
 data Picture { rows: List<Text>, arrows: List<(Text, Size, Size)> }
 
-// `lines` has all that isn't a picture, a warning about a value or the key to the arrows.
+// `lines` has all that isn't a picture or the key to the arrows.
 data Printed { lines: List<Text> = [], pictures: List<Picture> = [] }
 
 fn squeezed(line: Str) -> Text { line.words().list().join(" ") }
@@ -52,7 +52,7 @@ fn read_report(text: Str) -> Printed {
   var printed = Printed {}, at = 0
   while lines.get(at) is some(line) {
     at += 1
-    if line.is_empty() or line.ends_with("no write gives it such a value.") { continue }
+    if line.is_empty() { continue }
     printed.lines.push(squeezed(line))
     if not line.starts_with("Offending graph") and not line.starts_with("Without") { continue }
     rows = lines[at + 1..]
@@ -146,6 +146,42 @@ fn outcome_lines(program: Program, answer: Answer) -> List<Text> {
   lines
 }
 
+// Whether the location's initial value, or any value that's written there, passes the check.
+fn can_pass(program: Program, location: Size, check: Check) -> Bool {
+  check.passes(program.initial[location]) or program.operations.any(operation => {
+    operation.writes() and operation.location == location and check.passes(operation.value)
+  })
+}
+
+fn formula_warnings(program: Program, formula: Formula) -> List<Text> {
+  (location, check) = match formula {
+    :on_register(register, check) => (program.operations[register].location, check)
+    :on_location(location, check) => (location, check)
+    :both(left, right) | :either(left, right) => {
+      return formula_warnings(program, left) + formula_warnings(program, right)
+    }
+  }
+
+  if can_pass(program, location, check) { return [] }
+  ["Warning: {formula.source()} is never true, since no write gives it such a value."]
+}
+
+// Wherever a program compares a value, its user is told if that shuts out a result or a branch
+// under every model.
+fn warning_lines(program: Program) -> List<Text> {
+  var lines = formula_warnings(program, program.forbidden)
+  for branch in program.operations.flat_map(operation => operation.branches) {
+    for is_equal in [true, false] {
+      side = Check { ..branch.check, is_equal }
+      if can_pass(program, program.operations[branch.register].location, side) { continue }
+      cause = "no write makes r{branch.register} {side.source()} true"
+      lines.push_unique("Warning: an 'if' always goes the same way, since {cause}.")
+    }
+  }
+
+  lines
+}
+
 // What should be printed. Each picture may be any one of its `choices`.
 data Wanted { lines: List<Text>, choices: List<List<Picture>> = [] }
 
@@ -225,6 +261,7 @@ fn compare_report(trial: Trial, draws_all: Bool) -> Printed {
   var wanted = Wanted { lines: outcome_lines(program, answer) }
   verdict = if is_excluded { "EXCLUDED" } else { "ALLOWED" }
   wanted.lines.push("The forbidden result is {verdict}: {program.forbidden.source()}")
+  wanted.lines.append(warning_lines(program))
   if is_excluded {
     wanted.add_verdicts(trial)
   } else {
@@ -254,6 +291,7 @@ test "each printed outcome, verdict and picture is one that the plain version gi
   // Each part of a report came up.
   for start in [
     "Offending graph 2 ", "Without barrier 1", "Without barrier 3", "Careful", "The unn",
+    "Warning: r", "Warning: an 'if'",
   ] {
     expect (start, lines.any(line => line.starts_with(start))) == (start, true)
   }

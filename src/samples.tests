@@ -43,7 +43,7 @@ pub fn Operation.runs(self, registers: [Int?]) -> Bool {
 
 pub fn Branch.taken_if(self) -> Check { Check { ..@check, is_equal: @check.is_equal != @is_else } }
 
-fn Check.passes(self, value: Int?) -> Bool {
+pub fn Check.passes(self, value: Int?) -> Bool {
   value is some(seen) and if @is_equal { seen == @value } else { seen != @value }
 }
 
