@@ -31,5 +31,5 @@
 - If several barriers are unnecessary, the report names a set that can go at once. It's found by
   trying them from the last to the first, so it may not be the largest.
 - A model that allows no graph gets a warning, and so does a comparison in `forbid` that no write
-  could satisfy. Neither changes the exit code.
+  could satisfy, and an `if` that every write would send the same way. None changes the exit code.
 - Parentheses, brackets or branches that are nested about 200 deep are refused.

@@ -149,7 +149,7 @@ Only tested:
   random programs under random models. 600 of them are shapes like message passing, in which
   barriers matter.
 - What's printed. On 800 more, the report is read back and compared with the plain version: each
-  outcome, each verdict beside its barrier, the advice, and each picture's events, values and
-  arrows.
+  outcome, each warning, each verdict beside its barrier, the advice, and each picture's events,
+  values and arrows.
 - That sc.model and tso.model allow what machines that run step by step can do, on 1,800 programs.
-- The warnings and the exit codes, by examples.
+- The exit codes, by examples.

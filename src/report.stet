@@ -1,7 +1,7 @@
 // Checks a test against a model, and words what was found.
 import unicode
 import ./drawing
-import ./litmus { Test }
+import ./litmus { Comparison, Test, Variable }
 import ./models { Model }
 import ./necessity { Verdict }
 import ./search { Findings }
@@ -42,13 +42,29 @@ pub fn check(litmus: Test, model: Model, draws_all: Bool = false) -> Report {
   Report { text: sections.join("\n"), is_excluded }
 }
 
-// A mistyped value would exclude the result under any model, and make every barrier unnecessary.
+// A mistyped value could exclude the result under any model, and make every barrier unnecessary.
 fn warnings(litmus: Test) -> List<Text> {
-  litmus.forbidden.comparisons().filter_map(((variable, comparison)) => {
-    if litmus.possible_values(variable).any(value => comparison.accepts(value)) { return none }
-    never_true = litmus.describe(:compare(variable, comparison))
+  var lines = litmus.forbidden.comparisons().filter_map(((variable, comparison)) => {
+    never_true = try if_never_true(litmus, variable, comparison)
     "Warning: {never_true} is never true, since no write gives it such a value.\n"
   })
+
+  for guard in litmus.instructions.flat_map(instruction => instruction.guards) {
+    for side in [guard.comparison, guard.comparison.negated()] {
+      never_true = if_never_true(litmus, :register(guard.register), side) else continue
+      lines.push_unique(
+        "Warning: an 'if' always goes the same way, since no write makes {never_true} true.\n"
+      )
+    }
+  }
+
+  lines
+}
+
+// Spells out the comparison, if it accepts none of the values that the variable could have.
+fn if_never_true(litmus: Test, variable: Variable, comparison: Comparison) -> Text? {
+  if litmus.possible_values(variable).any(value => comparison.accepts(value)) { return none }
+  litmus.describe(:compare(variable, comparison))
 }
 
 fn offender_sections(litmus: Test, findings: Findings) -> List<Text> {
