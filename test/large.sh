@@ -32,3 +32,14 @@ test "$(grep -c '^ *[0-9]*  necessary ' out)" = 14
 "$PROGRAM" long model > out
 grep -qx 'Allowed outcomes: 1' out
 grep -q '1  unnecessary  fence mb' out
+
+# Eight reads are each tested by an `if`, and could each see nine values. That's 256 ways through
+# the branches, and only one graph.
+{
+  echo "shared x, bad thread t {"
+  for i in $(seq 1 8); do echo "write x $i  r$i = read x  if r$i != $i { write bad 1 }"; done
+  echo "fence mb } forbid bad == 1"
+} > branches
+timeout 60 "$PROGRAM" branches model > out
+grep -qx 'Allowed outcomes: 1' out
+grep -q '1  unnecessary  fence mb' out
