@@ -7,8 +7,6 @@ pub data Event {
   // A location's initial value is a store that comes from no instruction.
   instruction: Instruction?,
   access: Access,
-  // The value that this instruction has to read, for its thread to branch as this path does.
-  must_see: Int? = none,
 }
 
 pub fn Event.thread(self) -> Size? { @instruction?.thread }
@@ -43,13 +41,6 @@ pub fn Event.is_controlled_by(self, earlier: Event) -> Bool {
   earlier.access is :load(register, _)
     and @instruction is some(instruction)
     and instruction.is_guarded_by(register)
-}
-
-pub fn Event.can_read_from(self, source: Event) -> Bool {
-  @access is :load(_, wanted)
-    and source.access is :store(location, value)
-    and location == wanted
-    and (@must_see is none or @must_see == value)
 }
 
 pub fn Event.stores_to(self, wanted: Size) -> Bool {

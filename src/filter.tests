@@ -3,9 +3,14 @@ import ./litmus_parser
 import ./model_parser
 import ./paths { Paths }
 
-fn first_draft(litmus: Test) -> Draft {
-  var paths = Paths.new(litmus)
-  Draft.new(paths.next() else panic("a test has a path"), litmus.locations.size)
+// A draft of the path that has the most events.
+fn longest_draft(litmus: Test) -> Draft {
+  var paths = Paths.new(litmus), events = List<Event>()
+  while paths.next() is some(path) {
+    if path.events.size > events.size { events = path.events }
+  }
+
+  Draft.new(events, litmus.locations.size)
 }
 
 // Events 0 and 1 are the initial x and y. Thread a has events 2 and 3, and thread b has 4 and 5.
@@ -16,7 +21,7 @@ fn sample_draft() -> Draft {
     thread b { r = read y  s = read x }
     forbid r == 1
     `)
-  var draft = first_draft(litmus)
+  var draft = longest_draft(litmus)
   draft.order_next(0, 2)
   draft.order_next(1, 3)
   draft.link(4, 3)
@@ -75,7 +80,7 @@ test "a barrier's name is the set of the events that have it" {
     `shared x thread t { write.strong x 1  fence mb  fence wmb  r = read.strong x } forbid r == 1`,
     models.Vocabulary { fences: ["mb", "wmb"], marks: ["strong"] },
   )
-  draft = first_draft(litmus)
+  draft = longest_draft(litmus)
   expect pairs_in("F", draft) == "22 33"
   expect pairs_in("strong", draft) == "11 44"
   expect pairs_in("po ; [wmb] ; po", draft) == "14 24"
@@ -87,7 +92,7 @@ test "a swap is a read and a write, which both have its mark and its dependencie
     `shared x thread t { r = swap x 1  s = swap.strong x 2 after r  write x 3 after s } forbid r == 1`,
     models.Vocabulary { marks: ["strong"] },
   )
-  draft = first_draft(litmus)
+  draft = longest_draft(litmus)
   expect pairs_in("rmw", draft) == "12 34"
   expect pairs_in("strong", draft) == "33 44"
   expect pairs_in("dep", draft) == "13 14 35"
@@ -103,7 +108,7 @@ test "a read controls only what's inside the branches that test it" {
     }
     forbid r == 1
     `)
-  expect pairs_in("ctrl", first_draft(litmus)) == "12 13 23"
+  expect pairs_in("ctrl", longest_draft(litmus)) == "12 13 23"
 }
 
 test "a draft is dropped early only for a rule that more choices can't mend" {

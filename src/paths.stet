@@ -1,38 +1,45 @@
 // The ways through a test's branches. Each way has its own events, and so its own graphs.
 //
-// A path assumes a value for each register that an `if` tests. The search then only lets that read
-// see a write of that value, so each graph belongs to exactly one path.
+// A path assumes an answer for each `if` that it comes to. The search then only lets a read see a
+// value that gives those answers, so each graph belongs to exactly one path.
 import ./events { Access, Event }
-import ./graphs { Draft, Graph }
-import ./litmus { Action, Instruction, Test }
-import ./results { value_seen }
-import ./runs { is_run_of, run }
+import ./graphs { Draft }
+import ./litmus { Action, Comparison, Instruction, Test }
+import ./results { passes, value_seen }
+import ./runs { run }
 
 part proofs/paths
 
-// `done` is how many instructions it has taken or skipped.
-type Path { events: List<Event> = [], assumed: Map<Size, Int> = Map(), done: Size = 0 }
+// The comparison is true of what event `load` reads.
+pub data Assumption { load: Size, comparison: Comparison }
+
+pub type Path {
+  // The initial values come first, so location n's is event n. Each thread's events follow, in
+  // program order.
+  pub readonly events: List<Event>,
+  pub readonly assumed: List<Assumption> = [],
+  // The event that reads each register.
+  loads: Map<Size, Size> = Map(),
+  // How many instructions it has taken or skipped.
+  done: Size = 0,
+}
 
 // The paths that haven't been handed out yet, as a stack of their beginnings.
 pub type Paths { pub readonly litmus: read Test, waiting: List<Path> }
   claim every path in @waiting { path.is_sound(@litmus) }
 
-pub spec fn Paths.lead_to(self, graph: Graph) -> Bool {
-  any path in @waiting { path.fits(@litmus, graph.choices) }
+// The draft's reads give the answers that the path assumes.
+pub spec fn Path.fits(self, draft: Draft) -> Bool {
+  every each in @assumed { passes(each.comparison, value_seen(draft, each.load) else 0) }
 }
 
-// Each read that the events assume a value for sees that value.
-pub spec fn sees_as_assumed(draft: Draft, events: [Event]) -> Bool {
-  every at, event in events {
-    if event.access is :load(_, _) and event.must_see is some(value) {
-      value_seen(draft, at) == value
-    }
-  }
+pub spec fn Paths.lead_to(self, draft: Draft) -> Bool {
+  any path in @waiting { path.fits(draft) }
 }
 
 pub fn Paths.new(litmus: Test) -> Paths {
   from litmus
-  claim result.litmus == litmus and every graph: Graph { result.lead_to(graph) }
+  claim result.litmus == litmus and every draft: Draft { result.lead_to(draft) }
 
   events = List.filled_by(litmus.locations.size, at => {
     Event { instruction: none, access: :store(at, litmus.locations[at].initial) }
@@ -41,110 +48,102 @@ pub fn Paths.new(litmus: Test) -> Paths {
   Paths { litmus, waiting: [Path { events }] }
 }
 
-// The next path's events. The initial values come first, so location n's is event n. Each thread's
-// events follow, in program order.
-pub fn Paths.next(edit self) -> List<Event>? {
+pub fn Paths.next(edit self) -> Path? {
   claim @litmus == old @litmus
 
   // No run of the test is passed over.
-  claim every graph: Graph {
-    if is_run_of(@litmus, graph.choices) and (old self).lead_to(graph) {
-      result is some(events) and (events == graph.choices.events or @lead_to(graph))
+  claim every draft: Draft {
+    if (old self).lead_to(draft) {
+      result is some(path) and (path.fits(draft) or @lead_to(draft))
     }
   }
 
-  claim if result is some(events) { is_path(@litmus, events) }
+  claim if result is some(path) { path.is_way_through(@litmus) }
 
   while @waiting.pop() is some(path) {
-    invariant every graph: Graph {
-      if is_run_of(@litmus, graph.choices) and (old self).lead_to(graph) { @lead_to(graph) }
+    invariant every draft: Draft {
+      if (old self).lead_to(draft) { @lead_to(draft) }
     }
 
-    if path.done == @litmus.instructions.size { return path.events }
+    if path.done == @litmus.instructions.size { return path }
     @waiting.append(path.continuations(@litmus))
   }
 
   none
 }
 
-// The events begin with the initial values, and any graph of them that sees as assumed is a run.
-pub spec fn is_path(litmus: Test, events: [Event]) -> Bool {
-  (every location in 0..litmus.locations.size { graphs.writes_to(events, location, location) })
-    and every draft: Draft {
-      if sees_as_assumed(draft, events) {
-        run(litmus, draft, litmus.instructions.size).events == events
-      }
+// The threads carry out just the path's events, whenever their reads fit it.
+pub spec fn Path.is_way_through(self, litmus: Test) -> Bool {
+  @is_well_formed(litmus) and every draft: Draft {
+    if @fits(draft) {
+      run(litmus, draft, litmus.instructions.size).events == @events
     }
+  }
 }
 
-// The ways to take or skip the next instruction, with the one to try first at the end.
+// Whether the branches still go this way if event `load` sees the value.
+pub fn Path.lets_see(self, load: Size, value: Int) -> Bool {
+  claim result == every each in @assumed {
+    if each.load == load { passes(each.comparison, value) }
+  }
+
+  @assumed.all(each => each.load != load or each.comparison.accepts(value))
+}
+
+// Takes or skips the next instruction, or forks at the first of its guards that's still undecided.
+// The path to try first is at the end.
 fn Path.continuations(take self, litmus: Test) -> List<Path> {
   proved require @is_sound(litmus) and @done < litmus.instructions.size
   claim every longer in result { longer.is_sound(litmus) }
-  claim every graph: Graph {
-    if is_run_of(litmus, graph.choices) and (old self).fits(litmus, graph.choices) {
-      any longer in result { longer.fits(litmus, graph.choices) }
+  claim every draft: Draft {
+    if (old self).fits(draft) {
+      any longer in result { longer.fits(draft) }
     }
   }
 
   instruction = litmus.instructions[@done]
-  if not @reaches(instruction) {
-    @done += 1
-    return [self]
-  }
+  for guard in instruction.guards {
+    load = @loads.get(guard.register) else panic("a register is read before an `if` tests it")
+    is_true = @answer(load, guard.comparison)
+      else return [@assuming(load, guard.comparison.negated()), @assuming(load, guard.comparison)]
 
-  if instruction.action is :load(register, location) | :swap(register, location, _)
-      and is_tested(litmus, register) {
-    proof read_has_possible_value(self, litmus, location)
-    return @forks(litmus, register, litmus.possible_values(:location(location)))
-  }
-
-  @add(instruction, none)
-  [self]
-}
-
-fn Path.forks(self, litmus: Test, register: Size, values: [Int]) -> List<Path> {
-  proved require @is_sound(litmus) and @done < litmus.instructions.size
-  proved require @passes_guards(litmus.instructions[@done])
-  proved require tested_register(litmus, litmus.instructions[@done]) == register
-  claim every fork in result { fork.is_sound(litmus) }
-  claim every draft: Draft {
-    if @fits(litmus, draft)
-        and value_seen(draft, @events.size) is some(value)
-        and values.has(value) {
-      any fork in result { fork.fits(litmus, draft) }
+    if not is_true {
+      @done += 1
+      return [self]
     }
   }
 
-  var forks = List<Path>()
-  for value in reverse values {
-    var fork = copy self
-    fork.assumed[register] = value
-    fork.add(litmus.instructions[@done], value)
-    proof taking_fits(self, fork, litmus, value)
-    forks.push(fork)
-  }
-
-  forks
+  @add(instruction)
+  [self]
 }
 
-fn Path.reaches(self, instruction: Instruction) -> Bool {
-  claim result == @passes_guards(instruction)
-
-  instruction.guards.all(guard => {
-    value = @assumed.get(guard.register) else panic("a register is read before an `if` tests it")
-    guard.comparison.accepts(value)
-  })
-}
-
-fn Path.add(edit self, instruction: Instruction, must_see: Int?) {
-  claim @events == old @events + runs.events_of(instruction, must_see)
-  claim @done == old @done + 1 and identical(@assumed, old @assumed)
-
-  for access in accesses_of(instruction.action) {
-    @events.push(Event { instruction, access, must_see })
+// Whether the comparison is true of what event `load` reads, if the assumptions settle that.
+fn Path.answer(self, load: Size, comparison: Comparison) -> Bool? {
+  claim every draft: Draft {
+    if result is some(is_true) and @fits(draft) {
+      passes(comparison, value_seen(draft, load) else 0) == is_true
+    }
   }
 
+  for each in @assumed {
+    if each.load != load { continue }
+    if each.comparison.wants_equal { return comparison.accepts(each.comparison.value) }
+    if each.comparison.value == comparison.value { return not comparison.wants_equal }
+  }
+
+  none
+}
+
+fn Path.assuming(self, load: Size, comparison: Comparison) -> Path {
+  Path { ..self, assumed: @assumed + [Assumption { load, comparison }] }
+}
+
+fn Path.add(edit self, instruction: Instruction) {
+  if instruction.action is :load(register, _) | :swap(register, _, _) {
+    @loads[register] = @events.size
+  }
+
+  for access in accesses_of(instruction.action) { @events.push(Event { instruction, access }) }
   @done += 1
 }
 
@@ -155,10 +154,4 @@ fn accesses_of(action: Action) -> List<Access> {
     :swap(register, location, value) => [:load(register, location), :store(location, value)]
     :fence => [:fence]
   }
-}
-
-fn is_tested(litmus: Test, register: Size) -> Bool {
-  claim result == runs.is_tested(litmus, register)
-
-  litmus.instructions.any(instruction => instruction.is_guarded_by(register))
 }

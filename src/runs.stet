@@ -26,7 +26,7 @@ pub spec fn run(litmus: Test, draft: Draft, count: Int) -> Run {
   if not before.reaches(instruction) { return before }
 
   // The graph has no value here only if the instruction doesn't read, or the graph isn't a run.
-  before.after(litmus, instruction, value_seen(draft, before.events.size) else 0)
+  before.after(instruction, value_seen(draft, before.events.size) else 0)
 }
 
 pub spec fn initial_events(litmus: Test) -> [Event] {
@@ -39,20 +39,15 @@ pub spec fn Run.reaches(self, instruction: Instruction) -> Bool {
   every guard in instruction.guards { passes(guard.comparison, @registers.get(guard.register)) }
 }
 
-pub spec fn Run.after(self, litmus: Test, instruction: Instruction, seen: Int) -> Run {
+pub spec fn Run.after(self, instruction: Instruction, seen: Int) -> Run {
+  events = @events + events_of(instruction)
   :load(register, _) | :swap(register, _, _) = instruction.action
-    else return Run { events: @events + events_of(instruction, none), registers: @registers }
-
-  // This is only a note for the search. No relation and no result depends on it.
-  must_see: Int? = if is_tested(litmus, register) { seen } else { none }
-  Run {
-    events: @events + events_of(instruction, must_see),
-    registers: @registers.with_entry(register, seen),
-  }
+    else return Run { events, registers: @registers }
+  Run { events, registers: @registers.with_entry(register, seen) }
 }
 
-pub spec fn events_of(instruction: Instruction, must_see: Int?) -> [Event] {
-  event = Event { instruction, access: :fence, must_see }
+pub spec fn events_of(instruction: Instruction) -> [Event] {
+  event = Event { instruction, access: :fence }
   match instruction.action {
     :load(register, location) => [Event { ..event, access: :load(register, location) }]
     :store(location, value) => [Event { ..event, access: :store(location, value) }]
@@ -63,11 +58,5 @@ pub spec fn events_of(instruction: Instruction, must_see: Int?) -> [Event] {
       ]
     }
     :fence => [event]
-  }
-}
-
-pub spec fn is_tested(litmus: Test, register: Size) -> Bool {
-  any instruction in litmus.instructions {
-    any guard in instruction.guards { guard.register == register }
   }
 }

@@ -6,7 +6,7 @@ import ./graphs { Draft, Graph }
 import ./litmus { Test, Variable }
 import ./meaning
 import ./models { Model }
-import ./paths { Paths, sees_as_assumed }
+import ./paths { Path, Paths }
 import ./results { final_value, is_true }
 import ./runs
 
@@ -105,15 +105,16 @@ fn run(litmus: Test, model: Model, goal: Goal) -> Search {
 
   var search = Search { litmus, model, goal, observed: litmus.observed() }
   var ways = Paths.new(litmus)
-  proof paths.runs_see_as_assumed(litmus)
-  while ways.next() is some(events) {
+  while ways.next() is some(path) {
     invariant every graph: Graph {
-      if is_possible(litmus, model, graph) { ways.lead_to(graph) or search.has_found(graph) }
+      if is_possible(litmus, model, graph) {
+        ways.lead_to(graph.choices) or search.has_found(graph)
+      }
     }
 
-    var draft = Draft.new(events, litmus.locations.size)
+    var draft = Draft.new(path.events, litmus.locations.size)
     var filter = Filter.new(model, draft)
-    search.order_writes(edit draft, edit filter, 0)
+    search.order_writes(path, edit draft, edit filter, 0)
   }
 
   search
@@ -128,22 +129,33 @@ fn Search.is_done(self) -> Bool {
 }
 
 // Tries every way to finish the order of the writes to `location`, and to those after it.
-fn Search.order_writes(edit self, edit draft: Draft, edit filter: Filter, location: Size) {
-  proved require @is_ready_for(draft, filter) and is_chosen_before(draft, 0)
+fn Search.order_writes(
+  edit self,
+  path: Path,
+  edit draft: Draft,
+  edit filter: Filter,
+  location: Size,
+) {
+  proved require @is_ready_for(path, draft, filter) and is_chosen_before(path, draft, 0)
   proved require location <= draft.write_orders.size and draft.is_ordered_before(location)
   claim draft == old draft and filter.is_for(@model, draft.events)
-  claim @follows(old self) and @has_searched(draft)
+  claim @follows(old self) and @has_searched(path, draft)
 
   if @is_done() { return }
-  if location == draft.write_orders.size { return @choose_sources(edit draft, edit filter, 0) }
+  if location == draft.write_orders.size {
+    return @choose_sources(path, edit draft, edit filter, 0)
+  }
 
   unordered = draft.unordered_stores(location)
-  if unordered.is_empty() { return @order_writes(edit draft, edit filter, location + 1) }
+  if unordered.is_empty() {
+    return @order_writes(path, edit draft, edit filter, location + 1)
+  }
+
   if unordered.size > 1 and not filter.could_allow(draft) { return }
   for index, store in unordered {
     invariant draft == old draft and filter.is_for(@model, draft.events) and @follows(old self)
     invariant every graph: Graph {
-      if @is_wanted(draft, graph)
+      if @is_wanted(path, draft, graph)
           and next_write(draft, graph, location) is some(next)
           and unordered[..index].has(next) {
         @has_found(graph)
@@ -151,7 +163,7 @@ fn Search.order_writes(edit self, edit draft: Draft, edit filter: Filter, locati
     }
 
     draft.order_next(location, store)
-    @order_writes(edit draft, edit filter, location)
+    @order_writes(path, edit draft, edit filter, location)
     draft.undo_order(location)
   }
 
@@ -159,11 +171,12 @@ fn Search.order_writes(edit self, edit draft: Draft, edit filter: Filter, locati
 }
 
 // Tries every source for each read from event `at` on.
-fn Search.choose_sources(edit self, edit draft: Draft, edit filter: Filter, at: Size) {
-  proved require @is_ready_for(draft, filter) and draft.is_ordered_before(draft.write_orders.size)
-  proved require at <= draft.events.size and is_chosen_before(draft, at)
+fn Search.choose_sources(edit self, path: Path, edit draft: Draft, edit filter: Filter, at: Size) {
+  proved require @is_ready_for(path, draft, filter)
+    and draft.is_ordered_before(draft.write_orders.size)
+  proved require at <= draft.events.size and is_chosen_before(path, draft, at)
   claim draft == old draft and filter.is_for(@model, draft.events)
-  claim @follows(old self) and @has_searched(draft)
+  claim @follows(old self) and @has_searched(path, draft)
 
   if @is_done() { return }
   if @goal == :first_offender and not draft.could_satisfy(@litmus.forbidden) { return }
@@ -174,21 +187,23 @@ fn Search.choose_sources(edit self, edit draft: Draft, edit filter: Filter, at: 
     return
   }
 
-  if not draft.events[at].is_load() { return @choose_sources(edit draft, edit filter, at + 1) }
+  :load(_, location) =
+    draft.events[at].access else return @choose_sources(path, edit draft, edit filter, at + 1)
   if not filter.could_allow(draft) { return }
   for store in 0..draft.events.size {
     invariant every graph: Graph {
-      if @is_wanted(old draft, graph)
+      if @is_wanted(path, old draft, graph)
           and graph.choices.sources[at] is some(source)
           and source < store {
         @has_found(graph)
       }
     }
 
-    if not draft.events[at].can_read_from(draft.events[store]) { continue }
+    :store(written, value) = draft.events[store].access else continue
+    if written != location or not path.lets_see(at, value) { continue }
     draft.link(at, store)
     proof linking_keeps_graphs(old draft, draft, at, store)
-    @choose_sources(edit draft, edit filter, at + 1)
+    @choose_sources(path, edit draft, edit filter, at + 1)
   }
 
   draft.unlink(at)

@@ -5,8 +5,10 @@ fn explore_text(text: Str, model: Str = "") -> Findings {
   explore(litmus_parser.parse(text), model_parser.parse(model))
 }
 
+// The outcomes are sorted, since they may be found in any order.
 fn counts_for(text: Str, model: Str = "") -> List<(Outcome, Int)> {
-  explore_text(text, model).outcomes.map((outcome, tally) => (outcome, tally.graph_count))
+  counts = explore_text(text, model).outcomes.map((outcome, tally) => (outcome, tally.graph_count))
+  counts.sorted_by(((outcome, _)) => outcome.map(value => value else -1))
 }
 
 test "a read may see the initial value or any write to its location" {
@@ -15,7 +17,7 @@ test "a read may see the initial value or any write to its location" {
     thread a { write y 5  r = read x  write x 1 }
     forbid r == 1
     `)
-  expect counts == [([7], 1), ([1], 1)]
+  expect counts == [([1], 1), ([7], 1)]
 }
 
 test "writes reach memory in every order, after the initial value" {
@@ -25,7 +27,7 @@ test "writes reach memory in every order, after the initial value" {
     thread b { write x 2 }
     forbid x == 0
     `)
-  expect counts == [([2], 4), ([1], 2)]
+  expect counts == [([1], 2), ([2], 4)]
 }
 
 test "the graphs that give the forbidden result are kept" {

@@ -21,35 +21,32 @@ spec fn Search.follows(self, earlier: Search) -> Bool {
     }
 }
 
-spec fn Search.is_wanted(self, draft: Draft, graph: Graph) -> Bool {
+spec fn Search.is_wanted(self, path: Path, draft: Draft, graph: Graph) -> Bool {
   draft.can_become(graph.choices)
-    and sees_as_assumed(graph.choices, draft.events)
+    and path.fits(graph.choices)
     and meaning.is_allowed(@model, graph.choices)
 }
 
-spec fn Search.has_searched(self, draft: Draft) -> Bool {
+spec fn Search.has_searched(self, path: Path, draft: Draft) -> Bool {
   every graph: Graph {
-    if @is_wanted(draft, graph) { @has_found(graph) }
+    if @is_wanted(path, draft, graph) { @has_found(graph) }
   }
 }
 
-spec fn Search.is_ready_for(self, draft: Draft, filter: Filter) -> Bool {
+spec fn Search.is_ready_for(self, path: Path, draft: Draft, filter: Filter) -> Bool {
   filter.is_for(@model, draft.events)
-    and paths.is_path(@litmus, draft.events)
+    and path.is_way_through(@litmus)
+    and draft.events == path.events
     and draft.write_orders.size == @litmus.locations.size
 }
 
 // The reads before `end` see what their path assumes, and the others have no source yet.
-spec fn is_chosen_before(draft: Draft, end: Int) -> Bool {
-  draft.is_linked_before(end) and every at, event in draft.events {
-    if at >= end {
-      draft.sources[at] is none
-    } else {
-      event.access is not :load(_, _)
-        or event.must_see is none
-        or results.value_seen(draft, at) == event.must_see
+spec fn is_chosen_before(path: Path, draft: Draft, end: Int) -> Bool {
+  draft.is_linked_before(end)
+    and (every at, source in draft.sources { at < end or source is none })
+    and every each in path.assumed {
+      each.load >= end or results.passes(each.comparison, results.value_seen(draft, each.load))
     }
-  }
 }
 
 spec fn differs_only_at(draft: Draft, changed: Draft, load: Int) -> Bool {
