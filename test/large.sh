@@ -43,3 +43,18 @@ grep -q '1  unnecessary  fence mb' out
 timeout 60 "$PROGRAM" branches model > out
 grep -qx 'Allowed outcomes: 1' out
 grep -q '1  unnecessary  fence mb' out
+
+# Five cores try a lock. Its writes have 113,400 orders, and the owner's have 120 for each of those,
+# so this ends only if the swaps' reads are chosen as the orders grow.
+{
+  echo "shared lock, owner"
+  for i in $(seq 1 5); do
+    echo "thread t$i { was$i = swap lock 1  if was$i == 0 {"
+    echo "  fence mb  write owner $i  r$i = read owner  fence mb  write lock 0 } }"
+  done
+  echo "forbid r1 != 1"
+} > lock
+echo 'empty rmw & (fre ; coe) as atomic-swap' | cat model - > atomic
+timeout 60 "$PROGRAM" lock atomic > out
+grep -qx 'Allowed outcomes: 31' out
+grep -q '1  necessary  *fence mb' out
