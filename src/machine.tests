@@ -107,3 +107,14 @@ test "sc.model and tso.model allow just what their machines can do" {
   // Enough of the programs tell the two machines apart.
   expect differing_count >= 15
 }
+
+// This runs out of time if the search goes through orders of writes that no reads could agree with.
+test "threads that take turns are as quick to check as to run" {
+  set_time_limit(120s)
+  var rng = random.new(1)
+  for _ in 0..8 {
+    program = samples.random_turns(edit rng, 5).naming_every_location()
+    in_turn = machine_outcomes(program, false)
+    expect (program.source(), model_outcomes(program, sc)) == (program.source(), in_turn)
+  }
+}

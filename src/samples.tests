@@ -202,6 +202,31 @@ pub fn random_ring(edit rng: Rng, thread_count: Size) -> Program {
   Program { initial, operations, forbidden: forbidden else panic("each location has a part") }
 }
 
+// Threads that take turns with two locations, by a lock or by handing on a number. They have very
+// many candidate graphs, and few that are allowed. Any of the three locations may be the guard.
+pub fn random_turns(edit rng: Rng, thread_count: Size) -> Program {
+  guard = rng.below(3)
+  is_lock = rng.below(2) == 0
+  var operations = List<Operation>()
+  for thread in 0..thread_count {
+    check = Check { is_equal: true, value: if is_lock { 0 } else { thread } }
+    branches: List<Branch> = [Branch { register: operations.size, check, is_else: false }]
+    kind: Kind = if is_lock { :swap } else { :load }
+    operations.push(Operation { thread, kind, location: guard, value: 1 })
+    for step in 1..=2 {
+      inner = pick<Kind>(edit rng, [:store, :store, :store, :load])
+      location = (guard + step) % 3
+      operations.push(Operation { thread, kind: inner, location, value: thread + 1, branches })
+    }
+
+    value = if is_lock { 0 } else { thread + 1 }
+    operations.push(Operation { thread, kind: :store, location: guard, value, branches })
+  }
+
+  forbidden = Formula.on_location(guard, Check { is_equal: true, value: 9 })
+  Program { initial: [0, 0, 0], operations, forbidden }
+}
+
 pub fn Check.source(self) -> Text { "{if @is_equal { "==" } else { "!=" }} {@value}" }
 
 // This has only the parentheses that it needs.
