@@ -1,3 +1,4 @@
+import ./graphs { Choice }
 import ./litmus { Test }
 import ./litmus_parser
 import ./model_parser
@@ -22,10 +23,10 @@ fn sample_draft() -> Draft {
     forbid r == 1
     `)
   var draft = longest_draft(litmus)
-  draft.order_next(0, 2)
-  draft.order_next(1, 3)
-  draft.link(4, 3)
-  draft.link(5, 0)
+  draft.make(Choice { question: :next_write(0), store: 2 })
+  draft.make(Choice { question: :next_write(1), store: 3 })
+  draft.make(Choice { question: :source(4), store: 3 })
+  draft.make(Choice { question: :source(5), store: 0 })
   draft
 }
 
@@ -113,7 +114,7 @@ test "a read controls only what's inside the branches that test it" {
 
 test "a draft is dropped early only for a rule that more choices can't mend" {
   var draft = sample_draft()
-  draft.unlink(5)
+  draft.undo(Choice { question: :source(5), store: 0 })
   hopeless = model_parser.parse("empty rf as reads-nothing")
   var strict = Filter.new(hopeless, draft)
   expect not strict.could_allow(draft)

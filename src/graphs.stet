@@ -27,7 +27,7 @@ pub type Graph { pub readonly choices: Draft }
     }
   }
   // Every write reaches memory.
-  claim @choices.is_ordered_before(@choices.write_orders.size)
+  claim every location in 0..@choices.write_orders.size { @choices.has_all_writes(location) }
 
 pub spec fn reads_same_location(events: [Event], load: Int, store: Int) -> Bool {
   0 <= load < events.size
@@ -51,18 +51,21 @@ pub spec fn is_write_order(events: [Event], location: Int, order: [Size]) -> Boo
     }
 }
 
-pub spec fn Draft.is_ordered_before(self, end: Int) -> Bool {
-  every location, order in @write_orders {
-    every store in 0..@events.size {
-      if location < end and writes_to(@events, store, location) { order.has(store) }
+pub spec fn is_load(events: [Event], at: Int) -> Bool {
+  0 <= at < events.size and events[at].access is :load(_, _)
+}
+
+pub spec fn Draft.has_all_writes(self, location: Int) -> Bool {
+  every store in 0..@events.size {
+    if writes_to(@events, store, location) {
+      @write_orders.get(location) is some(order) and order.has(store)
     }
   }
 }
 
-pub spec fn Draft.is_linked_before(self, end: Int) -> Bool {
-  every at, event in @events {
-    if at < end and event.access is :load(_, _) { @sources[at] is not none }
-  }
+pub spec fn Draft.is_finished(self) -> Bool {
+  (every location in 0..@write_orders.size { @has_all_writes(location) })
+    and every at, source in @sources { source is not none or not is_load(@events, at) }
 }
 
 // Whether `later` has the same events, and all the choices that this draft has made.
@@ -83,49 +86,124 @@ pub fn Draft.new(take events: List<Event>, location_count: Size) -> Draft {
   Draft { events, sources, write_orders }
 }
 
-pub fn Draft.link(edit self, load: Size, store: Size) {
-  proved require reads_same_location(@events, load, store)
+// What a draft may have left to decide: which write a read sees, or which reaches a location next.
+pub type Question = source(load: Size) | next_write(location: Size)
 
-  @sources[load] = store
+// A write, as the answer to a question.
+pub data Choice { question: Question, store: Size }
+
+pub spec fn Draft.is_open(self, question: Question) -> Bool {
+  match question {
+    :source(load) => is_load(@events, load) and @sources[load] is none
+    :next_write(location) => location < @write_orders.size and not @has_all_writes(location)
+  }
 }
 
-pub fn Draft.unlink(edit self, load: Size) { @sources[load] = none }
+pub spec fn Draft.can_make(self, choice: Choice) -> Bool {
+  match choice.question {
+    :source(load) => reads_same_location(@events, load, choice.store) and @sources[load] is none
+    :next_write(location) => {
+      location < @write_orders.size
+        and writes_to(@events, choice.store, location)
+        and not @write_orders[location].has(choice.store)
+    }
+  }
+}
 
-pub fn Draft.unordered_stores(self, location: Size) -> List<Size> {
-  proved require location < @write_orders.size
-  claim every store: Size {
-    result.has(store)
-      == (writes_to(@events, store, location) and not @write_orders[location].has(store))
+// Whether `later` can come of this draft, by way of the choice.
+pub spec fn Draft.leads_by(self, choice: Choice, later: Draft) -> Bool {
+  @can_make(choice) and @can_become(later) and match choice.question {
+    :source(load) => later.sources[load] == choice.store
+    :next_write(location) => {
+      later.write_orders[location].get(@write_orders[location].size) == choice.store
+    }
+  }
+}
+
+pub fn Draft.open_questions(self) -> List<Question> {
+  claim every question in result { @is_open(question) }
+  claim if result.is_empty() { @is_finished() }
+
+  var questions = List<Question>()
+  for location in 0..@write_orders.size {
+    if not @is_ordered(location) { questions.push(:next_write(location)) }
   }
 
-  var stores = List<Size>()
   for at, event in @events {
-    if event.stores_to(location) and not @write_orders[location].has(at) { stores.push(at) }
+    if event.is_load() and @sources[at] is none { questions.push(:source(at)) }
   }
 
-  stores
+  questions
 }
 
-pub fn Draft.order_next(edit self, location: Size, store: Size) {
-  proved require location < @write_orders.size and not @write_orders[location].has(store)
-  proved require writes_to(@events, store, location)
+fn Draft.is_ordered(self, location: Size) -> Bool {
+  claim result == @has_all_writes(location)
 
-  @write_orders[location].push(store)
+  for at, event in @events {
+    if event.stores_to(location) and not @write_orders[location].has(at) { return false }
+  }
+
+  true
 }
 
-pub fn Draft.undo_order(edit self, location: Size) {
-  proved require location < @write_orders.size and @write_orders[location].size > 1
+pub fn Draft.choices_for(self, question: Question) -> List<Choice> {
+  proved require @is_open(question)
+  claim every choice in result { @can_make(choice) }
+  claim every store: Size {
+    if @can_make(Choice { question, store }) { result.has(Choice { question, store }) }
+  }
 
-  _ = @write_orders[location].pop()
+  var choices = List<Choice>()
+  for store, event in @events {
+    invariant every done in 0..store {
+      if @can_make(Choice { question, store: done }) {
+        choices.has(Choice { question, store: done })
+      }
+    }
+
+    :store(written, _) = event.access else continue
+    is_answer = match question {
+      :source(load) => @events[load].location() == written
+      :next_write(location) => location == written and not @write_orders[location].has(store)
+    }
+
+    if is_answer { choices.push(Choice { question, store }) }
+  }
+
+  choices
+}
+
+pub fn Draft.make(edit self, choice: Choice) {
+  proved require @can_make(choice)
+  claim every later: Draft {
+    if (old self).leads_by(choice, later) { @can_become(later) }
+  }
+
+  match choice.question {
+    :source(load) => @sources[load] = choice.store
+    :next_write(location) => @write_orders[location].push(choice.store)
+  }
+}
+
+// Takes back the last choice that was made.
+pub fn Draft.undo(edit self, choice: Choice) {
+  proved require if choice.question is :next_write(location) {
+    location < @write_orders.size and @write_orders[location].size > 1
+  }
+
+  match choice.question {
+    :source(load) => @sources[load] = none
+    :next_write(location) => _ = @write_orders[location].pop()
+  }
 }
 
 pub fn Draft.finish(self) -> Graph {
-  proved require @is_linked_before(@events.size) and @is_ordered_before(@write_orders.size)
+  proved require @is_finished()
 
   Graph { choices: self }
 }
 
-fn Draft.stored_value(self, store: Size) -> Int {
+pub fn Draft.stored_value(self, store: Size) -> Int {
   :store(_, value) = @events[store].access else panic("only a write has a value")
   value
 }
@@ -137,16 +215,22 @@ pub fn Draft.value_read(self, load: Size) -> Int? {
   @stored_value(try @sources[load])
 }
 
-// A variable's final value. Every location's writes have to be in order already.
+// A variable's final value, if it has one yet.
 pub fn Draft.value_of(self, variable: Variable) -> Int? {
-  claim result == final_value(self, variable)
+  claim if @is_finished() { result == final_value(self, variable) }
+  claim result is none or every later: Draft {
+    if @can_become(later) { final_value(later, variable) == result }
+  }
 
   match variable {
     :register(wanted) => {
       load = try @events.find_where(e => e.access is :load(register, _) and register == wanted)
       @value_read(load)
     }
-    :location(location) => @stored_value(try @write_orders[location].last())
+    :location(location) => {
+      last = try @write_orders[location].last()
+      if @is_ordered(location) { @stored_value(last) } else { none }
+    }
   }
 }
 
@@ -156,9 +240,8 @@ pub fn Graph.satisfies(self, condition: Condition) -> Bool {
   @choices.meets(condition, if_unknown: false)
 }
 
-// This is false only if no choice of the remaining sources could satisfy the condition.
+// This is false only if no way to finish the draft could satisfy the condition.
 pub fn Draft.could_satisfy(self, condition: Condition) -> Bool {
-  proved require @is_ordered_before(@write_orders.size)
   claim result or every later: Draft {
     if @can_become(later) { not is_true(condition, later) }
   }
@@ -168,9 +251,9 @@ pub fn Draft.could_satisfy(self, condition: Condition) -> Bool {
 
 // `if_unknown` decides each comparison whose variable has no value.
 fn Draft.meets(self, condition: Condition, if_unknown: Bool) -> Bool {
-  claim if_unknown or result == is_true(condition, self)
+  claim if @is_finished() and not if_unknown { result == is_true(condition, self) }
   claim every later: Draft {
-    if if_unknown and @shares_values_with(later) and is_true(condition, later) { result }
+    if if_unknown and @can_become(later) and is_true(condition, later) { result }
   }
 
   match condition {
@@ -179,12 +262,5 @@ fn Draft.meets(self, condition: Condition, if_unknown: Bool) -> Bool {
     }
     :all_of(parts) => parts.all(part => @meets(part, if_unknown))
     :any_of(parts) => parts.any(part => @meets(part, if_unknown))
-  }
-}
-
-spec fn Draft.shares_values_with(self, later: Draft) -> Bool {
-  every variable: Variable {
-    final_value(self, variable) is none
-      or final_value(later, variable) == final_value(self, variable)
   }
 }

@@ -3,9 +3,9 @@
 // A path assumes an answer for each `if` that it comes to. The search then only lets a read see a
 // value that gives those answers, so each graph belongs to exactly one path.
 import ./events { Access, Event }
-import ./graphs { Draft }
-import ./litmus { Action, Comparison, Instruction, Test }
-import ./results { passes, value_seen }
+import ./graphs { Choice, Draft, is_load }
+import ./litmus { Action, Comparison, Guard, Test }
+import ./results { passes, value_seen, value_written }
 import ./runs { run }
 
 part proofs/paths
@@ -81,12 +81,12 @@ pub spec fn Path.is_way_through(self, litmus: Test) -> Bool {
   }
 }
 
-// Whether the branches still go this way if event `load` sees the value.
-pub fn Path.lets_see(self, load: Size, value: Int) -> Bool {
-  claim result == every each in @assumed {
-    if each.load == load { passes(each.comparison, value) }
-  }
+// Whether the branches still go this way once the choice is made.
+pub fn Path.permits(self, draft: Draft, choice: Choice) -> Bool {
+  claim result == @is_kept_by(draft, choice)
 
+  :source(load) = choice.question else return true
+  value = draft.stored_value(choice.store)
   @assumed.all(each => each.load != load or each.comparison.accepts(value))
 }
 
@@ -102,7 +102,9 @@ fn Path.continuations(take self, litmus: Test) -> List<Path> {
   }
 
   instruction = litmus.instructions[@done]
-  for guard in instruction.guards {
+  for at, guard in instruction.guards {
+    invariant identical(self, old self) and @passes_all(litmus, instruction.guards[..at])
+
     load = @loads.get(guard.register) else panic("a register is read before an `if` tests it")
     is_true = @answer(load, guard.comparison)
       else return [@assuming(load, guard.comparison.negated()), @assuming(load, guard.comparison)]
@@ -113,7 +115,7 @@ fn Path.continuations(take self, litmus: Test) -> List<Path> {
     }
   }
 
-  @add(instruction)
+  @add(litmus)
   [self]
 }
 
@@ -138,12 +140,19 @@ fn Path.assuming(self, load: Size, comparison: Comparison) -> Path {
   Path { ..self, assumed: @assumed + [Assumption { load, comparison }] }
 }
 
-fn Path.add(edit self, instruction: Instruction) {
+// Takes the next instruction.
+fn Path.add(edit self, litmus: Test) {
+  proved require @is_sound(litmus) and @done < litmus.instructions.size
+  proved require @passes_all(litmus, litmus.instructions[@done].guards)
+  claim @is_sound(litmus) and @assumed == old @assumed
+
+  instruction = litmus.instructions[@done]
   if instruction.action is :load(register, _) | :swap(register, _, _) {
     @loads[register] = @events.size
   }
 
   for access in accesses_of(instruction.action) { @events.push(Event { instruction, access }) }
+  prove @events == old @events + runs.events_of(instruction)
   @done += 1
 }
 

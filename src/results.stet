@@ -3,7 +3,7 @@
 import ./graphs { Draft }
 import ./litmus { Comparison, Condition, Variable }
 
-spec fn value_written(draft: Draft, store: Int) -> Int? {
+pub spec fn value_written(draft: Draft, store: Int) -> Int? {
   if draft.events.get(store)?.access is some(:store(_, value)) { value } else { none }
 }
 

@@ -1,8 +1,8 @@
-// Goes through the candidate graphs of a test, by ordering each location's writes and then choosing
-// a source for each read, and keeps those that the model allows. It drops a draft as soon as the
+// Goes through the candidate graphs of a test, by ordering each location's writes and choosing a
+// source for each read, and keeps those that the model allows. It drops a draft as soon as the
 // model is sure to reject it, which is what makes more than a handful of writes affordable.
 import ./filter { Filter }
-import ./graphs { Draft, Graph }
+import ./graphs { Choice, Draft, Graph, Question }
 import ./litmus { Test, Variable }
 import ./meaning
 import ./models { Model }
@@ -114,7 +114,7 @@ fn run(litmus: Test, model: Model, goal: Goal) -> Search {
 
     var draft = Draft.new(path.events, litmus.locations.size)
     var filter = Filter.new(model, draft)
-    search.order_writes(path, edit draft, edit filter, 0)
+    search.complete(path, edit draft, edit filter)
   }
 
   search
@@ -128,85 +128,113 @@ fn Search.is_done(self) -> Bool {
   @goal == :first_offender and not @findings.offenders.is_empty()
 }
 
-// Tries every way to finish the order of the writes to `location`, and to those after it.
-fn Search.order_writes(
-  edit self,
-  path: Path,
-  edit draft: Draft,
-  edit filter: Filter,
-  location: Size,
-) {
-  proved require @is_ready_for(path, draft, filter) and is_chosen_before(path, draft, 0)
-  proved require location <= draft.write_orders.size and draft.is_ordered_before(location)
-  claim draft == old draft and filter.is_for(@model, draft.events)
-  claim @follows(old self) and @has_searched(path, draft)
-
-  if @is_done() { return }
-  if location == draft.write_orders.size {
-    return @choose_sources(path, edit draft, edit filter, 0)
-  }
-
-  unordered = draft.unordered_stores(location)
-  if unordered.is_empty() {
-    return @order_writes(path, edit draft, edit filter, location + 1)
-  }
-
-  if unordered.size > 1 and not filter.could_allow(draft) { return }
-  for index, store in unordered {
-    invariant draft == old draft and filter.is_for(@model, draft.events) and @follows(old self)
-    invariant every graph: Graph {
-      if @is_wanted(path, draft, graph)
-          and next_write(draft, graph, location) is some(next)
-          and unordered[..index].has(next) {
-        @has_found(graph)
-      }
-    }
-
-    draft.order_next(location, store)
-    @order_writes(path, edit draft, edit filter, location)
-    draft.undo_order(location)
-  }
-
-  proof some_write_is_next(draft, location, unordered[0])
-}
-
-// Tries every source for each read from event `at` on.
-fn Search.choose_sources(edit self, path: Path, edit draft: Draft, edit filter: Filter, at: Size) {
+// Tries every way to finish the draft.
+fn Search.complete(edit self, path: Path, edit draft: Draft, edit filter: Filter) {
   proved require @is_ready_for(path, draft, filter)
-    and draft.is_ordered_before(draft.write_orders.size)
-  proved require at <= draft.events.size and is_chosen_before(path, draft, at)
   claim draft == old draft and filter.is_for(@model, draft.events)
   claim @follows(old self) and @has_searched(path, draft)
 
   if @is_done() { return }
-  if @goal == :first_offender and not draft.could_satisfy(@litmus.forbidden) { return }
-  if at == draft.events.size {
+  choices = @fewest_choices(path, edit draft, edit filter) else {
     graph = draft.finish()
     proof nothing_is_left_to_choose(graph)
     if filter.allows(graph) { @record(graph) }
     return
   }
 
-  :load(_, location) =
-    draft.events[at].access else return @choose_sources(path, edit draft, edit filter, at + 1)
-  if not filter.could_allow(draft) { return }
-  for store in 0..draft.events.size {
+  for index, choice in choices {
+    invariant draft == old draft and filter.is_for(@model, draft.events) and @follows(old self)
     invariant every graph: Graph {
-      if @is_wanted(path, old draft, graph)
-          and graph.choices.sources[at] is some(source)
-          and source < store {
+      if @is_wanted(path, graph)
+          and any tried in choices[..index] { draft.leads_by(tried, graph.choices) } {
         @has_found(graph)
       }
     }
 
-    :store(written, value) = draft.events[store].access else continue
-    if written != location or not path.lets_see(at, value) { continue }
-    draft.link(at, store)
-    proof linking_keeps_graphs(old draft, draft, at, store)
-    @choose_sources(path, edit draft, edit filter, at + 1)
+    draft.make(choice)
+    @complete(path, edit draft, edit filter)
+    draft.undo(choice)
+  }
+}
+
+// The choices for the open question that has the fewest, or none if the draft is finished. No fixed
+// order of questions would do: in a lock, it's the reads that rule out most orders of the writes,
+// and in one long thread, it's the other way round.
+fn Search.fewest_choices(
+  self,
+  path: Path,
+  edit draft: Draft,
+  edit filter: Filter,
+) -> List<Choice>? {
+  proved require @is_ready_for(path, draft, filter)
+  claim draft == old draft and filter.is_for(@model, draft.events)
+  claim if result is some(choices) {
+    @are_enough(choices, path, draft)
+  } else {
+    draft.is_finished()
   }
 
-  draft.unlink(at)
+  var fewest: List<Choice>? = none
+  for index, question in draft.open_questions() {
+    invariant draft == old draft and filter.is_for(@model, draft.events)
+    invariant if fewest is some(choices) { @are_enough(choices, path, draft) } else { index == 0 }
+
+    choices = @viable_choices(path, edit draft, edit filter, question, fewest?.size) else continue
+    if choices.size <= 1 { return choices }
+    fewest = choices
+  }
+
+  fewest
+}
+
+// The choices for the question that aren't ruled out yet, or none if there are as many as `limit`.
+fn Search.viable_choices(
+  self,
+  path: Path,
+  edit draft: Draft,
+  edit filter: Filter,
+  question: Question,
+  limit: Size?,
+) -> List<Choice>? {
+  proved require @is_ready_for(path, draft, filter) and draft.is_open(question)
+  claim draft == old draft and filter.is_for(@model, draft.events)
+  claim if result is some(choices) { @are_enough(choices, path, draft) } else { limit is not none }
+
+  candidates = draft.choices_for(question).filter(choice => path.permits(draft, choice))
+  proof some_choice_is_made(draft, question)
+  prove @are_enough(candidates, path, draft)
+
+  // If a lone choice is hopeless, that shows at the next question.
+  if candidates.size <= 1 { return candidates }
+
+  var viable = List<Choice>()
+  for index, choice in candidates {
+    invariant draft == old draft and filter.is_for(@model, draft.events)
+    invariant every kept in viable { candidates.has(kept) }
+    invariant every graph: Graph {
+      every tried in candidates[..index] {
+        if @is_wanted(path, graph) and draft.leads_by(tried, graph.choices) { viable.has(tried) }
+      }
+    }
+
+    draft.make(choice)
+    if @could_want(draft, edit filter) { viable.push(choice) }
+    draft.undo(choice)
+    if viable.size == limit { return none }
+  }
+
+  viable
+}
+
+fn Search.could_want(self, draft: Draft, edit filter: Filter) -> Bool {
+  proved require filter.is_for(@model, draft.events)
+  claim filter.is_for(@model, draft.events)
+  claim result or every graph: Graph {
+    if draft.can_become(graph.choices) { not @is_of_use(graph) }
+  }
+
+  if @goal == :first_offender and not draft.could_satisfy(@litmus.forbidden) { return false }
+  filter.could_allow(draft)
 }
 
 fn Search.record(edit self, take graph: Graph) {

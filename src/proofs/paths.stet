@@ -7,10 +7,6 @@ pub spec fn Path.is_well_formed(self, litmus: Test) -> Bool {
     and every each in @assumed { is_load(@events, each.load) }
 }
 
-spec fn is_load(events: [Event], at: Int) -> Bool {
-  0 <= at < events.size and events[at].access is :load(_, _)
-}
-
 // The draft's run begins with this path.
 spec fn Path.begins(self, litmus: Test, draft: Draft) -> Bool {
   so_far = run(litmus, draft, @done)
@@ -26,4 +22,23 @@ spec fn Path.is_sound(self, litmus: Test) -> Bool {
     and every draft: Draft {
       if @fits(draft) { @begins(litmus, draft) }
     }
+}
+
+pub spec fn Path.is_kept_by(self, draft: Draft, choice: Choice) -> Bool {
+  every each in @assumed {
+    if choice.question == :source(each.load) {
+      passes(each.comparison, value_written(draft, choice.store))
+    }
+  }
+}
+
+// The guards hold at this point of every run that fits the path.
+spec fn Path.passes_all(self, litmus: Test, guards: [Guard]) -> Bool {
+  every draft: Draft {
+    every guard in guards {
+      if @fits(draft) {
+        passes(guard.comparison, run(litmus, draft, @done).registers.get(guard.register))
+      }
+    }
+  }
 }

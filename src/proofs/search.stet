@@ -21,16 +21,29 @@ spec fn Search.follows(self, earlier: Search) -> Bool {
     }
 }
 
-spec fn Search.is_wanted(self, path: Path, draft: Draft, graph: Graph) -> Bool {
-  draft.can_become(graph.choices)
-    and path.fits(graph.choices)
-    and meaning.is_allowed(@model, graph.choices)
+spec fn Search.is_of_use(self, graph: Graph) -> Bool {
+  meaning.is_allowed(@model, graph.choices)
+    and (@goal != :first_offender or is_true(@litmus.forbidden, graph.choices))
+}
+
+spec fn Search.is_wanted(self, path: Path, graph: Graph) -> Bool {
+  path.fits(graph.choices) and @is_of_use(graph)
 }
 
 spec fn Search.has_searched(self, path: Path, draft: Draft) -> Bool {
   every graph: Graph {
-    if @is_wanted(path, draft, graph) { @has_found(graph) }
+    if draft.can_become(graph.choices) and @is_wanted(path, graph) { @has_found(graph) }
   }
+}
+
+// Each choice can be made, and each graph that's wanted comes by way of one of them.
+spec fn Search.are_enough(self, choices: [Choice], path: Path, draft: Draft) -> Bool {
+  (every choice in choices { draft.can_make(choice) and path.is_kept_by(draft, choice) })
+    and every graph: Graph {
+      if draft.can_become(graph.choices) and @is_wanted(path, graph) {
+        any choice in choices { draft.leads_by(choice, graph.choices) }
+      }
+    }
 }
 
 spec fn Search.is_ready_for(self, path: Path, draft: Draft, filter: Filter) -> Bool {
@@ -38,52 +51,29 @@ spec fn Search.is_ready_for(self, path: Path, draft: Draft, filter: Filter) -> B
     and path.is_way_through(@litmus)
     and draft.events == path.events
     and draft.write_orders.size == @litmus.locations.size
-}
-
-// The reads before `end` see what their path assumes, and the others have no source yet.
-spec fn is_chosen_before(path: Path, draft: Draft, end: Int) -> Bool {
-  draft.is_linked_before(end)
-    and (every at, source in draft.sources { at < end or source is none })
+    // The reads that have a source see what the path assumes.
     and every each in path.assumed {
-      each.load >= end or results.passes(each.comparison, results.value_seen(draft, each.load))
+      draft.sources[each.load] is none
+        or results.passes(each.comparison, results.value_seen(draft, each.load))
     }
 }
 
-spec fn differs_only_at(draft: Draft, changed: Draft, load: Int) -> Bool {
-  changed.events == draft.events
-    and changed.write_orders == draft.write_orders
-    and every at, source in draft.sources { at == load or changed.sources[at] == source }
-}
-
-// The write that the graph puts after those that the draft has ordered.
-spec fn next_write(draft: Draft, graph: Graph, location: Size) -> Size? {
-  order = try draft.write_orders.get(location)
-  graph.choices.write_orders.get(location)?.get(order.size)
-}
-
-proof fn some_write_is_next(draft: Draft, location: Size, unordered: Size) {
-  require location < draft.write_orders.size
-
-  spec order = draft.write_orders[location]
-
-  require graphs.writes_to(draft.events, unordered, location) and not order.has(unordered)
-
-  claim every graph: Graph {
-    if draft.can_become(graph.choices) {
-      next_write(draft, graph, location) is some(next)
-        and graphs.writes_to(draft.events, next, location)
-        and not order.has(next)
+spec fn answer_in(graph: Graph, draft: Draft, question: Question) -> Size? {
+  match question {
+    :source(load) => try graph.choices.sources.get(load)
+    :next_write(location) => {
+      order = try draft.write_orders.get(location)
+      graph.choices.write_orders.get(location)?.get(order.size)
     }
   }
 }
 
-proof fn linking_keeps_graphs(draft: Draft, linked: Draft, load: Size, store: Size) {
-  require load < draft.events.size
-    and differs_only_at(draft, linked, load)
-    and linked.sources[load] == store
+proof fn some_choice_is_made(draft: Draft, question: Question) {
+  require draft.is_open(question)
   claim every graph: Graph {
-    if draft.can_become(graph.choices) and graph.choices.sources[load] == store {
-      linked.can_become(graph.choices)
+    if draft.can_become(graph.choices) {
+      answer_in(graph, draft, question) is some(store)
+        and draft.leads_by(Choice { question, store }, graph.choices)
     }
   }
 }
