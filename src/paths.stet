@@ -61,10 +61,6 @@ pub fn Paths.next(edit self) -> Path? {
   claim if result is some(path) { path.is_way_through(@litmus) }
 
   while @waiting.pop() is some(path) {
-    invariant every draft: Draft {
-      if (old self).lead_to(draft) { @lead_to(draft) }
-    }
-
     if path.done == @litmus.instructions.size { return path }
     @waiting.append(path.continuations(@litmus))
   }

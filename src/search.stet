@@ -177,6 +177,8 @@ fn Search.fewest_choices(
   var fewest: List<Choice>? = none
   for index, question in draft.open_questions() {
     invariant draft == old draft and filter.is_for(@model, draft.events)
+
+    // Any one question's choices would do, so which is picked can only affect the speed.
     invariant if fewest is some(choices) { @are_enough(choices, path, draft) } else { index == 0 }
 
     choices = @viable_choices(path, edit draft, edit filter, question, fewest?.size) else continue
