@@ -6,6 +6,12 @@
 - **Should a write be able to store a value that was read?** Here it stores a constant. An invented
   model may allow a cycle of copied values, which could then be any number at all, and no list of
   outcomes would be complete. A test says `after r0` or `if r0 == 1` to depend on a read.
+- **Should a forbidden result that no model could allow get a warning?** Each comparison is checked
+  only by itself. So `forbid r0 == 1 and r0 == 0`, with `r0` typed for `r1`, is excluded with no
+  warning, and every barrier is unnecessary. So is `forbid flag == 0` if `flag` is always
+  overwritten. Catching these would take a second search, with no model to shorten it.
+- **Should a warning change the exit code?** It doesn't, so a script sees 0 even if the model allows
+  no graph at all, as when a rule has `po*` for `po+`.
 
 ## Rules that must always hold
 1. In every graph that I'm shown, each read takes its value from exactly one write to the same
@@ -30,6 +36,7 @@
 - A model can't define a name twice, or use one before it's defined.
 - If several barriers are unnecessary, the report names a set that can go at once. It's found by
   trying them from the last to the first, so it may not be the largest.
+- If several graphs offend, the one that's drawn may be any of them.
 - A model that allows no graph gets a warning, and so does a comparison in `forbid` that no write
   could satisfy, and an `if` that every write would send the same way. None changes the exit code.
 - Parentheses, brackets or branches that are nested about 200 deep are refused.

@@ -107,9 +107,13 @@ The operators, loosest first, are `a | b` (either), `a ; b` (one and then the ot
 first but not the second) and `a & b` (both), and then `a+` (one or more steps), `a*` (any number),
 `a?` (one or none) and `a^-1` (backward). `[S]` relates each member of a set to itself.
 
-The number of graphs grows very quickly. Three threads of three writes and three reads take a few
-seconds. Put the rule that rejects most first. A rule with `rf`, `co` or `fr` to the right of a `\`
-is only tested on finished graphs, so it doesn't shorten the search.
+The time depends on how many graphs the model allows, and on how many ways there are through the
+branches. Both grow very quickly. A lock that five threads try takes a few seconds. Three threads of
+three writes and three reads take under a second if they use three locations, and over ten seconds
+if they all use one.
+
+Put the rule that rejects most first. A rule with `rf`, `co` or `fr` to the right of a `\` is only
+tested on finished graphs, which can turn a moment into minutes. So write `rfe`, and not `rf \ rfi`.
 
 ## What's proved, and what's tested
 
@@ -136,6 +140,7 @@ on definitions that call none of the checker's code, so read those to see just w
 | src/runs.stet | Which graphs belong to a test, given its branches |
 | src/results.stet | What a read sees, each final value, and when `forbid` is true |
 | src/meaning.stet, src/pairs.stet | The built-in relations, the operators and the rules |
+| The top of src/search.stet | When a graph offends, and when the result is excluded |
 
 The proofs stop where text is read or written, and they're about runs that finish. They don't rule
 out a panic, or a search that takes too long. No rule is left to a check at run time.
@@ -152,4 +157,5 @@ Only tested:
   outcome, each warning, each verdict beside its barrier, the advice, and each picture's events,
   values and arrows.
 - That sc.model and tso.model allow what machines that run step by step can do, on 1,800 programs.
+- That locks, turns and tests with many branches finish in good time, on a few large ones.
 - The exit codes, by examples.
