@@ -83,3 +83,20 @@ test "an `if` with a mistyped value gets one warning" {
   expect text.lines().filter(line => line.starts_with("Warning"))
     == ["Warning: an 'if' always goes the same way, since no write makes ready == 11 true."]
 }
+
+const impossible: Str =
+  "\nWarning: no graph of this test gives the forbidden result, whatever the model.\n"
+
+test "a forbidden result that no graph gives gets a warning, though each comparison could be true" {
+  text = each(
+    `shared x thread a { write x 1 } thread b { r = read x  fence mb } forbid r == 1 and r == 0`,
+    `shared x thread a { r = read x  if r == 0 { write x 1 } else { write x 2 } } forbid x == 0`,
+    `
+      shared x
+      thread a { write x 1 }
+      thread b { r = read x  if r == 1 { s = read x } else { t = read x } }
+      forbid s == 0 and t == 1
+      `,
+  )
+  expect report_for(text, phone).contains(impossible)
+}
