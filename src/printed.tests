@@ -262,6 +262,13 @@ fn compare_report(trial: Trial, draws_all: Bool) -> Printed {
   verdict = if is_excluded { "EXCLUDED" } else { "ALLOWED" }
   wanted.lines.push("The forbidden result is {verdict}: {program.forbidden.source()}")
   wanted.lines.append(warning_lines(program))
+  is_impossible = plain_answer(program, []).offenders.is_empty()
+  if is_impossible {
+    wanted.lines.push(
+      "Warning: no graph of this test gives the forbidden result, whatever the model."
+    )
+  }
+
   if is_excluded {
     wanted.add_verdicts(trial)
   } else {
@@ -291,7 +298,7 @@ test "each printed outcome, verdict and picture is one that the plain version gi
   // Each part of a report came up.
   for start in [
     "Offending graph 2 ", "Without barrier 1", "Without barrier 3", "Careful", "The unn",
-    "Warning: r", "Warning: an 'if'",
+    "Warning: r", "Warning: an 'if'", "Warning: no graph",
   ] {
     expect (start, lines.any(line => line.starts_with(start))) == (start, true)
   }
