@@ -6,10 +6,6 @@
 - **Should a write be able to store a value that was read?** Here it stores a constant. An invented
   model may allow a cycle of copied values, which could then be any number at all, and no list of
   outcomes would be complete. A test says `after r0` or `if r0 == 1` to depend on a read.
-- **Should a forbidden result that no model could allow get a warning?** Each comparison is checked
-  only by itself. So `forbid r0 == 1 and r0 == 0`, with `r0` typed for `r1`, is excluded with no
-  warning, and every barrier is unnecessary. So is `forbid flag == 0` if `flag` is always
-  overwritten. Catching these would take a second search, with no model to shorten it.
 - **Should a warning change the exit code?** It doesn't, so a script sees 0 even if the model allows
   no graph at all, as when a rule has `po*` for `po+`.
 
@@ -22,6 +18,8 @@
 4. A graph that's shown as offending really gives the forbidden result, and my model really allows
    it.
 5. A misspelled name in my test or my model is an error, and never a quiet "all is well".
+6. I'm warned that no graph gives the forbidden result exactly when none of my test's candidate
+   graphs does, so that even a model with no rules would exclude it.
 
 ## Other rules
 - Outcomes are sorted by value. They show every register, and the locations that `forbid` names.

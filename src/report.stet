@@ -1,5 +1,6 @@
 // Checks a test against a model, and words what was found.
 import unicode
+import ./candidates
 import ./drawing
 import ./litmus { Comparison, Test, Variable }
 import ./models { Model }
@@ -33,6 +34,12 @@ pub fn check(litmus: Test, model: Model, draws_all: Bool = false) -> Report {
     "The forbidden result is {verdict}: {litmus.describe(litmus.forbidden)}\n",
   ]
   sections.append(warnings(litmus))
+  if is_excluded and candidates.is_impossible(litmus) {
+    sections.push(
+      "Warning: no graph of this test gives the forbidden result, whatever the model.\n"
+    )
+  }
+
   if is_excluded {
     sections.append(barrier_sections(litmus, model))
   } else {

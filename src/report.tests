@@ -66,10 +66,10 @@ test "a comparison that no write could satisfy gets a warning" {
 }
 
 test "an `if` with a mistyped value gets one warning" {
-  branches = each(
-    `if ready == 11 { fence rmb  got = read data }`,
-    `if ready == 11 { fence rmb  got = read data } else { fence mb }`,
-    `if ready != 11 { fence rmb }  got = read data`,
+  (branches, is_impossible) = each(
+    (`if ready == 11 { fence rmb  got = read data }`, true),
+    (`if ready == 11 { fence rmb  got = read data } else { fence mb }`, true),
+    (`if ready != 11 { fence rmb }  got = read data`, false),
   )
   text = report_for(
     """
@@ -80,8 +80,11 @@ test "an `if` with a mistyped value gets one warning" {
       """,
     phone,
   )
-  expect text.lines().filter(line => line.starts_with("Warning"))
-    == ["Warning: an 'if' always goes the same way, since no write makes ready == 11 true."]
+  var wanted: List<Str> = [
+    "Warning: an 'if' always goes the same way, since no write makes ready == 11 true.",
+  ]
+  if is_impossible { wanted.push(impossible.trim()) }
+  expect text.lines().filter(line => line.starts_with("Warning")) == wanted
 }
 
 const impossible: Str =

@@ -135,7 +135,7 @@ fn decorated(edit rng: Rng, take operations: List<Operation>, rarity: Size) -> L
   operations
 }
 
-fn random_formula(edit rng: Rng, operations: [Operation], depth: Size) -> Formula {
+pub fn random_formula(edit rng: Rng, operations: [Operation], depth: Size) -> Formula {
   if depth > 0 and rng.below(4) > 0 {
     left = random_formula(edit rng, operations, depth - 1)
     right = random_formula(edit rng, operations, depth - 1)
