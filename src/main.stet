@@ -8,6 +8,7 @@ import system
 import ./litmus_parser
 import ./model_parser
 import ./report
+import ./search
 
 // Lists the outcomes that a memory model allows for a few short threads, and says which barriers
 // are necessary. Exits with 0 if the test's forbidden result is excluded, and 1 if it's allowed.
@@ -40,6 +41,11 @@ fn run(options: Options) -> report.Report {
 }
 
 fn main() -> u8 {
+  // Only a test that passes exits with 0, apart from `--help`.
+  claim if result == 0 and cli.report never called {
+    any report.check(litmus, model, _) returned _ { search.is_passed(litmus, model) }
+  }
+
   options = cli.read<Options>("barriers") catch e { return cli.report(e) }
   checked = run(options) catch e {
     return io.report(2, "barriers: {system.unquoted_line(e.message)}")

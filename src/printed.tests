@@ -210,8 +210,6 @@ fn Wanted.add_verdicts(edit self, trial: Trial) {
   operations = trial.program.operations
   barriers =
     List<Size>.filled_by(operations.size, at => at).filter(at => operations[at].barrier is not none)
-  if barriers.is_empty() { return @lines.push("The test has no barriers.") }
-
   @lines.push("Barriers, each removed alone:")
   var spare = List<Size>(), titles = List<Text>()
   for index, at in barriers {
@@ -269,10 +267,14 @@ fn compare_report(trial: Trial, draws_all: Bool) -> Printed {
     )
   }
 
-  if is_excluded {
-    wanted.add_verdicts(trial)
-  } else {
+  if not is_excluded {
     wanted.add_offenders(program, answer, draws_all)
+  } else if program.operations.all(operation => operation.barrier is none) {
+    wanted.lines.push("The test has no barriers.")
+  } else if is_impossible or answer.counts.is_empty() {
+    wanted.lines.push("The barriers aren't judged, since this run checks nothing.")
+  } else {
+    wanted.add_verdicts(trial)
   }
 
   printed = read_report(checked.text)
@@ -297,8 +299,17 @@ test "each printed outcome, verdict and picture is one that the plain version gi
 
   // Each part of a report came up.
   for start in [
-    "Offending graph 2 ", "Without barrier 1", "Without barrier 3", "Careful", "The unn",
-    "Warning: r", "Warning: an 'if'", "Warning: no graph",
+    "Offending graph 2 ",
+    "Without barrier 1",
+    "Without barrier 3",
+    "Careful",
+    "The unn",
+    "Warning: r",
+    "Warning: an 'if'",
+    "Warning: no graph",
+    "Warning: the model",
+    "The test has no",
+    "The barriers aren't judged, since this run",
   ] {
     expect (start, lines.any(line => line.starts_with(start))) == (start, true)
   }

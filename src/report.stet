@@ -21,9 +21,9 @@ pub fn check(litmus: Test, model: Model, draws_all: Bool = false) -> Report {
     }
   }
 
-  // No barrier is called unnecessary while the forbidden result is allowed.
+  // No barrier is called unnecessary while the forbidden result is allowed, or nothing is checked.
   claim before necessity.judge_barriers(judged, under) {
-    judged == litmus and under == model and search.is_excluded(litmus, model)
+    judged == litmus and under == model and search.is_passed(litmus, model)
   }
 
   findings = search.explore(litmus, model, keeps_all: draws_all)

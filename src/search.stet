@@ -28,6 +28,22 @@ pub spec fn is_excluded(litmus: Test, model: Model) -> Bool {
   every graph: Graph { not is_offender(litmus, model, graph) }
 }
 
+// Some candidate graph of the test gives the forbidden result, whatever a model may say of it.
+pub spec fn can_be_given(litmus: Test) -> Bool {
+  opaque
+
+  any graph: Graph {
+    runs.is_run_of(litmus, graph.choices) and is_true(litmus.forbidden, graph.choices)
+  }
+}
+
+// There's something to exclude, and the model excludes it without excluding everything.
+pub spec fn is_passed(litmus: Test, model: Model) -> Bool {
+  can_be_given(litmus)
+    and is_excluded(litmus, model)
+    and any graph: Graph { is_possible(litmus, model, graph) }
+}
+
 pub spec fn outcome_of(observed: [Variable], graph: Graph) -> [Int?] {
   observed.map(variable => final_value(graph.choices, variable))
 }
