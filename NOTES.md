@@ -1,13 +1,7 @@
 # Notes
 
 ## Open questions
-- **Which barriers are needed when the forbidden result is allowed with all of them in place?**
-  SPEC.md doesn't say. None is judged, since there's no guarantee for a barrier to be needed for.
-- **Should a write be able to store a value that was read?** Here it stores a constant. An invented
-  model may allow a cycle of copied values, which could then be any number at all, and no list of
-  outcomes would be complete. A test says `after r0` or `if r0 == 1` to depend on a read.
-- **Should a warning change the exit code?** It doesn't, so a script sees 0 even if the model allows
-  no graph at all, as when a rule has `po*` for `po+`.
+None.
 
 ## Rules that must always hold
 1. In every graph that I'm shown, each read takes its value from exactly one write to the same
@@ -20,6 +14,8 @@
 5. A misspelled name in my test or my model is an error, and never a quiet "all is well".
 6. I'm warned that no graph gives the forbidden result exactly when none of my test's candidate
    graphs does, so that even a model with no rules would exclude it.
+7. A run exits with 0, or calls a barrier unnecessary, only if some candidate graph gives the
+   forbidden result, my model rejects every such graph, and my model allows some other graph.
 
 ## Other rules
 - Outcomes are sorted by value. They show every register, and the locations that `forbid` names.
@@ -35,6 +31,10 @@
 - If several barriers are unnecessary, the report names a set that can go at once. It's found by
   trying them from the last to the first, so it may not be the largest.
 - If several graphs offend, the one that's drawn may be any of them.
-- A model that allows no graph gets a warning, and so does a comparison in `forbid` that no write
-  could satisfy, and an `if` that every write would send the same way. None changes the exit code.
+- Barriers aren't judged while the forbidden result is allowed.
+- A model that allows no graph gets a warning in place of the outcomes. The warning that no graph
+  gives the forbidden result comes after all the others.
+- A run that checks nothing ends by saying that its barriers aren't judged, or that it has none.
+- A comparison in `forbid` that no write could satisfy gets a warning, and so does an `if` that every
+  write would send the same way. By themselves, these don't change the verdicts or the exit code.
 - Parentheses, brackets or branches that are nested about 200 deep are refused.

@@ -41,8 +41,12 @@ Without barrier 3, the model allows this graph:
     e7 got = read data, sees 0 ········▼···········●
 ```
 
-It exits with 0 if the forbidden result is excluded, 1 if it's allowed, 2 for bad input, and 3 if
-the output couldn't be written. If the result is allowed, `--all` draws every graph that gives it.
+It exits with 0 if the forbidden result is excluded, 1 if it's allowed, 2 for bad input, 3 if the
+output couldn't be written, and 4 if the run checks nothing. That's when no graph of the test gives
+the forbidden result, whatever the model, or when the model allows no graph at all. Either is likely
+to be a typing mistake, so you get a warning, and the barriers aren't judged.
+
+If the result is allowed, `--all` draws every graph that gives it.
 examples/ has more tests, and models/ has sequential consistency, x86's order and an invented phone.
 
 ## Writing a test
@@ -100,7 +104,7 @@ taken for granted, so without a rule like `coherence`, a read may even see its t
 | `rfe`, `coe`, `fre`, `rfi`, `coi`, `fri` | Those three between threads, and within one |
 | `loc`, `int`, `ext`, `id` | Events at the same location, in the same thread, in different ones, and each with itself |
 | `dep` | A read, and each event that names its register with `after` |
-| `ctrl` | A read, and each event inside an `if` or `else` that tests it |
+| `ctrl` | A read, and each event inside an `if` or `else` that tests it, up to the closing brace |
 | `rmw` | A swap's read, and its write |
 
 The operators, loosest first, are `a | b` (either), `a ; b` (one and then the other), `a \ b` (the
@@ -153,7 +157,7 @@ Only tested:
   offending graphs and verdicts are compared with a plain version that skips nothing, on 2,600
   random programs under random models. 600 of them are shapes like message passing, in which
   barriers matter.
-- What's printed. On 800 more, the report is read back and compared with the plain version: each
+- What's printed. On 1,600 more, the report is read back and compared with the plain version: each
   outcome, each warning, each verdict beside its barrier, the advice, and each picture's events,
   values and arrows.
 - That sc.model and tso.model allow what machines that run step by step can do, on 1,800 programs.

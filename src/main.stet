@@ -11,7 +11,8 @@ import ./report
 import ./search
 
 // Lists the outcomes that a memory model allows for a few short threads, and says which barriers
-// are necessary. Exits with 0 if the test's forbidden result is excluded, and 1 if it's allowed.
+// are necessary. Exits with 0 if the test's forbidden result is excluded, 1 if it's allowed, and 4
+// if the run checks nothing, because no graph gives that result or the model allows no graph.
 data Options {
   test_file: cli.File,
   model_file: cli.File,
@@ -55,5 +56,9 @@ fn main() -> u8 {
     return io.report(3, "barriers: the output is incomplete: {e}")
   }
 
-  if checked.is_excluded { 0 } else { 1 }
+  match checked.conclusion {
+    :passed => 0
+    :allowed => 1
+    :checks_nothing => 4
+  }
 }

@@ -254,13 +254,15 @@ fn compare_report(trial: Trial, draws_all: Bool) -> Printed {
   shown = "{program.source()}\n{reference.model_source(rules)}\n{checked.text}"
   answer = plain_answer(program, rules)
   is_excluded = answer.offenders.is_empty()
-  expect (shown, checked.is_excluded) == (shown, is_excluded)
+  is_impossible = plain_answer(program, []).offenders.is_empty()
+  checks_nothing = is_impossible or answer.counts.is_empty()
+  expect (shown, checked.conclusion != :allowed) == (shown, is_excluded)
+  expect (shown, checked.conclusion == :checks_nothing) == (shown, checks_nothing)
 
   var wanted = Wanted { lines: outcome_lines(program, answer) }
   verdict = if is_excluded { "EXCLUDED" } else { "ALLOWED" }
   wanted.lines.push("The forbidden result is {verdict}: {program.forbidden.source()}")
   wanted.lines.append(warning_lines(program))
-  is_impossible = plain_answer(program, []).offenders.is_empty()
   if is_impossible {
     wanted.lines.push(
       "Warning: no graph of this test gives the forbidden result, whatever the model."
@@ -271,7 +273,7 @@ fn compare_report(trial: Trial, draws_all: Bool) -> Printed {
     wanted.add_offenders(program, answer, draws_all)
   } else if program.operations.all(operation => operation.barrier is none) {
     wanted.lines.push("The test has no barriers.")
-  } else if is_impossible or answer.counts.is_empty() {
+  } else if checks_nothing {
     wanted.lines.push("The barriers aren't judged, since this run checks nothing.")
   } else {
     wanted.add_verdicts(trial)
@@ -290,7 +292,7 @@ fn compare_report(trial: Trial, draws_all: Bool) -> Printed {
 test "each printed outcome, verdict and picture is one that the plain version gives" {
   set_time_limit(120s)
   var rng = random.new(each(5..=8)), lines = List<Text>(), pictures = List<Picture>()
-  for round in 0..200 {
+  for round in 0..400 {
     trial = reference.random_trial(edit rng, is_ring: round % 2 == 0)
     printed = compare_report(trial, draws_all: round % 3 == 0)
     lines.append(printed.lines)

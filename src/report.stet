@@ -7,11 +7,15 @@ import ./models { Model }
 import ./necessity { Verdict }
 import ./search { Findings }
 
-pub data Report { text: Text, is_excluded: Bool }
+// A run checks nothing if no graph gives the forbidden result, or the model allows no graph.
+pub type Conclusion = passed | allowed | checks_nothing
+
+pub data Report { text: Text, conclusion: Conclusion }
 
 // Draws one of the offending graphs, or all of them if `draws_all`.
 pub fn check(litmus: Test, model: Model, draws_all: Bool = false) -> Report {
-  claim result.is_excluded == search.is_excluded(litmus, model)
+  claim (result.conclusion == :allowed) == not search.is_excluded(litmus, model)
+  claim (result.conclusion == :passed) == search.is_passed(litmus, model)
 
   // Rule 4: each graph that's drawn offends in the test, or in the test without one barrier.
   claim before drawing.draw(_, graph) {
@@ -34,22 +38,38 @@ pub fn check(litmus: Test, model: Model, draws_all: Bool = false) -> Report {
     "The forbidden result is {verdict}: {litmus.describe(litmus.forbidden)}\n",
   ]
   sections.append(warnings(litmus))
-  if is_excluded and candidates.is_impossible(litmus) {
+  if not is_excluded {
+    sections.append(offender_sections(litmus, findings))
+    return Report { text: sections.join("\n"), conclusion: :allowed }
+  }
+
+  is_impossible = candidates.is_impossible(litmus)
+  if is_impossible {
     sections.push(
       "Warning: no graph of this test gives the forbidden result, whatever the model.\n"
     )
   }
 
-  if is_excluded {
-    sections.append(barrier_sections(litmus, model))
+  checks_nothing = is_impossible or findings.outcomes.is_empty()
+  if not has_barriers(litmus) {
+    sections.push("The test has no barriers.\n")
+  } else if checks_nothing {
+    sections.push("The barriers aren't judged, since this run checks nothing.\n")
   } else {
-    sections.append(offender_sections(litmus, findings))
+    sections.append(barrier_sections(litmus, model))
   }
 
-  Report { text: sections.join("\n"), is_excluded }
+  Report {
+    text: sections.join("\n"),
+    conclusion: if checks_nothing { :checks_nothing } else { :passed },
+  }
 }
 
-// A mistyped value could exclude the result under any model, and make every barrier unnecessary.
+fn has_barriers(litmus: Test) -> Bool {
+  litmus.instructions.any(instruction => instruction.barrier is not none)
+}
+
+// A mistyped value could shut out a part of the result, or a branch, under any model.
 fn warnings(litmus: Test) -> List<Text> {
   var lines = litmus.forbidden.comparisons().filter_map(((variable, comparison)) => {
     never_true = try if_never_true(litmus, variable, comparison)
@@ -83,7 +103,7 @@ fn offender_sections(litmus: Test, findings: Findings) -> List<Text> {
   })
 
   sections.push(drawing.legend)
-  if litmus.instructions.any(instruction => instruction.barrier is not none) {
+  if has_barriers(litmus) {
     sections.push("The barriers aren't judged, since all of them together aren't enough.\n")
   }
 
@@ -93,8 +113,6 @@ fn offender_sections(litmus: Test, findings: Findings) -> List<Text> {
 // Barriers are numbered from 1, in the order in which they're written.
 fn barrier_sections(litmus: Test, model: Model) -> List<Text> {
   verdicts = necessity.judge_barriers(litmus, model)
-  if verdicts.is_empty() { return ["The test has no barriers.\n"] }
-
   var sections: List<Text> = [verdict_table(litmus, verdicts)]
   spare_count = verdicts.count(verdict => verdict.finding is :unnecessary)
   if spare_count > 1 {

@@ -32,6 +32,10 @@ expect_text out 'The forbidden result is EXCLUDED'
 expect_exit 1 "$PROGRAM" stale.litmus weak.model
 expect_text out 'The forbidden result is ALLOWED'
 
+echo 'acyclic po* as typo' > empty.model
+expect_exit 4 "$PROGRAM" stale.litmus empty.model
+expect_text out 'the model allows no graph at all'
+
 expect_exit 2 "$PROGRAM" missing.litmus weak.model
 expect_text err 'no such file or folder'
 
