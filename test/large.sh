@@ -58,3 +58,42 @@ echo 'empty rmw & (fre ; coe) as atomic-swap' | cat model - > atomic
 timeout 60 "$PROGRAM" lock atomic > out
 grep -qx 'Allowed outcomes: 31' out
 grep -q '1  necessary  *fence mb' out
+
+# Has the program find in good time that no graph of the threads in file $1 gives result $2.
+expect_impossible() {
+  echo "forbid $2" | cat "$1" - > impossible
+  code=0
+  timeout 20 "$PROGRAM" impossible model > out || code=$?
+  test "$code" = 4
+  grep -q '^Warning: no graph of this test gives' out
+}
+
+# The model leaves these threads one graph. With no rules they have 40! * 41^40.
+{
+  echo "shared x thread t {"
+  for i in $(seq 1 40); do echo "write x $i  r$i = read x"; done
+  echo "}"
+} > threads
+
+# Each contradiction comes after a great many ways to meet the rest, which mustn't each be tried.
+loose="r1 != 0"
+for i in $(seq 1 19); do loose="$loose and (r$i == 1 or r$((i + 19)) == 1)"; done
+for i in $(seq 1 19); do loose="$loose and (r$i != 2 or r$((i + 19)) != 3)"; done
+expect_impossible threads "$loose and x == 0"
+expect_impossible threads "$loose and r40 == 1 and r40 == 2"
+expect_impossible threads \
+  "$loose and (r39 == 1 or r40 == 1) and (r39 == 2 or r40 == 2) and (r39 == 3 or r40 == 3)"
+
+# This contradiction takes every register: nine can't have ten different values between them.
+crowded="x != 0"
+for value in $(seq 1 10); do
+  someone="r1 == $value"
+  for i in $(seq 2 9); do someone="$someone or r$i == $value"; done
+  crowded="$crowded and ($someone)"
+done
+expect_impossible threads "$crowded"
+
+# A result that the same threads can give is found to be possible just as quickly.
+echo "forbid $loose and r40 == 1 and x == 2" | cat threads - > possible
+timeout 20 "$PROGRAM" possible model > out
+grep -qx 'The test has no barriers.' out
