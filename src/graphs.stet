@@ -4,6 +4,8 @@ import ./events { Event }
 import ./litmus { Condition, Variable }
 import ./results { final_value, is_true, value_seen }
 
+part proofs/graphs
+
 // A graph that's still being chosen.
 pub type Draft {
   pub readonly events: List<Event>,
@@ -148,7 +150,7 @@ fn Draft.is_ordered(self, location: Size) -> Bool {
 
 pub fn Draft.choices_for(self, question: Question) -> List<Choice> {
   proved require @is_open(question)
-  claim every choice in result { @can_make(choice) }
+  claim every choice in result { choice.question == question and @can_make(choice) }
   claim every store: Size {
     if @can_make(Choice { question, store }) { result.has(Choice { question, store }) }
   }

@@ -1,0 +1,75 @@
+// Why a new draft can always be finished, and any one choice in a graph can be made another way.
+part of graphs
+
+// It has made no choice.
+pub spec fn Draft.is_new(self) -> Bool {
+  (every source in @sources { source is none }) and every order in @write_orders { order.size == 1 }
+}
+
+// The location's initial value, and then its other writes among the first `end` events.
+spec fn written_order(events: [Event], location: Size, end: Int) -> [Size] {
+  opaque
+
+  require writes_to(events, location, location) and 0 <= end <= events.size <= 1 << 48
+  decreases end
+  claim is_write_order(events, location, result)
+  claim result.size <= if location < end { end } else { end + 1 }
+  claim every store in result { store == location or store < end }
+  claim every store in 0..end {
+    if writes_to(events, store, location) { result.has(store) }
+  }
+
+  if end == 0 { return [location] }
+  earlier = written_order(events, location, end - 1)
+  if end - 1 == location or not writes_to(events, end - 1, location) { return earlier }
+  earlier + [Size(end - 1)]
+}
+
+pub spec fn Draft.finished_with(self, sources: List<Size?>) -> Graph {
+  opaque
+
+  require @is_new() and sources.size == @events.size
+  require every load, source in sources {
+    if source is some(store) {
+      reads_same_location(@events, load, store)
+    } else {
+      not is_load(@events, load)
+    }
+  }
+
+  claim @can_become(result.choices) and result.choices.sources == sources
+
+  write_orders = @write_orders.map(order => written_order(@events, order[0], @events.size))
+  Graph { choices: Draft { events: @events, sources, write_orders } }
+}
+
+pub spec fn Graph.with_source(self, load: Size, store: Size) -> Graph {
+  opaque
+
+  require reads_same_location(@choices.events, load, store)
+  claim result.choices.events == @choices.events
+  claim result.choices.write_orders == @choices.write_orders
+  claim result.choices.sources == @choices.sources.with_item_at(load, store)
+
+  Graph { choices: Draft { ..@choices, sources: @choices.sources.with_item_at(load, store) } }
+}
+
+// The write trades places with its location's last.
+pub spec fn Graph.with_last(self, location: Size, store: Size) -> Graph {
+  opaque
+
+  require location < @choices.write_orders.size
+  require writes_to(@choices.events, store, location) and store != location
+  claim result.choices.events == @choices.events and result.choices.sources == @choices.sources
+  claim result.choices.write_orders.size == @choices.write_orders.size
+  claim every other, kept in result.choices.write_orders {
+    if other == location { kept.last() == store } else { kept == @choices.write_orders[other] }
+  }
+
+  order = @choices.write_orders[location]
+  rank = order.find(store) else return self
+  last = order.size - 1
+  swapped = order.with_item_at(rank, order[last]).with_item_at(last, store)
+  write_orders = @choices.write_orders.with_item_at(location, swapped)
+  Graph { choices: Draft { ..@choices, write_orders } }
+}
