@@ -18,7 +18,6 @@ pub fn is_impossible(litmus: Test) -> Bool {
 
   var ways = Paths.new(litmus), dead_ends = Map<Variable, Int>()
   while ways.next() is some(path) {
-    invariant ways.litmus == litmus
     invariant every graph: Graph {
       if runs.is_run_of(litmus, graph.choices) and is_true(litmus.forbidden, graph.choices) {
         ways.lead_to(graph.choices)
@@ -46,8 +45,6 @@ fn Candidates.exist(self) -> Bool {
   claim result == @have_one() by { exist_if_reads_can(self) }
 
   for load, event in @draft.events {
-    invariant every done in 0..load { @can_read(done) }
-
     if event.is_load() and @values_for(:source(load)).is_empty() { return false }
   }
 
@@ -68,16 +65,11 @@ fn Candidates.values_for(self, question: Question) -> List<Int?> {
   }
 
   var values = List<Int?>()
-  choices = @draft.choices_for(question)
-  for at, choice in choices {
+  for choice in @draft.choices_for(question) {
     invariant every value in values {
       any store: Size {
         @offer(question, store) and value == value_written(@draft, store)
       }
-    }
-
-    invariant every done in choices[..at] {
-      if @offer(question, done.store) { values.has(value_written(@draft, done.store)) }
     }
 
     if @path.permits(@draft, choice) { values.push_unique(@draft.stored_value(choice.store)) }
@@ -124,10 +116,7 @@ fn Candidates.can_meet(
 
   if condition is :all_of([]) { return true }
   if condition is :any_of(parts) {
-    for at, part in parts {
-      invariant every known in hopeless { not @give(known) }
-      invariant every tried in parts[..at] { not @give(tried) }
-
+    for part in parts {
       if @can_meet(part, edit hopeless, edit dead_ends) { return true }
     }
 
@@ -138,7 +127,6 @@ fn Candidates.can_meet(
   variable = @next_variable(condition, dead_ends)
   values = @final_values(variable)
   for at, value in values {
-    invariant every known in hopeless { not @give(known) }
     invariant every tried in values[..at] { not @give_with(condition, variable, tried) }
 
     rest = given(condition, variable, value)

@@ -78,14 +78,6 @@ proof fn exist_if_reads_can(candidates: Candidates) {
   if every load in 0..draft.events.size { candidates.can_read(load) } {
     sources = range_list(0, draft.events.size).map(load => candidates.first_source(Size(load)))
     prove candidates.have(draft.finished_with(sources))
-  } else {
-    prove every graph: Graph {
-      every load in 0..draft.events.size {
-        if candidates.have(graph) and is_load(draft.events, load) {
-          graph.choices.sources[load] is some(store) and candidates.offer(:source(load), store)
-        }
-      }
-    }
   }
 }
 
@@ -176,10 +168,4 @@ proof fn one_value_at_a_time(
 ) {
   require candidates.can_set(variable, value) and is_rest_of(condition, variable, value, rest)
   claim candidates.give(rest) == candidates.give_with(condition, variable, value)
-
-  prove every graph: Graph {
-    if final_value(graph.choices, variable) == value {
-      is_set(graph.choices, variable, value, graph.choices)
-    }
-  }
 }
