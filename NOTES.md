@@ -1,7 +1,13 @@
 # Notes
 
 ## Open questions
-None.
+- **Is it acceptable that a `forbid` that's a hard puzzle is slow?** Rule 6 asks for an exact
+  answer, and a `forbid` can state any satisfiability problem, so no known method is quick for all
+  of them. The exact answer wins, and there's no time limit. README.md says how large a puzzle has
+  to be.
+- **Is a barrier unnecessary if the model allows no graph at all without it?** It's called so, since
+  the result is still excluded, and rule 7 is about the test as it's written. Only a model that
+  demands a barrier can do this.
 
 ## Rules that must always hold
 1. In every graph that I'm shown, each read takes its value from exactly one write to the same
@@ -35,6 +41,7 @@ None.
 - A model that allows no graph gets a warning in place of the outcomes. The warning that no graph
   gives the forbidden result comes after all the others.
 - A run that checks nothing ends by saying that its barriers aren't judged, or that it has none.
-- A comparison in `forbid` that no write could satisfy gets a warning, and so does an `if` that every
-  write would send the same way. By themselves, these don't change the verdicts or the exit code.
+- A comparison in `forbid` that no write could satisfy gets a warning, and so does an `if` that
+  every write would send the same way. By themselves, these don't change the verdicts or the exit
+  code.
 - Parentheses, brackets or branches that are nested about 200 deep are refused.

@@ -119,6 +119,10 @@ if they all use one.
 Put the rule that rejects most first. A rule with `rf`, `co` or `fr` to the right of a `\` is only
 tested on finished graphs, which can turn a moment into minutes. So write `rfe`, and not `rf \ rfi`.
 
+Finding out whether any graph gives the forbidden result adds next to nothing, unless `forbid` is a
+hard puzzle in itself, which is then solved for each way through the branches. Asking for eleven
+different values in ten registers takes 0.3 seconds, and thirteen in twelve takes three.
+
 ## What's proved, and what's tested
 
 Proved, for every test and model once they've been read:
@@ -127,9 +131,12 @@ Proved, for every test and model once they've been read:
   are one for each read, each from such a write.
 - The outcomes that are found are exactly those of the test's graphs that the model allows. The
   forbidden result is excluded exactly when none of those graphs gives it.
-- Barriers are judged only if the result is excluded, and then each gets one verdict. It's
-  "unnecessary" exactly when the result is still excluded without that one barrier. Removing a
-  barrier changes nothing else in the test.
+- The forbidden result is found to be impossible exactly when none of the test's graphs gives it,
+  whether or not the model allows them. Printing the warning for that is only tested.
+- A run exits with 0, or judges barriers, only if some graph gives the forbidden result, the model
+  rejects every such graph, and it allows some other. `--help` exits with 0 too.
+- When barriers are judged, each gets one verdict. It's "unnecessary" exactly when the result is
+  still excluded without that one barrier. Removing a barrier changes nothing else in the test.
 - Each graph that's handed to the drawing gives the forbidden result, and the model allows it. It's
   a graph of the test, or for a necessary barrier, of the test without it. For `--all`, every
   offending graph is found.
@@ -144,7 +151,7 @@ on definitions that call none of the checker's code, so read those to see just w
 | src/runs.stet | Which graphs belong to a test, given its branches |
 | src/results.stet | What a read sees, each final value, and when `forbid` is true |
 | src/meaning.stet, src/pairs.stet | The built-in relations, the operators and the rules |
-| The top of src/search.stet | When a graph offends, and when the result is excluded |
+| The top of src/search.stet | When a graph offends, when the result is excluded, and when a test passes |
 
 The proofs stop where text is read or written, and they're about runs that finish. They don't rule
 out a panic, or a search that takes too long. No rule is left to a check at run time.
@@ -161,5 +168,6 @@ Only tested:
   outcome, each warning, each verdict beside its barrier, the advice, and each picture's events,
   values and arrows.
 - That sc.model and tso.model allow what machines that run step by step can do, on 1,800 programs.
-- That locks, turns and tests with many branches finish in good time, on a few large ones.
-- The exit codes, by examples.
+- That locks, turns, tests with many branches and long forbidden results finish in good time, on a
+  few large ones.
+- The exit codes other than 0, and that a test that passes does exit with 0, by examples.
