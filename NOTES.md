@@ -1,13 +1,7 @@
 # Notes
 
 ## Open questions
-- **Is it acceptable that a `forbid` that's a hard puzzle is slow?** Rule 6 asks for an exact
-  answer, and a `forbid` can state any satisfiability problem, so no known method is quick for all
-  of them. The exact answer wins, and there's no time limit. README.md says how large a puzzle has
-  to be.
-- **Is a barrier unnecessary if the model allows no graph at all without it?** It's called so, since
-  the result is still excluded, and rule 7 is about the test as it's written. Only a model that
-  demands a barrier can do this.
+None.
 
 ## Rules that must always hold
 1. In every graph that I'm shown, each read takes its value from exactly one write to the same
@@ -22,6 +16,10 @@
    graphs does, so that even a model with no rules would exclude it.
 7. A run exits with 0, or calls a barrier unnecessary, only if some candidate graph gives the
    forbidden result, my model rejects every such graph, and my model allows some other graph.
+8. The test that `--cheapest` prints works, costs what it says, and differs from mine only in its
+   barriers and layout. To work is to exit with 0 when it's checked under my model.
+9. No working placement costs less than the one that's printed, or than my test when I'm told that
+   nothing cheaper works. I'm told that no placement works only if none does.
 
 ## Other rules
 - Outcomes are sorted by value. They show every register, and the locations that `forbid` names.
@@ -45,3 +43,17 @@
   every write would send the same way. By themselves, these don't change the verdicts or the exit
   code.
 - Parentheses, brackets or branches that are nested about 200 deep are refused.
+- A `forbid` that's a hard puzzle may be slow. The answer is exact, and there's no time limit.
+- A barrier is unnecessary even if the model allows no graph without it.
+- A barrier's cost is a whole number from 1 to 1000000, and is 1 if it's left out. A test's cost is
+  the sum over its barriers as written, whichever branches run, and a swap's mark counts once.
+- A placement is my test without its barriers, and with any of the model's put in. A read, a write
+  or a swap may have one mark. Each place where a fence can be written may have each kind once, in
+  the model's order.
+- With `--cheapest`, a run that checks nothing prints what it does without it. Any other prints the
+  ALLOWED or EXCLUDED line, the warnings and the answer. The exit code is about my test as written.
+- Of several equally cheap placements, any may be printed, but it's the same on every run. It keeps
+  every `if` and `else`, even empty ones, and has no comments or blank lines.
+- `--cheapest` with `--all` is bad input.
+- Under the supplied models, with any costs, `--cheapest` takes a few seconds at most on a dozen
+  accesses that are checked in a moment. Under other models it may be slow, but is still exact.
