@@ -1,8 +1,8 @@
 # An invented phone processor. Reads and writes of different locations may appear in any order,
 # unless something below orders them. A write becomes visible to all other cores at once.
 
-fences mb, rmb, wmb
-marks acquire, release
+fences mb = 10, rmb = 4, wmb = 3
+marks acquire = 5, release = 6
 
 let fenced = [M] ; po ; [mb] ; po ; [M]
            | [R] ; po ; [rmb] ; po ; [R]

@@ -1,6 +1,6 @@
 // Reads a memory model. README.md describes the language.
 import scan { Scanner }
-import ./models { Binary, Builtin, Demand, Model, Rule, Step, Unary, Vocabulary }
+import ./models { Binary, Builtin, Cost, Demand, Model, Price, Rule, Step, Unary, Vocabulary }
 import ./source { Name, eat_keyword, expect_symbol, expected, next_offset }
 
 const keywords: List<Text> = ["fences", "marks", "let", "acyclic", "irreflexive", "empty", "as"]
@@ -24,6 +24,7 @@ data Term { step: Size, is_set: Bool }
 type Parser {
   names: Map<Text, Term> = Map(),
   vocabulary: Vocabulary = Vocabulary {},
+  prices: List<Price> = [],
   steps: List<Step> = [],
   rules: List<Rule> = [],
 }
@@ -36,7 +37,12 @@ pub fn parse(text: Str) -> Model {
 
   parser.read_statements(shorthands)
   parser.read_statements(text)
-  Model { vocabulary: parser.vocabulary, steps: parser.steps, rules: parser.rules }
+  Model {
+    vocabulary: parser.vocabulary,
+    prices: parser.prices,
+    steps: parser.steps,
+    rules: parser.rules,
+  }
 }
 
 fn Parser.add_step(edit self, step: Step, is_set: Bool) -> Term {
@@ -79,8 +85,27 @@ fn Parser.read_barriers(edit self, edit input: Scanner) -> List<Text> {
     name = @read_new_name(edit input)
     @names[name.text] = @add_step(:barrier(name.text), true)
     declared.push(name.text)
+    cost = if input.eat_token("=") { read_cost(edit input) } else { 1 }
+    @prices.push(Price { barrier: name.text, cost })
     if not input.eat_token(",") { return declared }
   }
+}
+
+fn read_cost(edit input: Scanner) -> Cost {
+  offset = next_offset(edit input)
+  number = input.eat_word(source.name_bytes).to_int()
+  if number is some(whole) and Cost.of(whole) is some(cost) and is_at_name_or_end(input) {
+    return cost
+  }
+
+  fail input.error_at(offset, "a cost has to be a whole number from 1 to {models.max_cost}")
+}
+
+// Only another barrier or statement may follow a cost, so `1.5` and `1,000` aren't read as 1.
+fn is_at_name_or_end(take input: Scanner) -> Bool {
+  _ = input.eat_token(",")
+  next = input.skip_to_token() else return true
+  next.is_letter() or next == '_'
 }
 
 fn read_demand(edit input: Scanner) -> Demand {

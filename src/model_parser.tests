@@ -43,6 +43,35 @@ test "a model declares its barriers" {
   expect problem_in("fences mb  marks mb") == "1:18: 'mb' is already defined"
 }
 
+test "a barrier costs what's declared, or 1" {
+  model = parse("fences mb = 1000000, rmb,wmb=3  marks acquire = 1 # cheap\n , _release = 6")
+  expect model.vocabulary
+    == Vocabulary { fences: ["mb", "rmb", "wmb"], marks: ["acquire", "_release"] }
+  expect model.prices.map(price => model.cost_of(price.barrier)) == [1_000_000, 1, 3, 1, 6]
+}
+
+test "a cost is a whole number from 1 to a million" {
+  cost = each(
+    "0",
+    "-1",
+    "1000001",
+    "99999999999999999999",
+    "1.5",
+    "2.0",
+    "1e3",
+    "1,000",
+    "1 000",
+    "1_000",
+    "+3",
+    "2*3",
+    "5€",
+    "ten",
+    "",
+  )
+  expect problem_in("marks mb = {cost}{each("", ", rmb", "\nacyclic po as a")}")
+    .ends_with(": a cost has to be a whole number from 1 to 1000000")
+}
+
 test "a mistake is reported where it is" {
   brackets = "needs a relation, so put the set in brackets, as in [W]"
   expect problem_in("acyclic po | rff as a") == "1:14: 'rff' isn't defined"

@@ -3,10 +3,22 @@
 // A set of events is kept as the relation that pairs each member with itself, so the same steps
 // serve for both.
 
-pub data Model { vocabulary: Vocabulary, steps: List<Step>, rules: List<Rule> }
+pub data Model { vocabulary: Vocabulary, prices: List<Price>, steps: List<Step>, rules: List<Rule> }
 
 // The barriers that a model declares, which are the only ones that a test may use.
 pub data Vocabulary { fences: List<Text> = [], marks: List<Text> = [] }
+
+pub const max_cost = 1_000_000
+
+pub type Cost = Int where 1 <= it <= max_cost
+
+// A model has one of these for each barrier that it declares.
+pub data Price { barrier: Text, cost: Cost }
+
+pub fn Model.cost_of(self, barrier: Text) -> Cost {
+  @prices.first_where(price => price.barrier == barrier)?.cost
+    else panic("a test has only the barriers that its model declares")
+}
 
 // One operation. Its operands are the positions of earlier steps.
 pub type Step = builtin(Builtin) | barrier(Text) | unary(Unary, Size) | binary(Binary, Size, Size)

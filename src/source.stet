@@ -1,7 +1,7 @@
 // The words, numbers and errors that tests and models have in common.
 import scan { Scanner }
 
-const name_bytes = ascii_set_where(c => c.is_letter() or c.is_digit() or c == '_' or c == '-')
+pub const name_bytes = ascii_set_where(c => c.is_letter() or c.is_digit() or c == '_' or c == '-')
 
 // A name, and where it was written.
 pub data Name { text: Text, offset: Size }
