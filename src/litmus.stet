@@ -1,6 +1,6 @@
 // A litmus test: a few short threads, and a result that they must never give.
 //
-// Locations, threads and registers are referred to by their positions in the Test's lists.
+// Locations, threads, registers and places are referred to by their positions in the Test's lists.
 
 pub data Test {
   locations: List<Location>,
@@ -8,14 +8,24 @@ pub data Test {
   registers: List<Text>,
   // Each thread's instructions are together, in the order in which they're written.
   instructions: List<Instruction>,
+  // These are in the same order. They keep each `if` and `else`, even one with nothing in it.
+  places: List<Place>,
   forbidden: Condition,
 }
 
 pub data Location { name: Text, initial: Int }
 
+// Somewhere that fences can be written. Its guards are those that they'd have.
+pub data Place { thread: Size, guards: List<Guard>, next: Landmark }
+
+// What comes after a place: a read, a write or a swap, `if … {`, `} else {` or `}`.
+pub type Landmark = access | if_branch(Guard) | else_branch | block_end
+
 pub data Instruction {
   thread: Size,
   line: Int,
+  // The place that a fence is in, or that any other instruction comes after.
+  place: Size,
   action: Action,
   // A fence's kind, or the mark on any other instruction, as in `read.acquire`.
   barrier: Text? = none,
@@ -164,6 +174,36 @@ pub fn Test.spell(self, instruction: Instruction) -> Text {
 
   if instruction.depends_on.is_empty() { return action }
   "{action} after {instruction.depends_on.map(register => @registers[register]).join(", ")}"
+}
+
+// Writes the whole test, in a standard layout.
+pub fn Test.source(self) -> Text {
+  locations = @locations.map(each => {
+    if each.initial == 0 { each.name } else { "{each.name} = {each.initial}" }
+  })
+
+  var text = "shared {locations.join(", ")}\n"
+  for at, place in @places {
+    if @places.get(at - 1)?.thread != place.thread {
+      text += "thread {@threads[place.thread]} \{\n"
+    }
+
+    margin = "  ".repeat(place.guards.size)
+    for instruction in @instructions {
+      if instruction.place == at { text += "{margin}  {@spell(instruction)}\n" }
+    }
+
+    match place.next {
+      :access => {}
+      :if_branch(guard) => {
+        text += "{margin}  if {@describe(:compare(:register(guard.register), guard.comparison))} \{\n"
+      }
+      :else_branch => text += "{margin}} else \{\n"
+      :block_end => text += "{margin}}\n"
+    }
+  }
+
+  "{text}forbid {@describe(@forbidden)}\n"
 }
 
 // Writes a condition as it would be written after `forbid`.

@@ -1,6 +1,8 @@
 // Reads a litmus test. README.md describes the language.
 import scan { Scanner }
-import ./litmus { Action, Comparison, Condition, Guard, Instruction, Location, Test, Variable }
+import ./litmus {
+  Action, Comparison, Condition, Guard, Instruction, Location, Place, Test, Variable,
+}
 import ./models { Vocabulary }
 import ./source { Name, eat_keyword, expect_symbol, expected, next_offset, read_number }
 
@@ -18,6 +20,7 @@ type Parser {
   threads: List<Text> = [],
   registers: List<Text> = [],
   instructions: List<Instruction> = [],
+  places: List<Place> = [],
   // The registers that the next instruction may use.
   in_scope: List<Size> = [],
 }
@@ -49,6 +52,7 @@ pub fn parse(text: Str, vocabulary: Vocabulary = Vocabulary {}) -> Test {
     threads: parser.threads,
     registers: parser.registers,
     instructions: parser.instructions,
+    places: parser.places,
     forbidden,
   }
 }
@@ -105,14 +109,18 @@ fn Parser.read_block(edit self, thread: Size, guards: [Guard]) {
     }
   }
 
+  @places.push(Place { thread, guards, next: :block_end })
   @in_scope.truncate(outer_count)
 }
 
 fn Parser.read_branches(edit self, thread: Size, guards: [Guard]) {
   register = @read_register()
   comparison = @read_comparison()
-  @read_block(thread, guards + [Guard { register, comparison }])
+  guard = Guard { register, comparison }
+  @places.push(Place { thread, guards, next: :if_branch(guard) })
+  @read_block(thread, guards + [guard])
   if eat_keyword(edit @input, "else") {
+    @places[@places.size - 1].next = :else_branch
     @read_block(thread, guards + [Guard { register, comparison: comparison.negated() }])
   }
 }
@@ -127,7 +135,9 @@ fn Parser.read_instruction(edit self, thread: Size, guards: [Guard]) {
   }
 
   if action is :load(register, _) | :swap(register, _, _) { @in_scope.push(register) }
-  @instructions.push(Instruction { thread, line, action, barrier, depends_on, guards })
+  place = @places.size
+  @instructions.push(Instruction { thread, line, place, action, barrier, depends_on, guards })
+  if action is not :fence { @places.push(Place { thread, guards, next: :access }) }
 }
 
 fn Parser.read_register(edit self) -> Size {

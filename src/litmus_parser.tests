@@ -1,3 +1,6 @@
+import random
+import ./samples
+
 const vocabulary = Vocabulary { fences: ["mb", "wmb"], marks: ["strong"] }
 
 fn problem_in(text: Str) -> Text {
@@ -19,8 +22,14 @@ test "a test is read into its locations, threads and instructions" {
     threads: ["writer", "reader"],
     registers: ["r0"],
     instructions: [
-      Instruction { thread: 0, line: 2, action: :store(1, 1) },
-      Instruction { thread: 1, line: 4, action: :load(0, 0) },
+      Instruction { thread: 0, line: 2, place: 0, action: :store(1, 1) },
+      Instruction { thread: 1, line: 4, place: 2, action: :load(0, 0) },
+    ],
+    places: [
+      Place { thread: 0, guards: [], next: :access },
+      Place { thread: 0, guards: [], next: :block_end },
+      Place { thread: 1, guards: [], next: :access },
+      Place { thread: 1, guards: [], next: :block_end },
     ],
     forbidden: :compare(:register(0), Comparison { wants_equal: false, value: 0 }),
   }
@@ -50,6 +59,56 @@ test "an instruction is spelled as it was written" {
   parsed =
     parse("shared x thread t \{ a = read x  b = swap x 1  {written} } forbid x == 0", vocabulary)
   expect parsed.spell(parsed.instructions[2]) == written
+}
+
+test "a test is written out with every `if` and `else`, even empty ones" {
+  written = `
+    shared x = 0, y = -5  # a comment
+    thread idle { }
+    shared z
+    thread t { fence wmb fence mb  a = swap.strong x 1
+      if a == 1 { } if a == 1 { fence mb } else { }
+
+      if a != 2 { } else { b = read y after a  if b == -5 { write z 1 } fence wmb } fence mb
+    }
+    forbid (a == 1 or (b == 2)) and (z != 0)
+    `
+  printed = `
+    shared x, y = -5, z
+    thread idle {
+    }
+    thread t {
+      fence wmb
+      fence mb
+      a = swap.strong x 1
+      if a == 1 {
+      }
+      if a == 1 {
+        fence mb
+      } else {
+      }
+      if a != 2 {
+      } else {
+        b = read y after a
+        if b == -5 {
+          write z 1
+        }
+        fence wmb
+      }
+      fence mb
+    }
+    forbid (a == 1 or b == 2) and z != 0
+    `
+  expect parse(each(written, printed), vocabulary).source() == "{printed}\n"
+}
+
+test "writing a test out changes only its layout" {
+  var rng = random.new(1)
+  for _ in 0..500 {
+    written = samples.random_program(edit rng, 1 + rng.below(12)).source()
+    barriers = Vocabulary { fences: ["mb", "wmb"], marks: ["acquire", "release"] }
+    expect parse(written, barriers).source().words().list() == written.words().list()
+  }
 }
 
 test "a barrier has to be one that the model declares" {
