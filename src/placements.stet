@@ -72,6 +72,21 @@ pub fn Menu.test_for(self, placement: [Size]) -> Test {
   Test { ..@litmus, instructions }
 }
 
+// The family that has just this placement.
+pub fn Menu.family_of(self, placement: [Size]) -> Family {
+  List.filled_by(@options.size, at => placement[@options[at].site] == at)
+}
+
+// Each placement that's not in the family takes one of these.
+pub fn Menu.options_outside(self, family: [Bool]) -> List<Size> {
+  var outside = List<Size>()
+  for at in 0..@options.size {
+    if not family[at] { outside.push(at) }
+  }
+
+  outside
+}
+
 // This is none if the family leaves some site with no option, and so has no placement.
 pub fn Menu.cheapest_in(self, family: [Bool]) -> Placement? {
   var cheapest = List<Size?>.filled(@sites.size, none)
@@ -84,6 +99,21 @@ pub fn Menu.cheapest_in(self, family: [Bool]) -> Placement? {
   var placement = List<Size>()
   for best in cheapest { placement.push(try best) }
   placement
+}
+
+// The family's placements that take any of the `wanted` options, in families that don't overlap.
+pub fn Menu.split(self, take family: Family, wanted: [Size]) -> List<Family> {
+  var parts = List<Family>()
+  for taken in wanted {
+    if not family[taken] { continue }
+    site = @options[taken].site
+    parts.push(
+      List.filled_by(family.size, at => family[at] and (at == taken or @options[at].site != site))
+    )
+    family[taken] = false
+  }
+
+  parts
 }
 
 // Each barrier counts once, whichever branches run.

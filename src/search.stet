@@ -111,6 +111,11 @@ pub fn find_offender(litmus: Test, model: Model) -> Graph? {
   run(litmus, model, :first_offender).findings.offenders.first()
 }
 
+pub fn allows_some_graph(litmus: Test, model: Model) -> Bool {
+  // Every graph meets a condition that has no parts.
+  find_offender(Test { ..litmus, forbidden: :all_of([]) }, model) is not none
+}
+
 fn run(litmus: Test, model: Model, goal: Goal) -> Search {
   from litmus, model
   claim result.litmus == litmus and result.model == model and result.goal == goal
