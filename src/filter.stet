@@ -144,7 +144,7 @@ fn Filter.work_out(edit self, rule_index: Size, edit is_current: List<Bool>, dra
   }
 }
 
-fn meets(value: Relation, demand: Demand) -> Bool {
+pub fn meets(value: Relation, demand: Demand) -> Bool {
   claim result == meaning.is_met(demand, value.pairs())
 
   match demand {
@@ -161,14 +161,30 @@ fn evaluate(step: Step, values: [Relation], draft: Draft) -> Relation {
   match step {
     :builtin(builtin) => builtin_relation(builtin, draft)
     :barrier(name) => barrier_set(name, draft.events)
-    :unary(:inverse, operand) => values[operand].inverse()
-    :unary(:one_or_more, operand) => values[operand].closure()
-    :unary(:any_number, operand) => values[operand].closure().optional()
-    :unary(:optional, operand) => values[operand].optional()
-    :binary(:union, left, right) => values[left].union(values[right])
-    :binary(:sequence, left, right) => values[left].then(values[right])
-    :binary(:difference, left, right) => values[left].difference(values[right])
-    :binary(:intersection, left, right) => values[left].intersection(values[right])
+    :unary(operator, operand) => apply_unary(operator, values[operand])
+    :binary(operator, left, right) => apply_binary(operator, values[left], values[right])
+  }
+}
+
+pub fn apply_unary(operator: models.Unary, operand: Relation) -> Relation {
+  claim result.pairs() == meaning.unary_pairs(operator, operand.pairs())
+
+  match operator {
+    :inverse => operand.inverse()
+    :one_or_more => operand.closure()
+    :any_number => operand.closure().optional()
+    :optional => operand.optional()
+  }
+}
+
+pub fn apply_binary(operator: models.Binary, left: Relation, right: Relation) -> Relation {
+  claim result.pairs() == meaning.binary_pairs(operator, left.pairs(), right.pairs())
+
+  match operator {
+    :union => left.union(right)
+    :sequence => left.then(right)
+    :difference => left.difference(right)
+    :intersection => left.intersection(right)
   }
 }
 
@@ -178,7 +194,7 @@ fn barrier_set(name: Text, all: [Event]) -> Relation {
   set_where(all, event => event.has_barrier(name))
 }
 
-fn builtin_relation(builtin: Builtin, draft: Draft) -> Relation {
+pub fn builtin_relation(builtin: Builtin, draft: Draft) -> Relation {
   claim holds_builtin(result, builtin, draft)
   claim result.pairs() == meaning.builtin_pairs(builtin, draft) by {
     same_pairs(result.pairs(), meaning.builtin_pairs(builtin, draft))

@@ -41,11 +41,13 @@ pub fn Paths.new(litmus: Test) -> Paths {
   from litmus
   claim result.litmus == litmus and every draft: Draft { result.lead_to(draft) }
 
-  events = List.filled_by(litmus.locations.size, at => {
+  Paths { litmus, waiting: [Path { events: initial_events(litmus) }] }
+}
+
+pub fn initial_events(litmus: Test) -> List<Event> {
+  List.filled_by(litmus.locations.size, at => {
     Event { instruction: none, access: :store(at, litmus.locations[at].initial) }
   })
-
-  Paths { litmus, waiting: [Path { events }] }
 }
 
 pub fn Paths.next(edit self) -> Path? {
@@ -152,7 +154,7 @@ fn Path.add(edit self, litmus: Test) {
   @done += 1
 }
 
-fn accesses_of(action: Action) -> List<Access> {
+pub fn accesses_of(action: Action) -> List<Access> {
   match action {
     :load(register, location) => [:load(register, location)]
     :store(location, value) => [:store(location, value)]

@@ -64,12 +64,15 @@ fn fences_in(litmus: Test, start: Size, end: Size, kinds: [Text]) -> List<Instru
 pub fn Menu.test_for(self, placement: [Size]) -> Test {
   var instructions = List<Instruction>()
   for site, instruction in @sites {
-    barrier = @options[placement[site]].barrier
-    if instruction.action is :fence and barrier is none { continue }
-    instructions.push(Instruction { ..instruction, barrier })
+    if @is_left_out(site, placement) { continue }
+    instructions.push(Instruction { ..instruction, barrier: @options[placement[site]].barrier })
   }
 
   Test { ..@litmus, instructions }
+}
+
+pub fn Menu.is_left_out(self, site: Size, placement: [Size]) -> Bool {
+  @sites[site].action is :fence and @options[placement[site]].barrier is none
 }
 
 // The family that has just this placement.
@@ -85,6 +88,21 @@ pub fn Menu.options_outside(self, family: [Bool]) -> List<Size> {
   }
 
   outside
+}
+
+// For each site, whether its barrier passes the test, if that's the same all through the family.
+pub fn Menu.agreed(self, family: [Bool], passes: fn(Text?) -> Bool) -> List<Bool?> {
+  var can_pass = List.filled(@sites.size, false), can_fail = List.filled(@sites.size, false)
+  for at, option in @options {
+    if not family[at] { continue }
+    if passes(option.barrier) { can_pass[option.site] = true } else { can_fail[option.site] = true }
+  }
+
+  List.filled_by(@sites.size, site => if can_pass[site] != can_fail[site] {
+    some(can_pass[site])
+  } else {
+    none
+  })
 }
 
 // This is none if the family leaves some site with no option, and so has no placement.
