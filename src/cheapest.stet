@@ -39,7 +39,7 @@ pub fn find(litmus: Test, model: Model, limit: Int? = none) -> Test? {
     need = unmet.first() else {
       placed = menu.test_for(placement)
       failing = if search.find_offender(placed, model) is some(graph) {
-        sketch.narrowed_to(graph, placement).family_around(placement, is_allowed: true)
+        (copy sketch).narrowed_to(graph, placement).family_around(placement, is_allowed: true)
       } else if checks_nothing(placed, model) {
         sketch.family_around(placement, is_allowed: false)
       } else {

@@ -1,4 +1,4 @@
-// barriers [--all] TEST MODEL
+// barriers [--all | --cheapest] TEST MODEL
 //
 // Reads the two files and prints the report. No other module uses a port.
 import cli
@@ -16,8 +16,9 @@ import ./search
 data Options {
   test_file: cli.File,
   model_file: cli.File,
-  all: Bool,  // draw every offending graph, and not just the first
-}
+  all: Bool,       // draw every offending graph, and not just the first
+  cheapest: Bool,  // find the cheapest barriers that work, by the model's costs
+} where not (all and cheapest), "--all and --cheapest can't be used together"
 
 Options is cli.Cli { test_file as "TEST", model_file as "MODEL" }
 
@@ -38,13 +39,15 @@ fn load<T: Owned>(file: cli.File, parse: fn(Str) -> T fails scan.ParseError | To
 fn run(options: Options) -> report.Report {
   model = load(options.model_file, text => model_parser.parse(text))
   litmus = load(options.test_file, text => litmus_parser.parse(text, model.vocabulary))
+  if options.cheapest { return report.check_cheapest(litmus, model) }
   report.check(litmus, model, draws_all: options.all)
 }
 
 fn main() -> u8 {
   // Only a test that passes exits with 0, apart from `--help`.
   claim if result == 0 and cli.report never called {
-    any report.check(litmus, model, _) returned _ { search.is_passed(litmus, model) }
+    (any report.check(litmus, model, _) returned _ { search.is_passed(litmus, model) })
+      or any report.check_cheapest(litmus, model) returned _ { search.is_passed(litmus, model) }
   }
 
   options = cli.read<Options>("barriers") catch e { return cli.report(e) }

@@ -4,6 +4,7 @@ import server/scenarios { CommandResult, run_command, start_command, write_file 
 const store_buffering: Str = embed "../examples/store-buffering.litmus"
 const sc: Str = embed "../models/sc.model"
 const tso: Str = embed "../models/tso.model"
+const phone: Str = embed "../models/phone.model"
 
 fn with_tool(scene: fn()) {
   scenarios.run(main, autostart: false, () => {
@@ -331,4 +332,362 @@ test "a result that only comes out of thin air passes" with scenarios {
     The test has no barriers.
     `
   expect_run(litmus, 0, printed)
+}
+
+fn expect_cheapest(litmus: Str, exit_code: Int, printed: Str, model: Str = phone) {
+  with_tool(() => {
+    write_file("test", litmus)
+    write_file("model", model)
+    expect run_command("--cheapest test model")
+      == CommandResult { exit_code, stdout: "{printed}\n" }
+    if printed.cut_text(":\n\n").1 is some(placed) {
+      write_file("placed", placed)
+      again = run_command("--cheapest placed model")
+      expect again.exit_code == 0 and again.stdout.ends_with(" Nothing cheaper works.\n")
+    }
+  })
+}
+
+test "a seqlock gets the cheapest barriers that work" with scenarios {
+  litmus = `
+    shared seq, lo, hi
+    thread writer {
+      write seq 1
+      write lo 1
+      write hi 1
+      write seq 2
+    }
+    thread reader {
+      s0 = read seq
+      a = read lo
+      b = read hi
+      s1 = read seq
+    }
+    forbid (s0 == 0 and s1 == 0 and (a != 0 or b != 0)) or (s0 == 2 and s1 == 2 and (a != 1 or b != 1))
+    `
+  printed = `
+    The forbidden result is ALLOWED: s0 == 0 and s1 == 0 and (a != 0 or b != 0) or s0 == 2 and s1 == 2 and (a != 1 or b != 1)
+
+    The test's barriers cost 0. The cheapest that work cost 14:
+
+    shared seq, lo, hi
+    thread writer {
+      write seq 1
+      fence wmb
+      write lo 1
+      write hi 1
+      fence wmb
+      write seq 2
+    }
+    thread reader {
+      s0 = read seq
+      fence rmb
+      a = read lo
+      b = read hi
+      fence rmb
+      s1 = read seq
+    }
+    forbid s0 == 0 and s1 == 0 and (a != 0 or b != 0) or s0 == 2 and s1 == 2 and (a != 1 or b != 1)
+    `
+  expect_cheapest(litmus, 1, printed)
+}
+
+test "a full fence gives way to a cheaper one, after the warnings" with scenarios {
+  litmus = `
+    # Publishing a pointer.
+    shared field = -1
+    shared pointer = 0
+
+    thread updater { write field 7  fence mb  write pointer 1 }
+
+    thread reader {
+      p = read.acquire pointer   # the address
+      value = read field after p
+    }
+    forbid p == 1 and (value != 7 or value == 5)
+    `
+  printed = `
+    The forbidden result is EXCLUDED: p == 1 and (value != 7 or value == 5)
+
+    Warning: value == 5 is never true, since no write gives it such a value.
+
+    The test's barriers cost 15. The cheapest that work cost 3:
+
+    shared field = -1, pointer
+    thread updater {
+      write field 7
+      fence wmb
+      write pointer 1
+    }
+    thread reader {
+      p = read pointer
+      value = read field after p
+    }
+    forbid p == 1 and (value != 7 or value == 5)
+    `
+  expect_cheapest(litmus, 0, printed)
+}
+
+test "a test that has the cheapest barriers is told so" with scenarios {
+  litmus = `
+    shared x, y
+    thread left {
+      write x 1
+      fence mb
+      r0 = read y
+    }
+    thread right {
+      write y 1
+      fence mb
+      r1 = read x
+    }
+    forbid r0 == 0 and r1 == 0
+    `
+  printed = `
+    The forbidden result is EXCLUDED: r0 == 0 and r1 == 0
+
+    The test's barriers cost 20. Nothing cheaper works.
+    `
+  expect_cheapest(litmus, 0, printed)
+}
+
+test "one fence before an `if` is cheaper than one in each branch" with scenarios {
+  litmus = `
+    shared data, flag
+    thread writer {
+      write data 42
+      write.release flag 1
+      write flag 2
+    }
+    thread reader {
+      ready = read flag
+      if ready == 1 {
+        fence rmb
+        early = read data
+      } else {
+        if ready == 2 {
+          fence rmb
+          late = read data
+        }
+      }
+    }
+    forbid early == 0 or late == 0
+    `
+  printed = `
+    The forbidden result is EXCLUDED: early == 0 or late == 0
+
+    The test's barriers cost 14. The cheapest that work cost 7:
+
+    shared data, flag
+    thread writer {
+      write data 42
+      fence wmb
+      write flag 1
+      write flag 2
+    }
+    thread reader {
+      ready = read flag
+      fence rmb
+      if ready == 1 {
+        early = read data
+      } else {
+        if ready == 2 {
+          late = read data
+        }
+      }
+    }
+    forbid early == 0 or late == 0
+    `
+  expect_cheapest(litmus, 0, printed)
+}
+
+test "a lock gets marks, if they're cheap" with scenarios {
+  litmus = `
+    shared lock, owner
+    thread t1 {
+      was1 = swap lock 1
+      if was1 == 0 {
+        r1 = read owner
+        write owner 1
+        write lock 0
+      }
+    }
+    thread t2 {
+      was2 = swap lock 1
+      if was2 == 0 {
+        r2 = read owner
+        write owner 2
+        write lock 0
+      }
+    }
+    thread t3 {
+      was3 = swap lock 1
+      if was3 == 0 {
+        r3 = read owner
+        write owner 3
+        write lock 0
+      }
+    }
+    forbid r1 == 0 and r2 == 0 or r1 == 0 and r3 == 0 or r2 == 0 and r3 == 0
+    `
+  printed = `
+    The forbidden result is ALLOWED: r1 == 0 and r2 == 0 or r1 == 0 and r3 == 0 or r2 == 0 and r3 == 0
+
+    The test's barriers cost 0. The cheapest that work cost 12:
+
+    shared lock, owner
+    thread t1 {
+      was1 = swap.acquire lock 1
+      if was1 == 0 {
+        r1 = read owner
+        write owner 1
+        write.release lock 0
+      }
+    }
+    thread t2 {
+      was2 = swap.acquire lock 1
+      if was2 == 0 {
+        r2 = read owner
+        write owner 2
+        write.release lock 0
+      }
+    }
+    thread t3 {
+      was3 = swap.acquire lock 1
+      if was3 == 0 {
+        r3 = read owner
+        write owner 3
+        write.release lock 0
+      }
+    }
+    forbid r1 == 0 and r2 == 0 or r1 == 0 and r3 == 0 or r2 == 0 and r3 == 0
+    `
+  expect_cheapest(
+    litmus,
+    1,
+    printed,
+    phone.replace("acquire = 5, release = 6", "acquire = 2, release = 2"),
+  )
+}
+
+test "no placement mends a broken algorithm" with scenarios {
+  litmus = `
+    shared f0, f1, turn
+    thread a {
+      write turn 1
+      write f0 1
+      fence mb
+      o0 = read f1
+      t0 = read turn
+    }
+    thread b {
+      write turn 0
+      write f1 1
+      fence mb
+      o1 = read f0
+      t1 = read turn
+    }
+    forbid (o0 == 0 or t0 == 0) and (o1 == 0 or t1 == 1)
+    `
+  printed = `
+    The forbidden result is ALLOWED: (o0 == 0 or t0 == 0) and (o1 == 0 or t1 == 1)
+
+    The test's barriers cost 20. No placement works.
+    `
+  expect_cheapest(litmus, 1, printed)
+}
+
+test "the cheapest placement may have to leave out barriers that do harm" with scenarios {
+  litmus = `
+    shared x, y
+    thread left {
+      write x 1
+      fence mb
+      r0 = read y
+    }
+    thread right {
+      write y 1
+      fence mb
+      fence lazy
+      r1 = read x
+    }
+    forbid r0 == 0 and r1 == 0
+    `
+  printed = `
+    The forbidden result is ALLOWED: r0 == 0 and r1 == 0
+
+    The test's barriers cost 7. The cheapest that work cost 6:
+
+    shared x, y
+    thread left {
+      write x 1
+      fence mb
+      r0 = read y
+    }
+    thread right {
+      write y 1
+      fence mb
+      r1 = read x
+    }
+    forbid r0 == 0 and r1 == 0
+    `
+  model = `
+    fences mb = 3, lazy, halt
+    acyclic (po ; [mb] ; po) \ (po ; [lazy] ; po) | rf | co | fr as ordering
+    empty halt as never-halts
+    `
+  expect_cheapest(litmus, 1, printed, model)
+}
+
+test "a test that needs no barriers is printed without them" with scenarios {
+  printed = `
+    The forbidden result is EXCLUDED: r == 0
+
+    The test's barriers cost 26. The cheapest that work cost 0:
+
+    shared x
+    thread t {
+      write x 1
+      r = read x
+    }
+    forbid r == 0
+    `
+  litmus = `shared x thread t { write.release x 1  fence mb  fence mb  r = read x } forbid r == 0`
+  expect_cheapest(litmus, 0, printed)
+}
+
+test "nothing cheaper works, if the test passes in a way that no placement can" with scenarios {
+  printed = `
+    The forbidden result is EXCLUDED: r0 == 0 and r1 == 0
+
+    The test's barriers cost 4. Nothing cheaper works.
+    `
+  model = `fences mb  acyclic po ; [mb] ; po ; [mb] ; po | rf | co | fr as ordering`
+  expect_cheapest(store_buffering.replace("fence mb", "fence mb fence mb"), 0, printed, model)
+}
+
+test "--cheapest changes nothing in a run that checks nothing" with scenarios {
+  with_tool(() => {
+    write_file("impossible", store_buffering.replace("r1 == 0", "r0 == 5"))
+    write_file("halting", "fences mb  empty mb as never")
+    files = each("impossible sc", "store-buffering halting")
+    expect run_command(files).exit_code == 4
+    expect run_command("--cheapest {files}") == run_command(files)
+  })
+}
+
+test "a cost of 0 is bad input, with or without --cheapest" with scenarios {
+  with_tool(() => {
+    write_file("free", "fences mb = 10, rmb = 4, wmb = 0")
+    expect run_command("{each("", "--cheapest ")}store-buffering free")
+      == refused("free:1:32: a cost has to be a whole number from 1 to 1000000")
+  })
+}
+
+test "--cheapest with --all is bad input" with scenarios {
+  with_tool(() => {
+    both = run_command("--cheapest --all store-buffering sc")
+    expect both.exit_code == 2 and both.stdout.is_empty()
+    expect both.stderr.contains("--all and --cheapest can't be used together")
+  })
 }

@@ -1,10 +1,12 @@
 // Checks a test against a model, and words what was found.
 import unicode
 import ./candidates
+import ./cheapest
 import ./drawing
 import ./litmus { Comparison, Test, Variable }
 import ./models { Model }
 import ./necessity { Verdict }
+import ./placements
 import ./search { Findings }
 
 // A run checks nothing if no graph gives the forbidden result, or the model allows no graph.
@@ -32,11 +34,7 @@ pub fn check(litmus: Test, model: Model, draws_all: Bool = false) -> Report {
 
   findings = search.explore(litmus, model, keeps_all: draws_all)
   is_excluded = findings.offenders.is_empty()
-  verdict = if is_excluded { "EXCLUDED" } else { "ALLOWED" }
-  var sections: List<Text> = [
-    outcome_table(litmus, findings),
-    "The forbidden result is {verdict}: {litmus.describe(litmus.forbidden)}\n",
-  ]
+  var sections: List<Text> = [outcome_table(litmus, findings), verdict_line(litmus, is_excluded)]
   sections.append(warnings(litmus))
   if not is_excluded {
     sections.append(offender_sections(litmus, findings))
@@ -63,6 +61,30 @@ pub fn check(litmus: Test, model: Model, draws_all: Bool = false) -> Report {
     text: sections.join("\n"),
     conclusion: if checks_nothing { :checks_nothing } else { :passed },
   }
+}
+
+// Gives the cheapest barriers that work, in place of the outcomes, the verdicts and the pictures.
+pub fn check_cheapest(litmus: Test, model: Model) -> Report {
+  is_excluded = search.find_offender(litmus, model) is none
+  if is_excluded and cheapest.checks_nothing(litmus, model) { return check(litmus, model) }
+
+  cost = placements.cost_of(litmus, model)
+  answer = match cheapest.find(litmus, model, limit: if is_excluded { cost } else { none }) {
+    some(placed) => {
+      "The cheapest that work cost {placements.cost_of(placed, model)}:\n\n{placed.source()}"
+    }
+    none if is_excluded => "Nothing cheaper works.\n"
+    none => "No placement works.\n"
+  }
+
+  var sections = [verdict_line(litmus, is_excluded)] + warnings(litmus)
+  sections.push("The test's barriers cost {cost}. {answer}")
+  Report { text: sections.join("\n"), conclusion: if is_excluded { :passed } else { :allowed } }
+}
+
+fn verdict_line(litmus: Test, is_excluded: Bool) -> Text {
+  verdict = if is_excluded { "EXCLUDED" } else { "ALLOWED" }
+  "The forbidden result is {verdict}: {litmus.describe(litmus.forbidden)}\n"
 }
 
 fn has_barriers(litmus: Test) -> Bool {
