@@ -3,9 +3,11 @@
 // It keeps families of placements that haven't been ruled out, and always looks next at the one
 // that could hold the cheapest. So the first placement that's found to work is the answer.
 import ./candidates
+import ./fillings { is_placement, unmarked_accesses }
+import ./graphs { Graph }
 import ./litmus { Test }
 import ./models { Model }
-import ./placements { Family, Menu }
+import ./placements { Family, Menu, Placement }
 import ./search
 import ./sketches { Sketch }
 
@@ -22,7 +24,23 @@ fn comes_first(one: Lead, other: Lead) -> Bool {
 
 // The cheapest placement that works, of those that cost less than `limit`, if that's given.
 pub fn find(litmus: Test, model: Model, limit: Int? = none) -> Test? {
+  // Rule 8.
+  claim if result is some(placed) {
+    is_placement(litmus, model, placed)
+      and unmarked_accesses(placed.instructions) == unmarked_accesses(litmus.instructions)
+      and search.is_passed(placed, model)
+  }
+
   menu = Menu.new(litmus, model)
+  placement = try best_placement(menu, model, limit)
+  proof placements.makes_a_placement(menu, model, placement)
+  proof placements.only_barriers_change(litmus, model, menu.placed(placement))
+  menu.test_for(placement)
+}
+
+fn best_placement(menu: Menu, model: Model, limit: Int?) -> Placement? {
+  claim if result is some(placement) { works(menu, model, placement) }
+
   sketch = Sketch.of_all(menu, model)
   var leads = Heap<Lead>(), needs = List<Need>()
   leads.push(Lead { family: List.filled(menu.options.size, true), bound: 0, depth: 0 }, comes_first)
@@ -36,32 +54,44 @@ pub fn find(litmus: Test, model: Model, limit: Int? = none) -> Test? {
       continue
     }
 
-    need = unmet.first() else {
-      placed = menu.test_for(placement)
-      failing = if search.find_offender(placed, model) is some(graph) {
-        (copy sketch).narrowed_to(graph, placement).family_around(placement, is_allowed: true)
-      } else if checks_nothing(placed, model) {
-        sketch.family_around(placement, is_allowed: false)
-      } else {
-        return placed
-      }
-
-      if failing is some(family) {
-        needs.push(menu.options_outside(family))
-        leads.push(lead, comes_first)
-      } else {
-        follow(edit leads, menu, lead, menu.options_outside(menu.family_of(placement)))
-      }
-
+    if unmet.first() is some(shortest) {
+      follow(edit leads, menu, lead, shortest)
       continue
     }
 
+    failing = failing_family(menu, model, sketch, placement) else return placement
+    need = menu.options_outside(failing)
     follow(edit leads, menu, lead, need)
+
+    // No lead has this placement now, so a need that rules out no other would only slow things.
+    if failing != menu.family_of(placement) { needs.push(need) }
   }
 
   none
 }
 
+spec fn works(menu: Menu, model: Model, placement: [Size]) -> Bool {
+  menu.is_filled_by(placement) and search.is_passed(menu.placed(placement), model)
+}
+
+// A family that has the placement, and in which none works. It's none if the placement works.
+fn failing_family(menu: Menu, model: Model, sketch: Sketch, placement: [Size]) -> Family? {
+  proved require menu.is_filled_by(placement) and sketch.menu == menu
+  claim (result is none) == works(menu, model, placement)
+
+  placed = menu.test_for(placement)
+  wider = if search.find_offender(placed, model) is some(graph) {
+    (copy sketch).narrowed_to(graph, placement).family_around(placement, is_allowed: true)
+  } else if checks_nothing(placed, model) {
+    sketch.family_around(placement, is_allowed: false)
+  } else {
+    return none
+  }
+
+  wider else menu.family_of(placement)
+}
+
+// Narrows the lead to the placements that meet the need.
 fn follow(edit leads: Heap<Lead>, menu: Menu, lead: Lead, need: [Size]) {
   for family in menu.split(lead.family, need) {
     leads.push(Lead { family, bound: lead.bound, depth: lead.depth + 1 }, comes_first)
@@ -71,6 +101,8 @@ fn follow(edit leads: Heap<Lead>, menu: Menu, lead: Lead, need: [Size]) {
 // The needs that the placement doesn't meet, with just the family's options, and the shortest
 // first.
 fn unmet_needs(menu: Menu, needs: [Need], family: [Bool], placement: [Size]) -> List<Need> {
+  proved require menu.is_filled_by(placement)
+
   is_taken = menu.family_of(placement)
   needs
     .filter(need => not need.any(at => is_taken[at]))
@@ -96,5 +128,9 @@ fn lower_bound(menu: Menu, cheapest: [Size], unmet: [Need]) -> Int? {
 }
 
 pub fn checks_nothing(litmus: Test, model: Model) -> Bool {
+  claim result
+    == not (search.can_be_given(litmus)
+      and any graph: Graph { search.is_possible(litmus, model, graph) })
+
   not search.allows_some_graph(litmus, model) or candidates.is_impossible(litmus)
 }

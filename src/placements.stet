@@ -1,6 +1,9 @@
 // The placements of a test: what it can become once its barriers are removed and any are put in.
+import ./fillings { can_have, filled, is_placement, price_of, unmarked_accesses }
 import ./litmus { Instruction, Test }
 import ./models { Model }
+
+part proofs/placements
 
 // One way to fill a site: with this barrier, or with none.
 pub data Option { site: Size, barrier: Text?, cost: Size }
@@ -18,52 +21,91 @@ pub type Menu {
   pub readonly sites: List<Instruction>,
   pub readonly options: List<Option>,
 }
+  claim every option in @options { option.site < @sites.size }
 
 pub fn Menu.new(litmus: Test, model: Model) -> Menu {
   from litmus
+  claim result.litmus == litmus and result.is_priced_by(model)
 
   sites = sites_of(litmus, model.vocabulary.fences)
   var options = List<Option>()
   for site, instruction in sites {
-    options.push(Option { site, barrier: none, cost: 0 })
-    barriers = if instruction.barrier is some(kind) { [kind] } else { model.vocabulary.marks }
-    for barrier in barriers {
-      options.push(Option { site, barrier, cost: model.cost_of(barrier) })
-    }
+    invariant are_options(options, sites, site, model)
+
+    options.append(options_at(site, instruction, model))
   }
 
   Menu { litmus, sites, options }
 }
 
-fn sites_of(litmus: Test, kinds: [Text]) -> List<Instruction> {
-  var sites = List<Instruction>(), next_place: Size = 0
-  for instruction in litmus.instructions {
-    if instruction.action is :fence { continue }
-    sites.append(fences_in(litmus, next_place, instruction.place + 1, kinds))
-    sites.push(Instruction { ..instruction, barrier: none })
-    next_place = instruction.place + 1
+fn options_at(site: Size, instruction: Instruction, model: Model) -> List<Option> {
+  claim every option in result {
+    option.site == site
+      and can_have(instruction, option.barrier, model)
+      and option.cost == price_of(option.barrier, model)
   }
 
-  sites + fences_in(litmus, next_place, litmus.places.size, kinds)
-}
-
-// A fence of each kind, in each place from `start` up to `end`. None was read from a line.
-fn fences_in(litmus: Test, start: Size, end: Size, kinds: [Text]) -> List<Instruction> {
-  var fences = List<Instruction>()
-  for place in start..end {
-    thread = litmus.places[place].thread
-    guards = litmus.places[place].guards
-    for barrier in kinds {
-      fences.push(Instruction { thread, line: 0, place, action: :fence, barrier, guards })
+  claim every barrier: Text? {
+    if can_have(instruction, barrier, model) {
+      any option in result { option.barrier == barrier }
     }
   }
 
-  fences
+  barriers = if instruction.action is :fence {
+    [instruction.barrier else panic("every fence has a kind")]
+  } else {
+    model.vocabulary.marks
+  }
+
+  [Option { site, barrier: none, cost: 0 }]
+    + barriers.map(barrier => Option { site, barrier, cost: model.cost_of(barrier) })
+}
+
+fn sites_of(litmus: Test, kinds: [Text]) -> List<Instruction> {
+  claim result == fillings.sites_of(litmus, kinds)
+
+  var sites = List<Instruction>()
+  for at, instruction in litmus.instructions {
+    invariant sites == fillings.sites_until(litmus, kinds, at)
+
+    if instruction.action is :fence { continue }
+    add_fences(edit sites, litmus, instruction.place + 1, kinds)
+    sites.push(Instruction { ..instruction, barrier: none })
+  }
+
+  add_fences(edit sites, litmus, litmus.places.size, kinds)
+  sites
+}
+
+// Adds a fence of each kind, in each further place that comes before `end`. None has a line.
+fn add_fences(edit sites: List<Instruction>, litmus: Test, end: Size, kinds: [Text]) {
+  claim sites == fillings.with_fences(litmus, old sites, end, kinds)
+
+  start = sites.last().map(last => last.place + 1) else 0
+  for place in start..end {
+    invariant sites == fillings.with_fences(litmus, old sites, place, kinds)
+
+    thread = litmus.places[place].thread
+    guards = litmus.places[place].guards
+    sites += kinds.map(barrier => Instruction {
+      thread,
+      line: 0,
+      place,
+      action: :fence,
+      barrier,
+      guards,
+    })
+  }
 }
 
 pub fn Menu.test_for(self, placement: [Size]) -> Test {
+  proved require @is_filled_by(placement)
+  claim result == @placed(placement)
+
   var instructions = List<Instruction>()
   for site, instruction in @sites {
+    invariant instructions == filled(@sites, @barriers_of(placement), site)
+
     if @is_left_out(site, placement) { continue }
     instructions.push(Instruction { ..instruction, barrier: @options[placement[site]].barrier })
   }
@@ -77,11 +119,17 @@ pub fn Menu.is_left_out(self, site: Size, placement: [Size]) -> Bool {
 
 // The family that has just this placement.
 pub fn Menu.family_of(self, placement: [Size]) -> Family {
+  proved require @is_filled_by(placement)
+  claim result.size == @options.size
+    and every at in 0..result.size { result[at] == placement.has(at) }
+
   List.filled_by(@options.size, at => placement[@options[at].site] == at)
 }
 
 // Each placement that's not in the family takes one of these.
 pub fn Menu.options_outside(self, family: [Bool]) -> List<Size> {
+  claim every at in 0..@options.size { family.get(at) == true or result.has(at) }
+
   var outside = List<Size>()
   for at in 0..@options.size {
     if not family[at] { outside.push(at) }
@@ -90,52 +138,116 @@ pub fn Menu.options_outside(self, family: [Bool]) -> List<Size> {
   outside
 }
 
-// For each site, whether its barrier passes the test, if that's the same all through the family.
-pub fn Menu.agreed(self, family: [Bool], passes: fn(Text?) -> Bool) -> List<Bool?> {
-  var can_pass = List.filled(@sites.size, false), can_fail = List.filled(@sites.size, false)
-  for at, option in @options {
-    if not family[at] { continue }
-    if passes(option.barrier) { can_pass[option.site] = true } else { can_fail[option.site] = true }
+// For each site, whether its barrier is this one, if that's the same all through the family.
+pub fn Menu.agreement(self, family: [Bool], barrier: Text?) -> List<Bool?> {
+  claim result.size == @sites.size
+  claim every at, option in @options {
+    if family.get(at) == true and result[option.site] is some(has_it) {
+      has_it == (option.barrier == barrier)
+    }
   }
 
-  List.filled_by(@sites.size, site => if can_pass[site] != can_fail[site] {
-    some(can_pass[site])
-  } else {
-    none
+  var can_have_it = List.filled(@sites.size, false), can_lack_it = List.filled(@sites.size, false)
+  for at, option in @options {
+    invariant can_have_it.size == @sites.size and can_lack_it.size == @sites.size
+    invariant every done in 0..at {
+      if family.get(done) == true {
+        if @options[done].barrier == barrier {
+          can_have_it[@options[done].site]
+        } else {
+          can_lack_it[@options[done].site]
+        }
+      }
+    }
+
+    if not family[at] { continue }
+    if option.barrier == barrier {
+      can_have_it[option.site] = true
+    } else {
+      can_lack_it[option.site] = true
+    }
+  }
+
+  List.filled_by(@sites.size, site => {
+    if can_have_it[site] != can_lack_it[site] { some(can_have_it[site]) } else { none }
   })
 }
 
 // This is none if the family leaves some site with no option, and so has no placement.
 pub fn Menu.cheapest_in(self, family: [Bool]) -> Placement? {
+  claim if result is some(placement) {
+    @is_filled_by(placement) and @undercuts(placement, family)
+  } else {
+    every placement: List<Size> { not @is_in(family, placement) }
+  }
+
   var cheapest = List<Size?>.filled(@sites.size, none)
   for at, option in @options {
+    invariant cheapest.size == @sites.size
+    invariant every site, best in cheapest {
+      if best is some(kept) { kept < @options.size and @options[kept].site == site }
+    }
+
+    invariant every done in 0..at {
+      if family.get(done) == true {
+        cheapest[@options[done].site] is some(best) and @options[best].cost <= @options[done].cost
+      }
+    }
+
     if not family[at] { continue }
     if cheapest[option.site] is some(best) and @options[best].cost <= option.cost { continue }
     cheapest[option.site] = at
   }
 
   var placement = List<Size>()
-  for best in cheapest { placement.push(try best) }
+  for site, best in cheapest {
+    invariant placement.size == site and every done in 0..site { cheapest[done] == placement[done] }
+
+    placement.push(try best)
+  }
+
   placement
 }
 
 // The family's placements that take any of the `wanted` options, in families that don't overlap.
-pub fn Menu.split(self, take family: Family, wanted: [Size]) -> List<Family> {
-  var parts = List<Family>()
-  for taken in wanted {
-    if not family[taken] { continue }
-    site = @options[taken].site
-    parts.push(
-      List.filled_by(family.size, at => family[at] and (at == taken or @options[at].site != site))
-    )
-    family[taken] = false
+pub fn Menu.split(self, family: [Bool], wanted: [Size]) -> List<Family> {
+  claim every placement: List<Size> {
+    if @is_in(family, placement) and takes_any(placement, wanted) {
+      any part in result { @is_in(part, placement) }
+    }
+  }
+
+  var parts = List<Family>(), rest = copy family
+  for index, taken in wanted {
+    invariant every placement: List<Size> {
+      if @is_in(family, placement) {
+        (any part in parts { @is_in(part, placement) })
+          or @is_in(rest, placement) and not takes_any(placement, wanted[..index])
+      }
+    }
+
+    if not rest[taken] { continue }
+    parts.push(@taking(rest, taken))
+    rest[taken] = false
   }
 
   parts
 }
 
+// The family's placements that take the option.
+fn Menu.taking(self, family: [Bool], taken: Size) -> Family {
+  claim every placement: List<Size> {
+    if @is_in(family, placement) and placement.has(taken) { @is_in(result, placement) }
+  }
+
+  site = @options[taken].site
+  List.filled_by(family.size, at => family[at] and (at == taken or @options[at].site != site))
+}
+
 // Each barrier counts once, whichever branches run.
 pub fn cost_of(litmus: Test, model: Model) -> Int {
+  claim result == fillings.cost_of(litmus.instructions, model)
+
   var total = 0
   for instruction in litmus.instructions {
     if instruction.barrier is some(barrier) { total += model.cost_of(barrier) }

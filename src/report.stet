@@ -65,6 +65,9 @@ pub fn check(litmus: Test, model: Model, draws_all: Bool = false) -> Report {
 
 // Gives the cheapest barriers that work, in place of the outcomes, the verdicts and the pictures.
 pub fn check_cheapest(litmus: Test, model: Model) -> Report {
+  claim (result.conclusion == :allowed) == not search.is_excluded(litmus, model)
+  claim (result.conclusion == :passed) == search.is_passed(litmus, model)
+
   is_excluded = search.find_offender(litmus, model) is none
   if is_excluded and cheapest.checks_nothing(litmus, model) { return check(litmus, model) }
 

@@ -112,8 +112,17 @@ pub fn find_offender(litmus: Test, model: Model) -> Graph? {
 }
 
 pub fn allows_some_graph(litmus: Test, model: Model) -> Bool {
+  claim result == any graph: Graph { is_possible(litmus, model, graph) }
+
   // Every graph meets a condition that has no parts.
-  find_offender(Test { ..litmus, forbidden: :all_of([]) }, model) is not none
+  forbidding_all = Test { ..litmus, forbidden: :all_of([]) }
+  prove every graph: Graph {
+    is_offender(forbidding_all, model, graph) == is_possible(litmus, model, graph)
+  } by {
+    runs_ignore_forbid(litmus, forbidding_all, graph.choices, litmus.instructions.size)
+  }
+
+  find_offender(forbidding_all, model) is not none
 }
 
 fn run(litmus: Test, model: Model, goal: Goal) -> Search {

@@ -16,7 +16,7 @@ data Span { least: Relation, most: Relation }
 
 // What some graphs have in common, whatever their barriers.
 pub type Sketch {
-  menu: read Menu,
+  pub readonly menu: read Menu,
   model: read Model,
   // The site that each event comes from. An initial value has none.
   owners: List<Size?>,
@@ -29,6 +29,7 @@ pub type Sketch {
 // Every graph of every placement.
 pub fn Sketch.of_all(menu: Menu, model: Model) -> Sketch {
   from menu, model
+  claim result.menu == menu
 
   var all = paths.initial_events(menu.litmus)
   var owners = List<Size?>.filled(all.size, none)
@@ -56,6 +57,8 @@ pub fn Sketch.of_all(menu: Menu, model: Model) -> Sketch {
 // The graphs that make the same choices as this graph of the placement, one for each placement.
 pub fn Sketch.narrowed_to(take self, graph: Graph, placement: [Size]) -> Sketch {
   from self
+  proved require @menu.is_filled_by(placement)
+  claim result.menu == old @menu
 
   @is_reached = reached_sites(@menu, graph, placement).map(is_reached => some(is_reached))
 
@@ -103,6 +106,8 @@ fn reached_sites(menu: Menu, graph: Graph, placement: [Size]) -> List<Bool> {
 // As large a family as can be found, around the placement, in which the model allows all of the
 // sketch's graphs, or rejects them all. It's none if that isn't sure even of the placement.
 pub fn Sketch.family_around(self, placement: [Size], is_allowed: Bool) -> Family? {
+  proved require @menu.is_filled_by(placement)
+
   var family = @menu.family_of(placement)
   if @verdict(family) != is_allowed { return none }
 
@@ -143,7 +148,7 @@ fn Sketch.verdict(self, family: [Bool]) -> Bool? {
 
 // For each event, whether it's there, if that's sure.
 fn Sketch.presence(self, family: [Bool]) -> List<Bool?> {
-  is_bare = @menu.agreed(family, barrier => barrier is none)
+  is_bare = @menu.agreement(family, none)
   @owners.map(owner => {
     site = owner else return some(true)
     if @menu.sites[site].action is not :fence or is_bare[site] == false { return @is_reached[site] }
@@ -160,7 +165,7 @@ fn present_pairs(presence: [Bool?]) -> Span {
 }
 
 fn Sketch.barrier_set(self, name: Text, family: [Bool]) -> Span {
-  has_it = @menu.agreed(family, barrier => barrier == name)
+  has_it = @menu.agreement(family, name)
   var members = Span { least: Relation.empty(@owners.size), most: Relation.empty(@owners.size) }
   for at, owner in @owners {
     site = owner else continue
