@@ -73,3 +73,61 @@ pub spec fn Graph.with_last(self, location: Size, store: Size) -> Graph {
   write_orders = @choices.write_orders.with_item_at(location, swapped)
   Graph { choices: Draft { ..@choices, write_orders } }
 }
+
+pub spec fn is_access(events: [Event], at: Int) -> Bool {
+  0 <= at < events.size and events[at].access is not :fence
+}
+
+// `to` takes each read and write to its like among the `others`, and `back` undoes that.
+pub spec fn maps_accesses(events: [Event], others: [Event], to: [Int], back: [Int]) -> Bool {
+  to.size == events.size and back.size == others.size and every a in 0..events.size {
+    if is_access(events, a) {
+      0 <= to[a] < others.size and back[to[a]] == a and others[to[a]].access == events[a].access
+    }
+  }
+}
+
+// Both lists have the same reads and writes in the same order, and only their barriers differ.
+pub spec fn Draft.is_matched_by(self, others: [Event], to: [Int], back: [Int]) -> Bool {
+  others.size <= 1 << 48
+    and maps_accesses(@events, others, to, back)
+    and maps_accesses(others, @events, back, to)
+    and (every location in 0..@write_orders.size { to.get(location) == location })
+    and every b in 0..@events.size {
+      every a in 0..b {
+        if is_access(@events, a) and is_access(@events, b) { to[a] < to[b] }
+      }
+    }
+}
+
+pub spec fn moved_to(to: [Int], at: Int) -> Size {
+  if to.get(at) is some(there) and 0 <= there <= 1 << 48 { Size(there) } else { 0 }
+}
+
+spec fn Draft.moved_source(self, to: [Int], load: Int) -> Size? {
+  if @sources.get(load) is some(some(store)) { moved_to(to, store) } else { none }
+}
+
+// The graph that makes the same choices among the other events.
+pub spec fn Graph.moved(self, others: List<Event>, to: [Int], back: [Int]) -> Graph {
+  opaque
+
+  require @choices.is_matched_by(others, to, back)
+  claim result.choices.events == others
+  claim every a, source in @choices.sources {
+    if is_access(@choices.events, a) {
+      result.choices.sources[to[a]]
+        == if source is some(store) { some(moved_to(to, store)) } else { none }
+    }
+  }
+
+  claim result.choices.write_orders.size == @choices.write_orders.size
+  claim every location, order in @choices.write_orders {
+    result.choices.write_orders[location] == order.map(store => moved_to(to, store))
+  }
+
+  sources = range_list(0, others.size)
+    .map(b => if is_access(others, b) { @choices.moved_source(to, back[b]) } else { none })
+  write_orders = @choices.write_orders.map(order => order.map(store => moved_to(to, store)))
+  Graph { choices: Draft { events: others, sources, write_orders } }
+}
