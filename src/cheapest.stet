@@ -41,7 +41,7 @@ pub fn find(litmus: Test, model: Model, limit: Int? = none) -> Test? {
 fn best_placement(menu: Menu, model: Model, limit: Int?) -> Placement? {
   claim if result is some(placement) { works(menu, model, placement) }
 
-  sketch = Sketch.of_all(menu, model)
+  sketch = Sketch.of_all(menu)
   var leads = Heap<Lead>(), needs = List<Need>()
   leads.push(Lead { family: List.filled(menu.options.size, true), bound: 0, depth: 0 }, comes_first)
   while leads.pop(comes_first) is some(lead) {
@@ -76,14 +76,14 @@ spec fn works(menu: Menu, model: Model, placement: [Size]) -> Bool {
 
 // A family that has the placement, and in which none works. It's none if the placement works.
 fn failing_family(menu: Menu, model: Model, sketch: Sketch, placement: [Size]) -> Family? {
-  proved require menu.is_filled_by(placement) and sketch.menu == menu
+  proved require menu.is_filled_by(placement) and sketch.layout.menu == menu
   claim (result is none) == works(menu, model, placement)
 
   placed = menu.test_for(placement)
   wider = if search.find_offender(placed, model) is some(graph) {
-    (copy sketch).narrowed_to(graph, placement).family_around(placement, is_allowed: true)
+    sketch.narrowed_to(graph, placement).family_around(placement, model, is_allowed: true)
   } else if checks_nothing(placed, model) {
-    sketch.family_around(placement, is_allowed: false)
+    sketch.family_around(placement, model, is_allowed: false)
   } else {
     return none
   }

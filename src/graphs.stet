@@ -2,6 +2,8 @@
 // reach memory.
 import ./events { Event }
 import ./litmus { Condition, Variable }
+import ./meaning
+import ./models { Builtin }
 import ./results { final_value, is_true, value_seen }
 
 part proofs/graphs

@@ -3,194 +3,247 @@
 // Each of their graphs is made of some of the same events: those of all the sites. A step of the
 // model is then known to lie between two relations on those events. That holds for any model, even
 // one in which a barrier allows more, or a fence matters just by being an event.
-import ./events { Event }
+import ./embeddings { Embedding }
 import ./filter
 import ./graphs { Draft, Graph }
-import ./models { Builtin, Model, Step }
-import ./paths
+import ./layouts { Layout, reached_in }
+import ./meaning { builtin_pairs, step_pairs }
+import ./models { Builtin, Model }
+import ./pairs { Pairs }
 import ./placements { Family, Menu }
 import ./relation { Relation }
+import ./results { is_true }
+import ./runs { is_run_of }
+import ./spans { Span }
 
-// A relation that has every pair in `least`, and no pair that's not in `most`.
-data Span { least: Relation, most: Relation }
+part proofs/sketches
 
 // What some graphs have in common, whatever their barriers.
 pub type Sketch {
-  pub readonly menu: read Menu,
-  model: read Model,
-  // The site that each event comes from. An initial value has none.
-  owners: List<Size?>,
+  pub readonly layout: Layout,
   // For each site, whether its branch is taken, if that's the same in all the graphs.
   is_reached: List<Bool?>,
-  // These relate events as if all of them were there.
-  builtins: List<Span>,
+  // The built-in relations, as if all the events were there. This has no `rf` or `co` to go by.
+  fixed: List<Relation>,
+  reads_from: Span,
+  write_order: Span,
 }
+  claim @is_reached.size == @layout.menu.sites.size, are_builtins(@fixed, @layout)
 
 // Every graph of every placement.
-pub fn Sketch.of_all(menu: Menu, model: Model) -> Sketch {
-  from menu, model
-  claim result.menu == menu
-
-  var all = paths.initial_events(menu.litmus)
-  var owners = List<Size?>.filled(all.size, none)
-  for site, instruction in menu.sites {
-    for access in paths.accesses_of(instruction.action) {
-      all.push(Event { instruction, access })
-      owners.push(site)
+pub fn Sketch.of_all(menu: Menu) -> Sketch {
+  from menu
+  claim result.layout.menu == menu
+  claim every placement: List<Size>, draft: Draft {
+    if menu.is_filled_by(placement) and is_run_of(menu.placed(placement), draft) {
+      result.covers(placement, draft)
     }
   }
 
-  draft = Draft.new(all, menu.litmus.locations.size)
-  builtins = Builtin.all.map(builtin => {
-    if builtin is :reads_from | :write_order {
-      return Span { least: Relation.empty(all.size), most: Relation.of(all.size, (_, _) => true) }
-    }
-
-    fixed = filter.builtin_relation(builtin, draft)
-    Span { least: fixed, most: fixed }
-  })
-
-  is_reached = menu.sites.map(site => if site.guards.is_empty() { some(true) } else { none })
-  Sketch { menu, model, owners, is_reached, builtins }
+  layout = Layout.new(menu)
+  draft = Draft.new(layout.events, menu.litmus.locations.size)
+  unknown = Span.unknown(layout.events.size)
+  Sketch {
+    layout,
+    is_reached: menu.sites.map(site => if site.guards.is_empty() { some(true) } else { none }),
+    fixed: Builtin.all.map(builtin => filter.builtin_relation(builtin, draft)),
+    reads_from: unknown,
+    write_order: unknown,
+  }
 }
 
 // The graphs that make the same choices as this graph of the placement, one for each placement.
-pub fn Sketch.narrowed_to(take self, graph: Graph, placement: [Size]) -> Sketch {
+pub fn Sketch.narrowed_to(self, graph: Graph, placement: [Size]) -> Sketch {
   from self
-  proved require @menu.is_filled_by(placement)
-  claim result.menu == old @menu
 
-  @is_reached = reached_sites(@menu, graph, placement).map(is_reached => some(is_reached))
+  spec menu = @layout.menu
 
-  // Where each of the graph's events is among those of all the sites.
-  var origins = List<Size>()
-  for at, is_present in @presence(@menu.family_of(placement)) {
-    if is_present == true { origins.push(at) }
-  }
-
-  for builtin in [Builtin.reads_from, Builtin.write_order] {
-    chosen = filter.builtin_relation(builtin, graph.choices)
-    var moved = Relation.empty(@owners.size)
-    for a, from in origins {
-      for b, to in origins {
-        if chosen.has(a, b) { moved.add(from, to) }
+  proved require menu.is_filled_by(placement) and is_run_of(menu.placed(placement), graph.choices)
+  claim result.layout == @layout
+  claim every other: List<Size> {
+    if menu.is_filled_by(other) {
+      any twin: Graph {
+        result.covers(other, twin.choices)
+          and is_true(menu.litmus.forbidden, twin.choices)
+            == is_true(menu.litmus.forbidden, graph.choices)
       }
     }
-
-    @builtins[Int(builtin)] = Span { least: moved, most: moved }
-  }
-
-  self
-}
-
-// Follows the graph's run, to see which branches it takes, even those that it has nothing in.
-fn reached_sites(menu: Menu, graph: Graph, placement: [Size]) -> List<Bool> {
-  var reached = List<Bool>(), registers = Map<Size, Int>(), event_count = menu.litmus.locations.size
-  for site, instruction in menu.sites {
-    is_reached = instruction.guards.all(guard => {
-      registers.get(guard.register) is some(value) and guard.comparison.accepts(value)
-    })
-
-    reached.push(is_reached)
-    if not is_reached or menu.is_left_out(site, placement) { continue }
-    if instruction.action is :load(register, _) | :swap(register, _, _) {
-      registers[register] = graph.choices.value_read(event_count) else panic("a read has a source")
+  } by {
+    layouts.has_a_twin(@layout, placement, graph, other)
+    prove every twin: Graph {
+      if @layout.is_twin(placement, graph, other, twin) { result.covers(other, twin.choices) }
     }
-
-    event_count += paths.accesses_of(instruction.action).size
   }
 
-  reached
+  proof layouts.run_is_embedded(@layout, placement, graph.choices)
+  reached = @layout.reached_sites(placement, graph)
+  reads_from =
+    @layout.spread(filter.builtin_relation(:reads_from, graph.choices), placement, reached)
+  write_order =
+    @layout.spread(filter.builtin_relation(:write_order, graph.choices), placement, reached)
+  Sketch {
+    ..self,
+    is_reached: reached.map(is_reached => some(is_reached)),
+    reads_from: Span { least: reads_from, most: reads_from },
+    write_order: Span { least: write_order, most: write_order },
+  }
 }
 
 // As large a family as can be found, around the placement, in which the model allows all of the
 // sketch's graphs, or rejects them all. It's none if that isn't sure even of the placement.
-pub fn Sketch.family_around(self, placement: [Size], is_allowed: Bool) -> Family? {
-  proved require @menu.is_filled_by(placement)
+pub fn Sketch.family_around(self, placement: [Size], model: Model, is_allowed: Bool) -> Family? {
+  proved require @layout.menu.is_filled_by(placement)
+  claim if result is some(family) { @is_sure_of(family, model, is_allowed) }
 
-  var family = @menu.family_of(placement)
-  if @verdict(family) != is_allowed { return none }
+  menu = @layout.menu
+  var family = menu.family_of(placement)
+  if @verdict(family, model) != is_allowed { return none }
 
   // It's more use to know that a placement needs a dear barrier than a cheap one.
-  others = @menu.options_outside(family).sorted_by(at => @menu.options[at].cost)
-  @widen(edit family, others, is_allowed)
+  others = menu.options_outside(family).sorted_by(at => menu.options[at].cost)
+  @widen(edit family, others, model, is_allowed)
   family
 }
 
 // Adds those of the options that keep the verdict. Most do, so it tries many at a time.
-fn Sketch.widen(self, edit family: Family, options: [Size], is_allowed: Bool) {
+fn Sketch.widen(self, edit family: Family, options: [Size], model: Model, is_allowed: Bool) {
+  proved require @is_sure_of(family, model, is_allowed)
+  claim @is_sure_of(family, model, is_allowed)
+
   var wider = copy family
   for at in options { wider[at] = true }
-  if @verdict(wider) == is_allowed {
+  if @verdict(wider, model) == is_allowed {
     family = wider
   } else if options.size > 1 {
-    @widen(edit family, options[..options.size / 2], is_allowed)
-    @widen(edit family, options[options.size / 2..], is_allowed)
+    @widen(edit family, options[..options.size / 2], model, is_allowed)
+    @widen(edit family, options[options.size / 2..], model, is_allowed)
   }
 }
 
 // Whether the model allows the sketch's graphs, if that's sure to be the same for the whole family.
-fn Sketch.verdict(self, family: [Bool]) -> Bool? {
-  present = present_pairs(@presence(family))
+fn Sketch.verdict(self, family: [Bool], model: Model) -> Bool? {
+  claim if result is some(is_allowed) { @is_sure_of(family, model, is_allowed) }
+
+  present = @present_pairs(family)
   var values = List<Span>()
-  for step in @model.steps {
-    value = @evaluate(step, values, family)
-    values.push(Span {
-      least: value.least.intersection(present.least),
-      most: value.most.intersection(present.most),
-    })
+  for at in 0..model.steps.size {
+    invariant values.size == at
+      and every done in 0..at { @is_span_of(values[done], done, family, model) }
+
+    values.push(@evaluate(model, values, family, present))
   }
 
-  if @model.rules.all(rule => filter.meets(values[rule.step].most, rule.demand)) { return true }
-  if @model.rules.all(rule => filter.meets(values[rule.step].least, rule.demand)) { return none }
-  false
-}
+  var is_sure = true
+  for index, rule in model.rules {
+    invariant if is_sure {
+      every done in 0..index { @is_always(model.rules[done], true, family, model) }
+    }
 
-// For each event, whether it's there, if that's sure.
-fn Sketch.presence(self, family: [Bool]) -> List<Bool?> {
-  is_bare = @menu.agreement(family, none)
-  @owners.map(owner => {
-    site = owner else return some(true)
-    if @menu.sites[site].action is not :fence or is_bare[site] == false { return @is_reached[site] }
-    if is_bare[site] == true or @is_reached[site] == false { false } else { none }
-  })
+    is_met = values[rule.step].meets(rule.demand)
+    proof if is_met is some(always) {
+      rule_is_settled(self, rule, values[rule.step], always, family, model)
+    }
+
+    if is_met == false { return false }
+    if is_met is none { is_sure = false }
+  }
+
+  if is_sure { true } else { none }
 }
 
 // The pairs of events that are both there.
-fn present_pairs(presence: [Bool?]) -> Span {
+fn Sketch.present_pairs(self, family: [Bool]) -> Span {
+  claim @is_presence(result, family)
+
+  is_bare = @layout.menu.agreement(family, none)
+  is_there: List<Bool?> = @layout.owners.map(owner => {
+    site = owner else return some(true)
+    if @layout.menu.sites[site].action is not :fence or is_bare[site] == false {
+      return @is_reached[site]
+    }
+
+    if is_bare[site] == true or @is_reached[site] == false { false } else { none }
+  })
+
+  prove every placement: List<Size>, draft: Draft {
+    if @layout.menu.is_in(family, placement) and @covers(placement, draft) {
+      every x, known in is_there {
+        if known is some(answer) {
+          answer == (@layout.embedding_of(placement, draft).ranks[x] >= 0)
+        }
+      }
+    }
+  }
+
   Span {
-    least: Relation.of(presence.size, (a, b) => presence[a] == true and presence[b] == true),
-    most: Relation.of(presence.size, (a, b) => presence[a] != false and presence[b] != false),
+    least: Relation.of(is_there.size, (a, b) => is_there[a] == true and is_there[b] == true),
+    most: Relation.of(is_there.size, (a, b) => is_there[a] != false and is_there[b] != false),
   }
 }
 
-fn Sketch.barrier_set(self, name: Text, family: [Bool]) -> Span {
-  has_it = @menu.agreement(family, name)
-  var members = Span { least: Relation.empty(@owners.size), most: Relation.empty(@owners.size) }
-  for at, owner in @owners {
-    site = owner else continue
-    if has_it[site] == true { members.least.add(at, at) }
-    if has_it[site] != false { members.most.add(at, at) }
+// Works out the step that comes after those whose values are given.
+fn Sketch.evaluate(self, model: Model, values: [Span], family: [Bool], present: Span) -> Span {
+  proved require @is_presence(present, family) and values.size < model.steps.size
+  proved require every done, value in values { @is_span_of(value, done, family, model) }
+  claim every placement: List<Size>, draft: Draft {
+    if @layout.menu.is_in(family, placement) and @covers(placement, draft) {
+      result.bounds(@actual(model, values.size, placement, draft))
+    }
+  } by {
+    step_spreads(self, model, values.size, placement, draft)
   }
 
-  members
+  match model.steps[values.size] {
+    :builtin(builtin) => @builtin_span(builtin).within(present)
+    :barrier(name) => @barrier_span(name, family).within(present)
+    :unary(operator, operand) => values[operand].unary(operator).binary(:intersection, present)
+    :binary(operator, left, right) => values[left].binary(operator, values[right])
+  }
 }
 
-fn Sketch.evaluate(self, step: Step, values: [Span], family: [Bool]) -> Span {
-  match step {
-    :builtin(builtin) => @builtins[Int(builtin)]
-    :barrier(name) => @barrier_set(name, family)
-    :unary(operator, operand) => Span {
-      least: filter.apply_unary(operator, values[operand].least),
-      most: filter.apply_unary(operator, values[operand].most),
+fn Sketch.builtin_span(self, builtin: Builtin) -> Span {
+  claim every placement: List<Size>, draft: Draft {
+    if @covers(placement, draft) {
+      @frames(result, builtin_pairs(builtin, draft), placement, draft)
     }
-    :binary(:difference, left, right) => Span {
-      least: values[left].least.difference(values[right].most),
-      most: values[left].most.difference(values[right].least),
+  } by {
+    if builtin is not :reads_from | :write_order {
+      fixed_builtin_is_framed(self, builtin, placement, draft)
     }
-    :binary(operator, left, right) => Span {
-      least: filter.apply_binary(operator, values[left].least, values[right].least),
-      most: filter.apply_binary(operator, values[left].most, values[right].most),
+  }
+
+  match builtin {
+    :reads_from => @reads_from
+    :write_order => @write_order
+    else => Span { least: @fixed[Int(builtin)], most: @fixed[Int(builtin)] }
+  }
+}
+
+fn Sketch.barrier_span(self, name: Text, family: [Bool]) -> Span {
+  claim every placement: List<Size>, draft: Draft {
+    if @layout.menu.is_in(family, placement) and @covers(placement, draft) {
+      @frames(result, meaning.barrier_pairs(name, draft.events), placement, draft)
     }
+  } by {
+    layouts.run_is_embedded(@layout, placement, draft)
+  }
+
+  has_it = @layout.menu.agreement(family, name)
+  prove every placement: List<Size>, site: Size {
+    if @layout.menu.is_in(family, placement) and has_it.get(site) is some(some(answer)) {
+      answer == (layouts.barrier_at(@layout.menu, placement, site) == name)
+    }
+  }
+
+  owners = @layout.owners
+  Span {
+    least: Relation.of(
+      owners.size,
+      (a, b) => a == b and owners[a] is some(site) and has_it[site] == true,
+    ),
+    most: Relation.of(
+      owners.size,
+      (a, b) => a == b and owners[a] is some(site) and has_it[site] != false,
+    ),
   }
 }

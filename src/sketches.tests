@@ -30,10 +30,11 @@ test "every placement in a family fails as the one that it's around did" {
     model = model_parser.parse(reference.model_source(trial.rules))
     litmus = litmus_parser.parse(trial.program.source(), model.vocabulary)
     menu = Menu.new(litmus, model)
-    sketch = Sketch.of_all(menu, model)
+    sketch = Sketch.of_all(menu)
     placement = random_placement(edit rng, menu, List.filled(menu.options.size, true))
     if search.find_offender(menu.test_for(placement), model) is some(graph) {
-      family = sketch.narrowed_to(graph, placement).family_around(placement, is_allowed: true)
+      family = sketch.narrowed_to(graph, placement)
+          .family_around(placement, model, is_allowed: true)
         else panic("a sketch of one graph of one placement leaves nothing in doubt")
       offending_count += 1
       for _ in 0..20 {
@@ -42,7 +43,7 @@ test "every placement in a family fails as the one that it's around did" {
       }
     }
 
-    family = sketch.family_around(placement, is_allowed: false) else continue
+    family = sketch.family_around(placement, model, is_allowed: false) else continue
     graphless_count += 1
     for _ in 0..20 {
       other = menu.test_for(random_placement(edit rng, menu, family))
@@ -66,7 +67,7 @@ test "a family leaves out only the barriers that could stop its graph" {
   menu = Menu.new(litmus, model)
   bare = menu.cheapest_in(List.filled(menu.options.size, true)) else panic("there's a placement")
   graph = search.find_offender(menu.test_for(bare), model) else panic("nothing orders it")
-  family = Sketch.of_all(menu, model).narrowed_to(graph, bare).family_around(bare, is_allowed: true)
+  family = Sketch.of_all(menu).narrowed_to(graph, bare).family_around(bare, model, is_allowed: true)
     else panic("the graph is allowed")
   needed = menu.options_outside(family).map(at => menu.options[at])
   expect needed.map(option => (menu.sites[option.site].place, option.barrier else ""))

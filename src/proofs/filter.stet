@@ -131,7 +131,7 @@ proof fn step_grows(steps: [Step], trends: [Trend], at: Int, draft: Draft, later
   }
 }
 
-proof fn unary_grows(operator: models.Unary, less: Pairs, more: Pairs) {
+pub proof fn unary_grows(operator: models.Unary, less: Pairs, more: Pairs) {
   require more.includes(less)
   claim meaning.unary_pairs(operator, more).includes(meaning.unary_pairs(operator, less))
 
@@ -153,7 +153,7 @@ proof fn binary_grows(
   pairs.binary_operators_grow(less, more, right_less, right_more)
 }
 
-proof fn more_pairs_mend_nothing(demand: Demand, less: Pairs, more: Pairs) {
+pub proof fn more_pairs_mend_nothing(demand: Demand, less: Pairs, more: Pairs) {
   require more.includes(less), not meaning.is_met(demand, less)
   claim not meaning.is_met(demand, more)
 

@@ -131,3 +131,78 @@ pub spec fn Graph.moved(self, others: List<Event>, to: [Int], back: [Int]) -> Gr
   write_orders = @choices.write_orders.map(order => order.map(store => moved_to(to, store)))
   Graph { choices: Draft { events: others, sources, write_orders } }
 }
+
+pub proof fn values_move(graph: Graph, others: List<Event>, to: [Int], back: [Int]) {
+  require graph.choices.is_matched_by(others, to, back)
+
+  spec moved = graph.moved(others, to, back).choices
+
+  claim every a in 0..to.size {
+    if is_access(graph.choices.events, a) {
+      value_seen(moved, to[a]) == value_seen(graph.choices, a)
+    }
+  }
+}
+
+proof fn final_value_moves(
+  graph: Graph,
+  others: List<Event>,
+  to: [Int],
+  back: [Int],
+  variable: Variable,
+) {
+  require graph.choices.is_matched_by(others, to, back)
+  claim final_value(graph.moved(others, to, back).choices, variable)
+    == final_value(graph.choices, variable)
+
+  values_move(graph, others, to, back)
+}
+
+pub proof fn results_move(
+  graph: Graph,
+  others: List<Event>,
+  to: [Int],
+  back: [Int],
+  condition: Condition,
+) {
+  require graph.choices.is_matched_by(others, to, back)
+  claim is_true(condition, graph.moved(others, to, back).choices)
+    == is_true(condition, graph.choices)
+
+  prove every variable: Variable {
+    final_value(graph.moved(others, to, back).choices, variable)
+      == final_value(graph.choices, variable)
+  } by {
+    final_value_moves(graph, others, to, back, variable)
+  }
+
+  same_values_same_result(graph.moved(others, to, back).choices, graph.choices, condition)
+}
+
+proof fn same_values_same_result(one: Draft, other: Draft, condition: Condition) {
+  require every variable: Variable { final_value(one, variable) == final_value(other, variable) }
+  claim is_true(condition, one) == is_true(condition, other)
+}
+
+pub proof fn choices_relate_accesses(draft: Draft, builtin: Builtin, a: Int, b: Int) {
+  require builtin is :reads_from | :write_order
+  claim if meaning.relates(builtin, draft, a, b) {
+    is_access(draft.events, a) and is_access(draft.events, b)
+  }
+}
+
+pub proof fn choices_move(
+  graph: Graph,
+  others: List<Event>,
+  to: [Int],
+  back: [Int],
+  builtin: Builtin,
+  a: Int,
+  b: Int,
+) {
+  require graph.choices.is_matched_by(others, to, back), builtin is :reads_from | :write_order
+  claim if is_access(graph.choices.events, a) and is_access(graph.choices.events, b) {
+    meaning.relates(builtin, graph.moved(others, to, back).choices, to[a], to[b])
+      == meaning.relates(builtin, graph.choices, a, b)
+  }
+}
