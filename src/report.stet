@@ -3,6 +3,7 @@ import unicode
 import ./candidates
 import ./cheapest
 import ./drawing
+import ./fillings
 import ./litmus { Comparison, Test, Variable }
 import ./models { Model }
 import ./necessity { Verdict }
@@ -67,6 +68,22 @@ pub fn check(litmus: Test, model: Model, draws_all: Bool = false) -> Report {
 pub fn check_cheapest(litmus: Test, model: Model) -> Report {
   claim (result.conclusion == :allowed) == not search.is_excluded(litmus, model)
   claim (result.conclusion == :passed) == search.is_passed(litmus, model)
+
+  // Rule 9: a test that passes is the one to beat, and any placement would do for one that doesn't.
+  claim before cheapest.find(tested, under, limit) {
+    tested == litmus
+      and under == model
+      and if limit is some(to_beat) {
+        search.is_passed(litmus, model) and to_beat == fillings.cost_of(litmus.instructions, model)
+      } else {
+        not search.is_excluded(litmus, model)
+      }
+  }
+
+  // Rule 8.
+  claim before Test.source(placed) {
+    fillings.is_placement(litmus, model, placed) and search.is_passed(placed, model)
+  }
 
   is_excluded = search.find_offender(litmus, model) is none
   if is_excluded and cheapest.checks_nothing(litmus, model) { return check(litmus, model) }

@@ -33,12 +33,7 @@ pub type Sketch {
 // Every graph of every placement.
 pub fn Sketch.of_all(menu: Menu) -> Sketch {
   from menu
-  claim result.layout.menu == menu
-  claim every placement: List<Size>, draft: Draft {
-    if menu.is_filled_by(placement) and is_run_of(menu.placed(placement), draft) {
-      result.covers(placement, draft)
-    }
-  }
+  claim result.layout.menu == menu and result.covers_all()
 
   layout = Layout.new(menu)
   draft = Draft.new(layout.events, menu.litmus.locations.size)

@@ -33,6 +33,14 @@ pub spec fn Sketch.covers(self, placement: [Size], draft: Draft) -> Bool {
     and @frames(@write_order, builtin_pairs(:write_order, draft), placement, draft)
 }
 
+pub spec fn Sketch.covers_all(self) -> Bool {
+  every placement: List<Size>, draft: Draft {
+    if @layout.menu.is_filled_by(placement) and is_run_of(@layout.menu.placed(placement), draft) {
+      @covers(placement, draft)
+    }
+  }
+}
+
 pub spec fn Sketch.is_sure_of(self, family: [Bool], model: Model, is_allowed: Bool) -> Bool {
   opaque
 
