@@ -50,6 +50,8 @@ None.
 - A placement is my test without its barriers, and with any of the model's put in. A read, a write
   or a swap may have one mark. Each place where a fence can be written may have each kind once, in
   the model's order.
+- A barrier that's named by a keyword of tests, such as `read`, can't be written in a test, so it's
+  in no placement.
 - With `--cheapest`, a run that checks nothing prints what it does without it. Any other prints the
   ALLOWED or EXCLUDED line, the warnings and the answer. The exit code is about my test as written.
 - Of several equally cheap placements, any may be printed, but it's the same on every run. It keeps

@@ -1,6 +1,6 @@
 // What a placement is, and what it costs. Only claims use this, and it calls none of the code that
 // it judges.
-import ./litmus { Instruction, Test }
+import ./litmus { Instruction, Test, keywords }
 import ./models { Model }
 
 // It's the test with each of its sites filled in some way, and nothing else changed.
@@ -62,9 +62,11 @@ pub spec fn with_fences(
   })
 }
 
-// A fence is there or it isn't, and anything else has one of the model's marks or none.
+// A fence is there or it isn't, and anything else has one of the model's marks or none. A model
+// may name a barrier by a word such as `read`, but no test that has it can be checked.
 pub spec fn can_have(site: Instruction, barrier: Text?, model: Model) -> Bool {
   name = barrier else return true
+  if keywords.has(name) { return false }
   if site.action is :fence { site.barrier == name } else { model.vocabulary.marks.has(name) }
 }
 

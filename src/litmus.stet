@@ -2,6 +2,11 @@
 //
 // Locations, threads, registers and places are referred to by their positions in the Test's lists.
 
+pub const keywords: List<Text> = [
+  "shared", "thread", "forbid", "read", "write", "swap", "fence", "after", "if", "else", "and",
+  "or",
+]
+
 pub data Test {
   locations: List<Location>,
   threads: List<Text>,

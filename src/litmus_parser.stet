@@ -1,15 +1,10 @@
 // Reads a litmus test. README.md describes the language.
 import scan { Scanner }
 import ./litmus {
-  Action, Comparison, Condition, Guard, Instruction, Location, Place, Test, Variable,
+  Action, Comparison, Condition, Guard, Instruction, Location, Place, Test, Variable, keywords,
 }
 import ./models { Vocabulary }
 import ./source { Name, eat_keyword, expect_symbol, expected, next_offset, read_number }
-
-const keywords: List<Text> = [
-  "shared", "thread", "forbid", "read", "write", "swap", "fence", "after", "if", "else", "and",
-  "or",
-]
 
 type Parser {
   input: Scanner,

@@ -666,6 +666,20 @@ test "nothing cheaper works, if the test passes in a way that no placement can" 
   expect_cheapest(store_buffering.replace("fence mb", "fence mb fence mb"), 0, printed, model)
 }
 
+test "a barrier whose name is a keyword of tests is never put in" with scenarios {
+  printed = `
+    The forbidden result is EXCLUDED: r0 == 0 and r1 == 0
+
+    The test's barriers cost 20. Nothing cheaper works.
+    `
+  model = `
+    fences mb = 10, write
+    marks after
+    acyclic po ; [mb | write] ; po | [after] ; po | rf | co | fr as ordering
+    `
+  expect_cheapest(store_buffering, 0, printed, model)
+}
+
 test "--cheapest changes nothing in a run that checks nothing" with scenarios {
   with_tool(() => {
     write_file("impossible", store_buffering.replace("r1 == 0", "r0 == 5"))

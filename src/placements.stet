@@ -1,6 +1,6 @@
 // The placements of a test: what it can become once its barriers are removed and any are put in.
 import ./fillings { can_have, filled, is_placement, price_of, unmarked_accesses }
-import ./litmus { Instruction, Test }
+import ./litmus { Instruction, Test, keywords }
 import ./models { Model }
 
 part proofs/placements
@@ -57,8 +57,9 @@ fn options_at(site: Size, instruction: Instruction, model: Model) -> List<Option
     model.vocabulary.marks
   }
 
+  writable = barriers.filter(barrier => not keywords.has(barrier))
   [Option { site, barrier: none, cost: 0 }]
-    + barriers.map(barrier => Option { site, barrier, cost: model.cost_of(barrier) })
+    + writable.map(barrier => Option { site, barrier, cost: model.cost_of(barrier) })
 }
 
 fn sites_of(litmus: Test, kinds: [Text]) -> List<Instruction> {
