@@ -68,6 +68,28 @@ pub fn Relation.of(size: Size, is_related: fn(Size, Size) -> Bool) -> Relation {
   relation
 }
 
+// The relation that pairs each event that passes `is_member` with itself.
+pub fn Relation.of_set(size: Size, is_member: fn(Size) -> Bool) -> Relation {
+  claim result.size == size
+  claim every a in 0..size {
+    every b in 0..size { result.holds(a, b) == (a == b and is_member(a)) }
+  }
+
+  var members = Relation.empty(size)
+  for event in 0..size {
+    invariant members.size == size
+    invariant every a in 0..size {
+      every b in 0..size {
+        members.holds(a, b) == (a == b and a < event and is_member(a))
+      }
+    }
+
+    if is_member(event) { members.add(event, event) }
+  }
+
+  members
+}
+
 fn bit_for(event: Size) -> u64 { u64(1) << (event % 64) }
 
 pub fn Relation.has(self, from: Size, to: Size) -> Bool {

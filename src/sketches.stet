@@ -232,13 +232,7 @@ fn Sketch.barrier_span(self, name: Text, family: [Bool]) -> Span {
 
   owners = @layout.owners
   Span {
-    least: Relation.of(
-      owners.size,
-      (a, b) => a == b and owners[a] is some(site) and has_it[site] == true,
-    ),
-    most: Relation.of(
-      owners.size,
-      (a, b) => a == b and owners[a] is some(site) and has_it[site] != false,
-    ),
+    least: Relation.of_set(owners.size, at => owners[at] is some(site) and has_it[site] == true),
+    most: Relation.of_set(owners.size, at => owners[at] is some(site) and has_it[site] != false),
   }
 }
