@@ -3,7 +3,7 @@
 Says which memory barriers a tiny concurrent program needs, under a memory model that you write.
 It tries every write that each read could see, keeps the graphs that the model allows, lists their
 outcomes, and draws a graph that gives your forbidden result. If there's none, it removes each
-barrier in turn and looks again.
+barrier in turn and looks again. It can also find the cheapest barriers that work.
 
     stet build
     tmp/main examples/message-passing.litmus models/phone.model
@@ -49,6 +49,44 @@ to be a typing mistake, so you get a warning, and the barriers aren't judged.
 If the result is allowed, `--all` draws every graph that gives it.
 examples/ has more tests, and models/ has sequential consistency, x86's order and an invented phone.
 
+## Finding the cheapest barriers
+
+    tmp/main --cheapest examples/message-passing.litmus models/phone.model
+
+```text
+The forbidden result is EXCLUDED: ready == 1 and got == 0
+
+The test's barriers cost 13. The cheapest that work cost 7:
+
+shared data, flag
+thread writer {
+  write data 42
+  fence wmb
+  write flag 1
+}
+thread reader {
+  ready = read flag
+  fence rmb
+  got = read data
+}
+forbid ready == 1 and got == 0
+```
+
+`--cheapest` removes your barriers, and considers every placement of the model's: one mark or none
+on each read, write or swap, and each kind of fence once, in the model's order, wherever a fence
+can be written. That includes before an `if`, at the end of a branch and in an empty one. A
+placement works if checking it would exit with 0. It costs the sum of its barriers as written,
+whichever branches run, and a swap's mark counts once.
+
+You get the cheapest as a test that you can save, or `Nothing cheaper works.` if yours passes and
+can't be beaten, or `No placement works.` The exit code is still about your test as written. A run
+that checks nothing prints what it does without the option, and `--all` can't be used with it.
+
+Under the supplied models, a dozen accesses usually take under a second, whatever the costs, and
+whether or not any placement works. The answer is exact under any model. But if barriers can leave
+yours with no graph in a way that depends on `rf` or `co`, or on which branches run, it may have to
+try placements one by one, which takes seconds even for four accesses.
+
 ## Writing a test
 
 ```text
@@ -81,8 +119,8 @@ mark off a read, a write or a swap.
 The language is a small part of herd's `cat`, with declarations for the barriers.
 
 ```text
-fences mb, wmb                  # each name is also the set of the events that have it
-marks acquire, release
+fences mb = 10, wmb = 3         # each name is also the set of the events that have it
+marks acquire, release          # a cost is from 1 to 1000000, and is 1 if it's left out
 
 let ordered = po ; [mb] ; po | [W] ; po ; [wmb] ; po ; [W] | [acquire] ; po | po ; [release]
 
@@ -141,6 +179,10 @@ Proved, for every test and model once they've been read:
   a graph of the test, or for a necessary barrier, of the test without it. For `--all`, every
   offending graph is found.
 - The result is still excluded without all the barriers that are found to be able to go at once.
+- The placement that `--cheapest` finds passes, and has just your reads, writes and swaps, in the
+  same order and the same branches. Each cost that's worked out is the sum over a test's barriers.
+- No placement that passes costs less than that one. If none is found, then your test passes and
+  none that passes costs less, or your result is allowed and none passes.
 
 These hold however early the search drops a draft, and down to the bits of each relation. They rest
 on definitions that call none of the checker's code, so read those to see just what's promised:
@@ -152,6 +194,7 @@ on definitions that call none of the checker's code, so read those to see just w
 | src/results.stet | What a read sees, each final value, and when `forbid` is true |
 | src/meaning.stet, src/pairs.stet | The built-in relations, the operators and the rules |
 | The top of src/search.stet | When a graph offends, when the result is excluded, and when a test passes |
+| src/fillings.stet | What a placement is, given the places that were read, and what it costs |
 
 The proofs stop where text is read or written, and they're about runs that finish. They don't rule
 out a panic, or a search that takes too long. No rule is left to a check at run time.
@@ -167,6 +210,10 @@ Only tested:
 - What's printed. On 1,600 more, the report is read back and compared with the plain version: each
   outcome, each warning, each verdict beside its barrier, the advice, and each picture's events,
   values and arrows.
+- For `--cheapest`: reading the costs, finding the places where a fence can go, writing the
+  placement out as a test, and wording the answer. On 600 random programs under random models, the
+  placement's text and cost are compared with a plain version that writes barriers into the test in
+  every way. That tests of a dozen accesses or more get their answer in good time is tested on a few.
 - That sc.model and tso.model allow what machines that run step by step can do, on 1,800 programs.
 - That locks, turns, tests with many branches and long forbidden results finish in good time, on a
   few large ones.

@@ -1,7 +1,8 @@
 // Finds the cheapest placement that works.
 //
 // It keeps families of placements that haven't been ruled out, and always looks next at the one
-// that could hold the cheapest. So the first placement that's found to work is the answer.
+// that could hold the cheapest. So the first placement that's found to work is the answer. Each one
+// that fails shows something that all working placements need, which raises those families' bounds.
 import ./candidates
 import ./fillings { is_placement, unmarked_accesses }
 import ./graphs { Graph }

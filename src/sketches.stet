@@ -23,7 +23,7 @@ pub type Sketch {
   pub readonly layout: Layout,
   // For each site, whether its branch is taken, if that's the same in all the graphs.
   is_reached: List<Bool?>,
-  // The built-in relations, as if all the events were there. This has no `rf` or `co` to go by.
+  // The built-in relations, as if all the events were there. Its `rf` and `co` aren't used.
   fixed: List<Relation>,
   reads_from: Span,
   write_order: Span,
