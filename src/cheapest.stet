@@ -88,7 +88,6 @@ fn best_placement(menu: Menu, model: Model, limit: Int?) -> Placement? {
   var hunt = Hunt { menu, model, sketch: Sketch.of_all(menu) }
   hunt.add(Lead { family: List.filled(menu.options.size, true), bound: 0, depth: 0 })
   while hunt.take_best() is some(lead) {
-    invariant hunt.menu == menu and hunt.model == model
     invariant every rival: List<Size> {
       if works(menu, model, rival) { hunt.leads_to(rival) }
     }
@@ -161,7 +160,6 @@ fn Hunt.narrow(edit self, lead: Lead, need: [Size]) {
 
   parts = @menu.split(lead.family, need)
   for index, family in parts {
-    invariant @follows(old self)
     invariant every placement: List<Size> {
       if lead.leads_to(@menu, placement)
           and any done in parts[..index] { @menu.is_in(done, placement) } {
@@ -231,12 +229,6 @@ fn lower_bound(menu: Menu, family: [Bool], cheapest: [Size], unmet: [Need]) -> I
 
   var bound = cheapest.sum(at => menu.options[at].cost)
   var extras = menu.options.map(option => option.cost - menu.options[cheapest[option.site]].cost)
-  prove every placement: List<Size> {
-    if menu.is_filled_by(placement) { bound + sum_of(extras, placement) == menu.total(placement) }
-  } by {
-    extras_add_up(menu, cheapest, extras, placement, placement.size)
-  }
-
   for index, need in unmet {
     invariant extras.size == menu.options.size and bound >= menu.total(cheapest)
     invariant every at in 0..extras.size { family.get(at) != true or extras[at] >= 0 }

@@ -91,7 +91,6 @@ proof fn closure_spreads(embedding: Embedding, steps: Pairs) {
 
   gathered =
     Pairs.of(steps.size(), (a, b) => closed.has(embedding.origin_of(a), embedding.origin_of(b)))
-  spreading_loses_nothing(embedding, steps)
   pairs.closure_is_least(steps, gathered)
   same_pairs(embedding.spread(steps.closure()), closed)
 }
@@ -128,5 +127,4 @@ pub proof fn spreading_keeps_rules(embedding: Embedding, demand: Demand, pairs: 
 
   closure_spreads(embedding, pairs)
   spreading_loses_nothing(embedding, pairs)
-  spreading_loses_nothing(embedding, pairs.closure())
 }

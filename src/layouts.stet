@@ -33,7 +33,6 @@ pub fn Layout.new(menu: Menu) -> Layout {
     invariant are_owners(owners, all, menu) and are_laid_out(all, owners, menu, site)
 
     added = paths.accesses_of(instruction.action).map(access => Event { instruction, access })
-    prove added == events_of(instruction)
     owners.grow_by(added.size, site)
     all.append(added)
   }

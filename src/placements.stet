@@ -29,12 +29,7 @@ pub fn Menu.new(litmus: Test, model: Model) -> Menu {
 
   sites = sites_of(litmus, model.vocabulary.fences)
   var options = List<Option>()
-  for site, instruction in sites {
-    invariant are_options(options, sites, site, model)
-
-    options.append(options_at(site, instruction, model))
-  }
-
+  for site, instruction in sites { options.append(options_at(site, instruction, model)) }
   Menu { litmus, sites, options }
 }
 
@@ -84,8 +79,6 @@ fn add_fences(edit sites: List<Instruction>, litmus: Test, end: Size, kinds: [Te
 
   start = sites.last().map(last => last.place + 1) else 0
   for place in start..end {
-    invariant sites == fillings.with_fences(litmus, old sites, place, kinds)
-
     thread = litmus.places[place].thread
     guards = litmus.places[place].guards
     sites += kinds.map(barrier => Instruction {
@@ -105,8 +98,6 @@ pub fn Menu.test_for(self, placement: [Size]) -> Test {
 
   var instructions = List<Instruction>()
   for site, instruction in @sites {
-    invariant instructions == filled(@sites, @barriers_of(placement), site)
-
     if @is_left_out(site, placement) { continue }
     instructions.push(Instruction { ..instruction, barrier: @options[placement[site]].barrier })
   }
@@ -150,7 +141,6 @@ pub fn Menu.agreement(self, family: [Bool], barrier: Text?) -> List<Bool?> {
 
   var can_have_it = List.filled(@sites.size, false), can_lack_it = List.filled(@sites.size, false)
   for at, option in @options {
-    invariant can_have_it.size == @sites.size and can_lack_it.size == @sites.size
     invariant every done in 0..at {
       if family.get(done) == true {
         if @options[done].barrier == barrier {
@@ -184,11 +174,6 @@ pub fn Menu.cheapest_in(self, family: [Bool]) -> Placement? {
 
   var cheapest = List<Size?>.filled(@sites.size, none)
   for at, option in @options {
-    invariant cheapest.size == @sites.size
-    invariant every site, best in cheapest {
-      if best is some(kept) { kept < @options.size and @options[kept].site == site }
-    }
-
     invariant every done in 0..at {
       if family.get(done) == true {
         cheapest[@options[done].site] is some(best) and @options[best].cost <= @options[done].cost
@@ -201,12 +186,7 @@ pub fn Menu.cheapest_in(self, family: [Bool]) -> Placement? {
   }
 
   var placement = List<Size>()
-  for site, best in cheapest {
-    invariant placement.size == site and every done in 0..site { cheapest[done] == placement[done] }
-
-    placement.push(try best)
-  }
-
+  for best in cheapest { placement.push(try best) }
   placement
 }
 

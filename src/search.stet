@@ -116,12 +116,6 @@ pub fn allows_some_graph(litmus: Test, model: Model) -> Bool {
 
   // Every graph meets a condition that has no parts.
   forbidding_all = Test { ..litmus, forbidden: :all_of([]) }
-  prove every graph: Graph {
-    is_offender(forbidding_all, model, graph) == is_possible(litmus, model, graph)
-  } by {
-    runs_ignore_forbid(litmus, forbidding_all, graph.choices, litmus.instructions.size)
-  }
-
   find_offender(forbidding_all, model) is not none
 }
 

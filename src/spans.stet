@@ -44,6 +44,7 @@ pub fn Span.unary(self, operator: Unary) -> Span {
   claim every actual: Pairs {
     if @bounds(actual) { result.bounds(unary_pairs(operator, actual)) }
   } by {
+    // More pairs in the operand never make fewer in the result, so both ends stay in order.
     filter.unary_grows(operator, @least.pairs(), actual)
     filter.unary_grows(operator, actual, @most.pairs())
   }
@@ -77,6 +78,7 @@ pub fn Span.meets(self, demand: Demand) -> Bool? {
   claim every actual: Pairs {
     if @bounds(actual) and result is some(is_sure_to) { is_sure_to == is_met(demand, actual) }
   } by {
+    // A broken rule stays broken with more pairs, from `least` to the relation and on to `most`.
     if not is_met(demand, actual) {
       filter.more_pairs_mend_nothing(demand, actual, @most.pairs())
     }

@@ -53,20 +53,6 @@ spec fn sum_of(amounts: [Int], placement: [Size]) -> Int {
   placement.sum(at => amounts.get(at) else 0)
 }
 
-proof fn extras_add_up(menu: Menu, cheapest: [Size], extras: [Int], placement: [Size], count: Int) {
-  require menu.is_filled_by(cheapest), menu.is_filled_by(placement), 0 <= count <= placement.size
-  require extras.size == menu.options.size
-  require every at, option in menu.options {
-    extras[at] == option.cost - menu.options[cheapest[option.site]].cost
-  }
-
-  decreases count
-  claim menu.total(cheapest[..count]) + sum_of(extras, placement[..count])
-    == menu.total(placement[..count])
-
-  if count > 0 { extras_add_up(menu, cheapest, extras, placement, count - 1) }
-}
-
 proof fn charging_lowers_the_sum(
   before: [Int],
   after: [Int],

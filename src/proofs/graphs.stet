@@ -175,13 +175,6 @@ pub proof fn results_move(
   } by {
     final_value_moves(graph, others, to, back, variable)
   }
-
-  same_values_same_result(graph.moved(others, to, back).choices, graph.choices, condition)
-}
-
-proof fn same_values_same_result(one: Draft, other: Draft, condition: Condition) {
-  require every variable: Variable { final_value(one, variable) == final_value(other, variable) }
-  claim is_true(condition, one) == is_true(condition, other)
 }
 
 pub proof fn choices_relate_accesses(draft: Draft, builtin: Builtin, a: Int, b: Int) {

@@ -187,7 +187,6 @@ proof fn site_adds_its_events(layout: Layout, placement: [Size], reached: [Bool]
       }
 
   at = start(menu, site)
-  prove is_site_at(layout.events, layout.owners, menu, site, at)
   prove layout.events_in(placement, flags, at + 1)
     == layout.events_in(placement, flags, at)
       + if flags[at] { [layout.event_in(placement, at)] } else { [] }
@@ -292,9 +291,6 @@ proof fn placements_differ_in_fences(layout: Layout, one: [Size], other: [Size],
 
   prove every x in 0..layout.menu.litmus.locations.size {
     rank(layout.flags(one, reached), x) == x and rank(layout.flags(other, reached), x) == x
-  } by {
-    initial_values_are_there(layout, one, reached, x)
-    initial_values_are_there(layout, other, reached, x)
   }
 }
 
@@ -351,8 +347,6 @@ proof fn moving_keeps_choices(
       from.ranks[x],
       from.ranks[y],
     )
-    graphs.choices_relate_accesses(moved, builtin, to.ranks[x], to.ranks[y])
-    graphs.choices_relate_accesses(graph.choices, builtin, from.ranks[x], from.ranks[y])
   }
 
   pairs.same_pairs(
@@ -416,5 +410,4 @@ pub proof fn has_a_twin(layout: Layout, placement: [Size], graph: Graph, other: 
   moving_keeps_choices(graph, from, events, to, :reads_from)
   moving_keeps_choices(graph, from, events, to, :write_order)
   graphs.results_move(graph, events, crossing(from, to), crossing(to, from), menu.litmus.forbidden)
-  prove layout.is_twin(placement, graph, other, twin)
 }

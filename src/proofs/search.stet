@@ -83,11 +83,3 @@ proof fn nothing_is_left_to_choose(finished: Graph) {
     if finished.choices.can_become(graph.choices) { graph == finished }
   }
 }
-
-proof fn runs_ignore_forbid(one: Test, other: Test, draft: Draft, count: Int) {
-  require one.instructions == other.instructions, one.locations == other.locations
-  decreases max(count, 0)
-  claim runs.run(one, draft, count) == runs.run(other, draft, count)
-
-  if count > 0 { runs_ignore_forbid(one, other, draft, count - 1) }
-}
