@@ -211,9 +211,9 @@ Only tested:
   outcome, each warning, each verdict beside its barrier, the advice, and each picture's events,
   values and arrows.
 - For `--cheapest`: reading the costs, finding the places where a fence can go, writing the
-  placement out as a test, and wording the answer. On 600 random programs under random models, the
-  placement's text and cost are compared with a plain version that writes barriers into the test in
-  every way. That tests of a dozen accesses or more get their answer in good time is tested on a few.
+  placement out as a test, and wording the answer. On 600 small random programs under random models,
+  the placement's text and cost are compared with a plain version that writes barriers into the test
+  in every way. A few tests of a dozen accesses or more have to get their answer in good time.
 - That sc.model and tso.model allow what machines that run step by step can do, on 1,800 programs.
 - That locks, turns, tests with many branches and long forbidden results finish in good time, on a
   few large ones.

@@ -201,7 +201,8 @@ pub fn Test.source(self) -> Text {
     match place.next {
       :access => {}
       :if_branch(guard) => {
-        text += "{margin}  if {@describe(:compare(:register(guard.register), guard.comparison))} \{\n"
+        condition = @describe(:compare(:register(guard.register), guard.comparison))
+        text += "{margin}  if {condition} \{\n"
       }
       :else_branch => text += "{margin}} else \{\n"
       :block_end => text += "{margin}}\n"
