@@ -1,7 +1,18 @@
 # Notes
 
 ## Open questions
-None.
+- Is `necessary … never runs` the row that you want for a barrier that never runs, but is needed?
+  The ticket says to list every barrier that never runs as unnecessary. But a barrier can be the
+  very reason that the model rejects each graph that takes its branch. Under phone.model this fence
+  never runs, and the forbidden result is allowed without it:
+
+      shared x, y
+      thread a { r = read x  if r == 1 { fence mb }  write y 1 }
+      thread b { s = read y  if s == 1 { write x 1 } }
+      forbid r == 1
+
+  Calling it unnecessary would break rule 2, which is in SPEC.md. So it stays necessary, keeps its
+  picture and is left out of the advice, and its row still ends with `, never runs`.
 
 ## Rules that must always hold
 1. In every graph that I'm shown, each read takes its value from exactly one write to the same
@@ -20,6 +31,8 @@ None.
    barriers and layout. To work is to exit with 0 when it's checked under my model.
 9. No working placement costs less than the one that's printed, or than my test when I'm told that
    nothing cheaper works. I'm told that no placement works only if none does.
+10. I'm told that a barrier never runs only if it's in no graph of my test that my model allows.
+11. A test whose barriers all run prints just what it did before rows could say `never runs`.
 
 ## Other rules
 - Outcomes are sorted by value. They show every register, and the locations that `forbid` names.
@@ -35,6 +48,8 @@ None.
 - If several barriers are unnecessary, the report names a set that can go at once. It's found by
   trying them from the last to the first, so it may not be the largest.
 - If several graphs offend, the one that's drawn may be any of them.
+- A barrier's row ends with `, never runs` whenever it's in none of the graphs that my model allows
+  for my test as written. That doesn't change its number, its verdict or its part in the advice.
 - Barriers aren't judged while the forbidden result is allowed.
 - A model that allows no graph gets a warning in place of the outcomes. The warning that no graph
   gives the forbidden result comes after all the others.
