@@ -244,6 +244,8 @@ pub data Answer {
   counts: Map<List<Int?>, Int> = Map(),
   forbidden: Set<List<Int?>> = Set(),
   offenders: List<Fingerprint> = [],
+  // The operations that have a barrier, and are in some allowed graph.
+  running_barriers: Set<Int> = Set(),
 }
 
 pub fn plain_answer(program: Program, rules: [PlainRule]) -> Answer {
@@ -269,6 +271,12 @@ pub fn plain_answer(program: Program, rules: [PlainRule]) -> Answer {
       candidate = Candidate { operations, nodes, picks }
       if not rules.all(rule => candidate.obeys(rule)) { continue }
       answer.counts.increment(program.outcome(registers, memory))
+      for node in nodes {
+        if node.at is some(at) and operations[at].barrier is not none {
+          answer.running_barriers.add(at)
+        }
+      }
+
       if not program.forbidden.is_true(registers, memory) { continue }
       answer.forbidden.add(program.outcome(registers, memory))
       answer.offenders.push(
@@ -314,6 +322,7 @@ fn compare_with_plain(trial: Trial) -> (List<Text>, List<Text>) {
       none
     })),
     offenders: findings.offenders.map(graph => fingerprint_of(graph)).sorted(),
+    running_barriers: Set.of(findings.running_barriers.map(instruction => instruction.line - 2)),
   }
 
   expect (inputs, answer) == (inputs, plain_answer(program, rules))

@@ -1,9 +1,10 @@
 // Goes through the candidate graphs of a test, by ordering each location's writes and choosing a
 // source for each read, and keeps those that the model allows. It drops a draft as soon as the
 // model is sure to reject it, which is what makes more than a handful of writes affordable.
+import ./events { Event }
 import ./filter { Filter }
 import ./graphs { Choice, Draft, Graph, Question }
-import ./litmus { Test, Variable }
+import ./litmus { Instruction, Test, Variable }
 import ./meaning
 import ./models { Model }
 import ./paths { Path, Paths }
@@ -44,6 +45,16 @@ pub spec fn is_passed(litmus: Test, model: Model) -> Bool {
     and any graph: Graph { is_possible(litmus, model, graph) }
 }
 
+// The instruction is in some graph of the test that the model allows.
+pub spec fn ever_runs(litmus: Test, model: Model, instruction: Instruction) -> Bool {
+  opaque
+
+  any graph: Graph {
+    is_possible(litmus, model, graph)
+      and any event in graph.choices.events { event.instruction == instruction }
+  }
+}
+
 pub spec fn outcome_of(observed: [Variable], graph: Graph) -> [Int?] {
   observed.map(variable => final_value(graph.choices, variable))
 }
@@ -57,6 +68,9 @@ pub data Findings {
   outcomes: Map<Outcome, Tally> = Map(),
   // The first graph that gives the forbidden result, or all of them if that was asked for.
   offenders: List<Graph> = [],
+  // The instructions that have a barrier, and are in some allowed graph. Two instructions are only
+  // equal if they're in the same place, and then they run together.
+  running_barriers: Set<Instruction> = Set(),
 }
 
 type Goal = first_offender | all_outcomes | all_outcomes_and_offenders
@@ -70,12 +84,22 @@ type Search {
 }
   claim every graph in @findings.offenders { is_offender(@litmus, @model, graph) }
   claim every outcome, _ in @findings.outcomes { is_outcome(@litmus, @model, @observed, outcome) }
+  claim every instruction in @findings.running_barriers {
+    instruction.barrier is not none and ever_runs(@litmus, @model, instruction)
+  }
 
 pub spec fn is_outcome(litmus: Test, model: Model, observed: [Variable], outcome: [Int?]) -> Bool {
   opaque
 
   any graph: Graph {
     is_possible(litmus, model, graph) and outcome == outcome_of(observed, graph)
+  }
+}
+
+pub spec fn are_running_barriers(litmus: Test, model: Model, barriers: Set<Instruction>) -> Bool {
+  every instruction: Instruction {
+    barriers.has(instruction)
+      == (instruction.barrier is not none and ever_runs(litmus, model, instruction))
   }
 }
 
@@ -95,6 +119,9 @@ pub fn explore(litmus: Test, model: Model, keeps_all: Bool = false) -> Findings 
   claim every graph: Graph {
     if keeps_all and is_offender(litmus, model, graph) { result.offenders.has(graph) }
   }
+
+  // Rule 10, and its converse.
+  claim are_running_barriers(litmus, model, result.running_barriers)
 
   run(litmus, model, if keeps_all { :all_outcomes_and_offenders } else { :all_outcomes }).findings
 }
@@ -124,7 +151,9 @@ fn run(litmus: Test, model: Model, goal: Goal) -> Search {
   claim result.litmus == litmus and result.model == model and result.goal == goal
   claim result.observed == litmus.observed()
   claim every graph: Graph {
-    if is_possible(litmus, model, graph) { result.has_found(graph) }
+    if is_possible(litmus, model, graph) {
+      result.has_found(graph) and result.has_barriers_of(graph.choices.events)
+    }
   }
 
   var search = Search { litmus, model, goal, observed: litmus.observed() }
@@ -132,13 +161,15 @@ fn run(litmus: Test, model: Model, goal: Goal) -> Search {
   while ways.next() is some(path) {
     invariant every graph: Graph {
       if is_possible(litmus, model, graph) {
-        ways.lead_to(graph.choices) or search.has_found(graph)
+        ways.lead_to(graph.choices)
+          or search.has_found(graph) and search.has_barriers_of(graph.choices.events)
       }
     }
 
     var draft = Draft.new(path.events, litmus.locations.size)
     var filter = Filter.new(model, draft)
-    search.complete(path, edit draft, edit filter)
+    is_taken = search.complete(path, edit draft, edit filter)
+    if is_taken and goal != :first_offender { search.record_barriers(path) }
   }
 
   search
@@ -152,33 +183,43 @@ fn Search.is_done(self) -> Bool {
   @goal == :first_offender and not @findings.offenders.is_empty()
 }
 
-// Tries every way to finish the draft.
-fn Search.complete(edit self, path: Path, edit draft: Draft, edit filter: Filter) {
+// Tries every way to finish the draft, and returns whether it came to a graph that's allowed.
+fn Search.complete(edit self, path: Path, edit draft: Draft, edit filter: Filter) -> Bool {
   proved require @is_ready_for(path, draft, filter)
   claim draft == old draft and filter.is_for(@model, draft.events)
   claim @follows(old self) and @has_searched(path, draft)
+  claim if result { @allows_some_of(path) }
+  claim result or @goal == :first_offender or every graph: Graph {
+    if draft.can_become(graph.choices) { not @is_wanted(path, graph) }
+  }
 
-  if @is_done() { return }
+  if @is_done() { return false }
   choices = @fewest_choices(path, edit draft, edit filter) else {
     graph = draft.finish()
     proof nothing_is_left_to_choose(graph)
-    if filter.allows(graph) { @record(graph) }
-    return
+    if not filter.allows(graph) { return false }
+    @record(graph)
+    return true
   }
 
+  var found_any = false
   for index, choice in choices {
     invariant draft == old draft and filter.is_for(@model, draft.events) and @follows(old self)
     invariant every graph: Graph {
       if @is_wanted(path, graph)
           and any tried in choices[..index] { draft.leads_by(tried, graph.choices) } {
-        @has_found(graph)
+        @has_found(graph) and (found_any or @goal == :first_offender)
       }
     }
 
+    invariant if found_any { @allows_some_of(path) }
+
     draft.make(choice)
-    @complete(path, edit draft, edit filter)
+    if @complete(path, edit draft, edit filter) { found_any = true }
     draft.undo(choice)
   }
+
+  found_any
 }
 
 // The choices for the open question that has the fewest, or none if the draft is finished. No fixed
@@ -275,5 +316,17 @@ fn Search.record(edit self, take graph: Graph) {
   keeps_all = @goal == :all_outcomes_and_offenders
   if is_forbidden and (keeps_all or @findings.offenders.is_empty()) {
     @findings.offenders.push(graph)
+  }
+}
+
+// All of a path's graphs have the same events, so this is done once for them all.
+fn Search.record_barriers(edit self, path: Path) {
+  proved require @allows_some_of(path)
+  claim @follows(old self) and @has_barriers_of(path.events)
+
+  for event in path.events {
+    if event.instruction is some(instruction) and instruction.barrier is not none {
+      @findings.running_barriers.add(instruction)
+    }
   }
 }

@@ -76,3 +76,24 @@ test "writes that justify each other are candidates, and it's up to the model to
   expect counts_for(text) == [([0, 0], 1), ([1, 1], 1)]
   expect counts_for(text, "acyclic ctrl | rf as no-thin-air") == [([0, 0], 1)]
 }
+
+test "a barrier runs only if the model allows a graph that takes its branch" {
+  text = `
+    shared x
+    thread a { write.m x 1
+      r = read x
+      if r == 0 { fence f }
+      if r == 1 { fence f } else {
+        s = swap.m x 2 }
+      if r == 3 { fence f } }
+    forbid r == 0
+    `
+  (rules, lines) = each(
+    ("", "2 4 5 6"),
+    ("acyclic po-loc | rf | co | fr as coherence", "2 5"),
+    ("empty W as nothing", ""),
+  )
+  model = model_parser.parse("fences f  marks m  {rules}")
+  running = explore(litmus_parser.parse(text, model.vocabulary), model).running_barriers
+  expect running.map(instruction => "{instruction.line}").sorted().join(" ") == lines
+}

@@ -10,12 +10,27 @@ spec fn Search.has_found(self, graph: Graph) -> Bool {
     }
 }
 
+spec fn Search.has_barriers_of(self, all: [Event]) -> Bool {
+  @goal == :first_offender or every event in all {
+    if event.instruction is some(instruction) and instruction.barrier is not none {
+      @findings.running_barriers.has(instruction)
+    }
+  }
+}
+
+spec fn Search.allows_some_of(self, path: Path) -> Bool {
+  any graph: Graph {
+    is_possible(@litmus, @model, graph) and graph.choices.events == path.events
+  }
+}
+
 // It's the same search, and has lost nothing that it had found.
 spec fn Search.follows(self, earlier: Search) -> Bool {
   @litmus == earlier.litmus
     and @model == earlier.model
     and @goal == earlier.goal
     and @observed == earlier.observed
+    and @findings.running_barriers.has_all(earlier.findings.running_barriers)
     and every graph: Graph {
       if earlier.has_found(graph) { @has_found(graph) }
     }
