@@ -4,7 +4,7 @@ import random
 import ./drawing
 import ./litmus_parser
 import ./model_parser
-import ./reference { Answer, Fingerprint, Trial, plain_answer }
+import ./reference { Answer, Fingerprint, PlainRule, Trial, plain_answer }
 import ./report
 import ./samples { Check, Formula, Program, location_names }
 
@@ -206,7 +206,7 @@ fn offenders_without(trial: Trial, removed: [Size]) -> List<Picture> {
   plain_answer(weaker, trial.rules).offenders.map(graph => picture_of(weaker, graph))
 }
 
-fn Wanted.add_verdicts(edit self, trial: Trial) {
+fn Wanted.add_verdicts(edit self, trial: Trial, answer: Answer) {
   operations = trial.program.operations
   barriers =
     List<Size>.filled_by(operations.size, at => at).filter(at => operations[at].barrier is not none)
@@ -216,7 +216,8 @@ fn Wanted.add_verdicts(edit self, trial: Trial) {
     pictures = offenders_without(trial, [at])
     verdict = if pictures.is_empty() { "unnecessary" } else { "necessary" }
     place = "line {at + 2}, in thread t{operations[at].thread}"
-    @lines.push("{index + 1} {verdict} {operations[at].source(at)} {place}")
+    ending = if answer.running_barriers.has(at) { "" } else { ", never runs" }
+    @lines.push("{index + 1} {verdict} {operations[at].source(at)} {place}{ending}")
     if pictures.is_empty() {
       spare.push(index)
     } else {
@@ -276,7 +277,7 @@ fn compare_report(trial: Trial, draws_all: Bool) -> Printed {
   } else if checks_nothing {
     wanted.lines.push("The barriers aren't judged, since this run checks nothing.")
   } else {
-    wanted.add_verdicts(trial)
+    wanted.add_verdicts(trial, answer)
   }
 
   printed = read_report(checked.text)
@@ -319,5 +320,21 @@ test "each printed outcome, verdict and picture is one that the plain version gi
   for part in ["the swap's write", ": if r", " after r", "fence wmb", "sees -1"] {
     is_drawn = pictures.any(picture => picture.rows.any(row => row.contains(part)))
     expect (part, is_drawn) == (part, true)
+  }
+}
+
+test "the barriers that are said never to run are those of the plain version" {
+  set_time_limit(120s)
+  var rng = random.new(9), rows = List<Text>()
+  for _ in 0..800 {
+    rules: List<PlainRule> = [reference.random_ordering(edit rng)]
+    trial = Trial { program: samples.random_handshake(edit rng), rules }
+    printed = compare_report(trial, draws_all: false)
+    rows.append(printed.lines.filter(line => line.ends_with(", never runs")))
+  }
+
+  // Fences, marks and both verdicts came up.
+  for part in ["fence ", "write.", " necessary", " unnecessary"] {
+    expect (part, rows.count(row => row.contains(part)) >= 10) == (part, true)
   }
 }

@@ -53,7 +53,7 @@ const orderings: List<Text> = [
 
 // Wholly random rules seldom depend on a barrier, so this makes one that does. Sometimes it's
 // turned inside out, so that a barrier allows more.
-fn random_ordering(edit rng: Rng) -> PlainRule {
+pub fn random_ordering(edit rng: Rng) -> PlainRule {
   var parts = List<Expression>()
   for at, ordering in orderings {
     if rng.below(if at == 0 { 8 } else { 3 }) == 0 { continue }

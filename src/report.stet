@@ -4,7 +4,7 @@ import ./candidates
 import ./cheapest
 import ./drawing
 import ./fillings
-import ./litmus { Comparison, Test, Variable }
+import ./litmus { Comparison, Instruction, Test, Variable }
 import ./models { Model }
 import ./necessity { Verdict }
 import ./placements
@@ -33,6 +33,11 @@ pub fn check(litmus: Test, model: Model, draws_all: Bool = false) -> Report {
     judged == litmus and under == model and search.is_passed(litmus, model)
   }
 
+  // Rule 10: which barriers run is a fact about the test as written.
+  claim before verdict_table(listed, _, running) {
+    listed == litmus and search.are_running_barriers(litmus, model, running)
+  }
+
   findings = search.explore(litmus, model, keeps_all: draws_all)
   is_excluded = findings.offenders.is_empty()
   var sections: List<Text> = [outcome_table(litmus, findings), verdict_line(litmus, is_excluded)]
@@ -55,7 +60,7 @@ pub fn check(litmus: Test, model: Model, draws_all: Bool = false) -> Report {
   } else if checks_nothing {
     sections.push("The barriers aren't judged, since this run checks nothing.\n")
   } else {
-    sections.append(barrier_sections(litmus, model))
+    sections.append(barrier_sections(litmus, model, findings.running_barriers))
   }
 
   Report {
@@ -153,9 +158,9 @@ fn offender_sections(litmus: Test, findings: Findings) -> List<Text> {
 }
 
 // Barriers are numbered from 1, in the order in which they're written.
-fn barrier_sections(litmus: Test, model: Model) -> List<Text> {
+fn barrier_sections(litmus: Test, model: Model, running: Set<Instruction>) -> List<Text> {
   verdicts = necessity.judge_barriers(litmus, model)
-  var sections: List<Text> = [verdict_table(litmus, verdicts)]
+  var sections: List<Text> = [verdict_table(litmus, verdicts, running)]
   spare_count = verdicts.count(verdict => verdict.finding is :unnecessary)
   if spare_count > 1 {
     sections.push(advice(necessity.removable_together(litmus, model, verdicts), spare_count))
@@ -171,15 +176,17 @@ fn barrier_sections(litmus: Test, model: Model) -> List<Text> {
   sections
 }
 
-fn verdict_table(litmus: Test, verdicts: [Verdict]) -> Text {
+// A barrier that never runs can still be necessary, if it's why no allowed graph takes its branch.
+fn verdict_table(litmus: Test, verdicts: [Verdict], running: Set<Instruction>) -> Text {
   var rows = List<List<Text>>()
   for index, verdict in verdicts {
     instruction = litmus.instructions[verdict.at]
+    remark = if running.has(instruction) { "" } else { ", never runs" }
     rows.push([
       "{index + 1}",
       if verdict.finding is :unnecessary { "unnecessary" } else { "necessary" },
       litmus.spell(instruction),
-      "line {instruction.line}, in thread {litmus.threads[instruction.thread]}",
+      "line {instruction.line}, in thread {litmus.threads[instruction.thread]}{remark}",
     ])
   }
 

@@ -202,6 +202,32 @@ pub fn random_ring(edit rng: Rng, thread_count: Size) -> Program {
   Program { initial, operations, forbidden: forbidden else panic("each location has a part") }
 }
 
+// Nearly all of a ring's barriers run, so this makes a shape in which many don't. Each of two
+// threads reads, and goes by what it saw to run a fence, and a write for the other to read. The
+// forbidden result is that both see those writes.
+pub fn random_handshake(edit rng: Rng) -> Program {
+  is_written = Check { is_equal: true, value: 1 }
+  var operations = List<Operation>()
+  for thread in 0..2 {
+    register = operations.size
+    operations.push(Operation { thread, kind: :load, location: thread })
+    for operation in [
+      Operation { thread, kind: :fence, barrier: "mb" },
+      Operation { thread, kind: :store, location: 1 - thread, value: 1, barrier: "release" },
+    ] {
+      var branches = List<Branch>()
+      for _ in 0..rng.below(3) {
+        branches.push(Branch { register, check: is_written, is_else: rng.below(5) == 0 })
+      }
+
+      operations.push(Operation { ..operation, branches })
+    }
+  }
+
+  forbidden = Formula.both(:on_register(0, is_written), :on_register(3, is_written))
+  Program { initial: [0, 0], operations, forbidden }
+}
+
 // Threads that take turns with two locations, by a lock or by handing on a number. They have very
 // many candidate graphs, and few that are allowed. Any of the three locations may be the guard.
 pub fn random_turns(edit rng: Rng, thread_count: Size) -> Program {
