@@ -49,6 +49,25 @@ to be a typing mistake, so you get a warning, and the barriers aren't judged.
 If the result is allowed, `--all` draws every graph that gives it.
 examples/ has more tests, and models/ has sequential consistency, x86's order and an invented phone.
 
+## Barriers that never run
+
+A barrier never runs if it's in none of the graphs that the model allows for your test as written.
+Either no write could send its thread into that branch, or the model rejects every graph that goes
+there. Its row says so:
+
+```text
+Barriers, each removed alone:
+  1  unnecessary  was = swap.acquire lock 1    line 3, in thread owner
+  2  unnecessary  fence mb                     line 7, in thread owner, never runs
+  3  unnecessary  again = swap.acquire lock 2  line 8, in thread owner, never runs
+```
+
+This test never reaches barriers 2 and 3, so it can't tell you whether real code that does reach
+them needs them. They still count in the advice on which barriers can go at once.
+
+A barrier that never runs is `necessary` if removing it alone allows the forbidden result. That can
+happen when the barrier is itself why the model rejects the graphs that take its branch.
+
 ## Finding the cheapest barriers
 
     tmp/main --cheapest examples/message-passing.litmus models/phone.model
@@ -175,6 +194,8 @@ Proved, for every test and model once they've been read:
   rejects every such graph, and it allows some other. `--help` exits with 0 too.
 - When barriers are judged, each gets one verdict. It's "unnecessary" exactly when the result is
   still excluded without that one barrier. Removing a barrier changes nothing else in the test.
+- A barrier is found never to run exactly when it's in none of the graphs that the model allows for
+  the test as written. Printing `never runs` on its row is only tested.
 - Each graph that's handed to the drawing gives the forbidden result, and the model allows it. It's
   a graph of the test, or for a necessary barrier, of the test without it. For `--all`, every
   offending graph is found.
@@ -209,7 +230,7 @@ Only tested:
   barriers matter.
 - What's printed. On 1,600 more, the report is read back and compared with the plain version: each
   outcome, each warning, each verdict beside its barrier, the advice, and each picture's events,
-  values and arrows.
+  values and arrows. So it is on another 800, of a shape in which barriers often never run.
 - For `--cheapest`: reading the costs, finding the places where a fence can go, writing the
   placement out as a test, and wording the answer. On 600 small random programs under random models,
   the placement's text and cost are compared with a plain version that writes barriers into the test
