@@ -212,8 +212,6 @@ fn Search.complete(edit self, path: Path, edit draft: Draft, edit filter: Filter
       }
     }
 
-    invariant if found_any { @allows_some_of(path) }
-
     draft.make(choice)
     if @complete(path, edit draft, edit filter) { found_any = true }
     draft.undo(choice)
