@@ -182,38 +182,43 @@ different values in ten registers takes 0.3 seconds, and thirteen in twelve take
 
 ## What's proved, and what's tested
 
+The forbidden result is *excluded* if the model allows no graph that gives it. A test *passes* if
+its result is excluded, some graph would give it but for the model, and the model allows some other.
+
 Proved, for every test and model once they've been read:
 - In every graph, each read has exactly one source, which is a write to the same location or its
-  initial value, and each write reaches memory once. The `rf` arrows that are handed to the drawing
-  are one for each read, each from such a write.
+  initial value, and each write reaches memory once. A picture is given one `rf` arrow for each
+  read, from such a write. Its `co` and `fr` arrows are only tested.
 - The outcomes that are found are exactly those of the test's graphs that the model allows. The
-  forbidden result is excluded exactly when none of those graphs gives it.
+  forbidden result is found to be excluded exactly when none of those graphs gives it.
 - The forbidden result is found to be impossible exactly when none of the test's graphs gives it,
-  whether or not the model allows them. Printing the warning for that is only tested.
-- A run exits with 0, or judges barriers, only if some graph gives the forbidden result, the model
-  rejects every such graph, and it allows some other. `--help` exits with 0 too.
+  whether or not the model allows them.
+- A run exits with 0, or judges barriers, only if the test passes. `--help` exits with 0 too.
 - When barriers are judged, each gets one verdict. It's "unnecessary" exactly when the result is
   still excluded without that one barrier. Removing a barrier changes nothing else in the test.
+- If a set of barriers is found to be able to go at once, the result is still excluded with that
+  whole set removed. Neither this nor "unnecessary" means that the test would still pass, since a
+  model may allow no graph at all once a barrier is gone.
 - A barrier is found never to run exactly when it's in none of the graphs that the model allows for
-  the test as written. Printing `never runs` on its row is only tested.
-- Each graph that's handed to the drawing gives the forbidden result, and the model allows it. It's
+  the test as written.
+- Each graph that's chosen for a picture gives the forbidden result, and the model allows it. It's
   a graph of the test, or for a necessary barrier, of the test without it. For `--all`, every
   offending graph is found.
-- The result is still excluded without all the barriers that are found to be able to go at once.
 - The placement that `--cheapest` finds passes, and has just your reads, writes and swaps, in the
   same order and the same branches. Each cost that's worked out is the sum over a test's barriers.
 - No placement that passes costs less than that one. If none is found, then your test passes and
-  none that passes costs less, or your result is allowed and none passes.
+  none that passes costs less, or your result is allowed and none passes. This covers only fences
+  that are in the model's order, with each kind at most once in a place.
 
-These hold however early the search drops a draft, and down to the bits of each relation. They rest
-on definitions that call none of the checker's code, so read those to see just what's promised:
+The proofs cover every shortcut that the search takes. They rest on definitions that call none of
+the checker's code, so read those to see just what's promised:
 
 | File | What it defines |
 |-|-|
 | src/graphs.stet | What a graph is, in the claims on `Draft` and `Graph` |
 | src/runs.stet | Which graphs belong to a test, given its branches |
 | src/results.stet | What a read sees, each final value, and when `forbid` is true |
-| src/meaning.stet, src/pairs.stet | The built-in relations, the operators and the rules |
+| src/meaning.stet, src/pairs.stet | The operators, the rules, and the built-in names other than the shorthands below |
 | The top of src/search.stet | When a graph offends, when the result is excluded, and when a test passes |
 | src/fillings.stet | What a placement is, given the places that were read, and what it costs |
 
@@ -229,8 +234,8 @@ Only tested:
   random programs under random models. 600 of them are shapes like message passing, in which
   barriers matter.
 - What's printed. On 1,600 more, the report is read back and compared with the plain version: each
-  outcome, each warning, each verdict beside its barrier, the advice, and each picture's events,
-  values and arrows. So it is on another 800, of a shape in which barriers often never run.
+  outcome, each warning, each verdict beside its barrier, each `never runs`, the advice, and each
+  picture's events, values and arrows. Another 800 have a shape in which barriers often never run.
 - For `--cheapest`: reading the costs, finding the places where a fence can go, writing the
   placement out as a test, and wording the answer. On 600 small random programs under random models,
   the placement's text and cost are compared with a plain version that writes barriers into the test
