@@ -68,3 +68,74 @@ README.md or NOTES.md names or implies each of these gaps, but each could hurt a
 
 The open question in NOTES.md behaves as it says: the row is `necessary … never runs`. Calling that
 barrier unnecessary would break SPEC.md.
+
+## 2027-01-08, at ad2384b
+
+No new bug, and four more gaps for the owner, of which the first matters most. The code hasn't
+changed since the review above, so its findings still stand.
+
+### What I tried
+I looked where that review didn't. Besides the supplied models, I used my own short versions of
+ARMv8's, POWER's, RISC-V's, C11's and the Linux kernel's.
+- Pictures and `--all`: 24,163 pictures from 14,657 random tests, read back by a checker of my own.
+  3,034 were for a removed barrier, and 560 had over 64 events, up to 256. Each had the right events,
+  values and `rf`, `co` and `fr` arrows, gave the forbidden result, and was allowed by the model.
+  `--all` drew as many as the table counts, and none twice. Each barrier's line number was right.
+- `--cheapest` on 20,100 tests of a dozen accesses that forbid up to 300 outcomes that only
+  reordering gives, under the three supplied models, with tied, close and lopsided costs. None took
+  over 0.4 seconds. On 2,286 under my models, the slowest took 9, but for the kernel's (below).
+- 2,620 more of its answers. Each differed from its test only in barriers and layout, was the same
+  on a second run, cost the same with the threads reversed, and got `Nothing cheaper works.` in turn.
+- A thousand locations, 200 fences in a row, a `forbid` of 50,000 comparisons, a spin unrolled 60
+  times, ten writers of one location, odd numbers and options, and a file name that isn't UTF-8.
+
+### For the owner to decide
+1. **Under a model like the Linux kernel's, `--cheapest` takes minutes on six accesses.** The model:
+
+       fences mb = 10, rmb = 4, wmb = 3  marks acquire = 5, release = 6
+       let strong = [M] ; po ; [mb] ; po ; [M]
+       let cumul = rfe? ; (strong | [M] ; po ; [W & release]) | [W] ; po ; [wmb] ; po ; [W]
+       let prop = (coe | fre)? ; cumul* ; rfe?
+       let hb = cumul | [R] ; po ; [rmb] ; po ; [R] | [R & acquire] ; po | rfe | (prop \ id) & int
+       acyclic po-loc | rf | co | fr as coherence
+       acyclic hb as happens-before
+       acyclic prop ; strong ; hb* as propagation
+
+   The test:
+
+       shared x, y
+       thread a { write x 1 }  thread b { write y 1 }
+       thread c { p = read x  q = read y }  thread d { r = read y  s = read x }
+       forbid p == 1 and q == 0 and r == 1 and s == 0
+
+   The answer, which costs 20, takes two minutes. Store buffering round three threads had none after
+   five. With `prop & (po | po^-1)` for `(prop \ id) & int`, which means the same, each takes under
+   0.01 seconds. NOTES.md lets other models be slow, which is the only reason that I don't call this
+   a bug. But the slow spelling is the kernel's own, so this program's users are likely to write it.
+   README.md doesn't warn of it: barriers can't leave this model with no graph, and it has no `rf`,
+   `co` or `fr` to the right of a `\`.
+2. **Two more slips have needed barriers called unnecessary, with no warning.** Under phone.model,
+   with `ready == 0` typed for `got == 0`:
+
+       shared data, flag, bad
+       thread a { write data 1  fence wmb  write flag 1
+                  own = read data  if own == 0 { write bad 1 } }
+       thread b { ready = read flag  fence rmb  got = read data
+                  if ready == 1 { if ready == 0 { write bad 1 } } }
+       forbid bad == 1
+
+   Both fences are unnecessary and "can all go at once". Without the slip, both are necessary. The
+   inner `if` always goes the same way, whatever the model. There's no `or` here, so checking each
+   alternative, as the review above suggests, wouldn't catch it. The same happens in that review's
+   test with `forbid ready == 1 and data == 0 or own == 0`, though `data` is always overwritten, so
+   that `data == 0` is never true even by itself. NOTES.md promises warnings for "an `if` that every
+   write would send the same way" and a comparison "that no write could satisfy". Do these count?
+3. **`--all` can use many gigabytes before it prints anything.** Take four threads that each write
+   `x`, read it, write it and read it, with a new value in each write, and forbid the first register
+   to be other than 0. Under phone.model, the report says `Offending graph 1 of 5189880 (--all draws
+   the others)`. With `--all`, it had taken 10 GB and printed nothing when I stopped it at 30 seconds.
+4. **A comment swallows the rest of a file whose lines end in CR alone.** Such files are rare, but
+   aren't refused. Under phone.model, with `\r` for CR, this is EXCLUDED and exits with 0. With LF
+   it's ALLOWED and exits with 1.
+
+       shared x\rthread t { write x 1  r = read x }\rforbid r == 0 # stale\ror r == 1\r
