@@ -1047,3 +1047,48 @@ test "--cheapest with --all is bad input" with scenarios {
     expect both.stderr.contains("--all and --cheapest can't be used together")
   })
 }
+
+test "a lone CR ends a comment" with scenarios {
+  litmus = "shared x\rthread t \{ write x 1  r = read x }\rforbid r == 0 # stale\ror r == 1\r"
+  printed = `
+    Allowed outcomes: 1
+      r  (graphs)
+      1         1  <- forbidden
+
+    The forbidden result is ALLOWED: r == 0 or r == 1
+
+    Offending graph 1 of 1:
+                                rf  co
+      initially
+        e1 x = 0 ···················●
+      thread t                      │
+        e2 write x 1 ···········●···▼
+        e3 r = read x, sees 1 ··▼
+
+    An arrow runs down or up its own column, from ● to ▼ or ▲.
+      rf  from a write to a read that sees it
+      co  from a write to the next one that reaches the same location
+      fr  from a read to the write that overwrites what it saw
+    `
+  expect_run(litmus, 1, printed, phone)
+}
+
+test "a test and a model may mix their line ends, and each counts once" with scenarios {
+  litmus = "# Only the model rules these out.\rshared x, y\r\nthread t \{\r  write x 1 # first\n"
+    + "  r = read x\r  if r != 1 \{ fence mb }\r\r  s = read.acquire x\r}\r"
+    + "forbid r == 0 or s == 0\r"
+  printed = `
+    Allowed outcomes: 1
+      r  s  (graphs)
+      1  1         1
+
+    The forbidden result is EXCLUDED: r == 0 or s == 0
+
+    Barriers, each removed alone:
+      1  unnecessary  fence mb            line 6, in thread t, never runs
+      2  unnecessary  s = read.acquire x  line 8, in thread t
+
+    The unnecessary barriers can all go at once.
+    `
+  expect_run(litmus, 0, printed, phone.replace("\n", " # note\r"))
+}
