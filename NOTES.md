@@ -32,7 +32,9 @@
 9. No working placement costs less than the one that's printed, or than my test when I'm told that
    nothing cheaper works. I'm told that no placement works only if none does.
 10. I'm told that a barrier never runs only if it's in no graph of my test that my model allows.
-11. A test whose barriers all run prints just what it did before rows could say `never runs`.
+11. A test whose barriers all run prints just what it did before rows could say `never runs`, apart
+    from its warnings and what rule 12 changes.
+12. LF, CR LF and CR line ends give the same report, and the same errors, in tests and in models.
 
 ## Other rules
 - Outcomes are sorted by value. They show every register, and the locations that `forbid` names.

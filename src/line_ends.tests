@@ -42,7 +42,7 @@ test "LF, CR LF, CR and any mix of them give the same report or error" with scen
   set_time_limit(120s)
   scenarios.run(main.main, autostart: false, () => {
     var rng = random.new(1), printed = ""
-    for round in 0..100 {
+    for round in 0..300 {
       trial = reference.random_trial(edit rng, is_ring: round % 2 == 0)
       litmus = untidy_lines(edit rng, trial.program.source())
       model = untidy_lines(edit rng, reference.model_source(trial.rules))

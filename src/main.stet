@@ -26,7 +26,9 @@ type BadInput { message: Text }
 
 fn load<T: Owned>(file: cli.File, parse: fn(Str) -> T fails scan.ParseError | TooDeep) -> T {
   text = io.read_text(file.path()) catch e { fail BadInput { message: "{e.unquoted()}" } }
-  parse(text.trim_prefix("\u{feff}")) catch failure {
+
+  // The parsers know only LF as a line end.
+  parse(text.trim_prefix("\u{feff}").replace("\r\n", "\n").replace("\r", "\n")) catch failure {
     message = match failure {
       scan.ParseError(e) => "{file.text()}:{e.line}:{e.column}: {e.message}"
       TooDeep(_) => "{file.text()}: it's nested too deeply"
