@@ -1092,3 +1092,23 @@ test "a test and a model may mix their line ends, and each counts once" with sce
     `
   expect_run(litmus, 0, printed, phone.replace("\n", " # note\r"))
 }
+
+test "an empty `if` with a mistyped value gets its warning" with scenarios {
+  litmus = `
+    shared x
+    thread t { write x 1  r = read x  if r == 11 { } }
+    forbid r == 0
+    `
+  printed = `
+    Allowed outcomes: 1
+      r  (graphs)
+      1         1
+
+    The forbidden result is EXCLUDED: r == 0
+
+    Warning: an 'if' always goes the same way, since no write makes r == 11 true.
+
+    The test has no barriers.
+    `
+  expect_run(litmus, 0, printed, phone)
+}
