@@ -338,3 +338,43 @@ test "the barriers that are said never to run are those of the plain version" {
     expect (part, rows.count(row => row.contains(part)) >= 10) == (part, true)
   }
 }
+
+// Leaves each line where it was, and each branch too, even if that empties it.
+fn source_without_barriers(take program: Program) -> Text {
+  for edit operation in program.operations { operation.barrier = none }
+  program.source().replace("fence ", "")
+}
+
+// The other warnings are about a run that checks nothing.
+fn warnings_of_slips(printed: Str) -> List<Text> {
+  read_report(printed).lines.filter(line => {
+    line.starts_with("Warning")
+      and not line.starts_with("Warning: the model allows")
+      and not line.starts_with("Warning: no graph")
+  })
+}
+
+test "a test gets the plain version's warnings, whatever its barriers, its model and the options" {
+  set_time_limit(120s)
+  var rng = random.new(each(1..=2)), lines = List<Text>()
+  for _ in 0..300 {
+    trial = reference.random_trial(edit rng, is_ring: false)
+    program = samples.random_branches(edit rng)
+    wanted = warning_lines(program)
+    model = model_parser.parse(reference.model_source(trial.rules))
+    for text in [program.source(), source_without_barriers(program)] {
+      litmus = litmus_parser.parse(text, model.vocabulary)
+      expect (text, warnings_of_slips(report.check(litmus, model).text)) == (text, wanted)
+    }
+
+    // With no barriers to place, the answer comes at once.
+    plain_model = model_parser.parse("acyclic po | rf | co | fr as sequential")
+    bare = litmus_parser.parse(source_without_barriers(program))
+    expect warnings_of_slips(report.check_cheapest(bare, plain_model).text) == wanted
+    lines.append(wanted)
+  }
+
+  for part in ["no write gives", "no write makes"] {
+    expect (part, lines.count(line => line.contains(part)) >= 30) == (part, true)
+  }
+}

@@ -166,6 +166,20 @@ pub fn random_program(edit rng: Rng, size: Size) -> Program {
   Program { initial: random_initial_values(edit rng, 2), operations, forbidden }
 }
 
+// Two threads that each read first, and then have many branches, often with just a fence in them.
+pub fn random_branches(edit rng: Rng) -> Program {
+  kinds: List<Kind> = [:load, :store, :store, :swap, :fence, :fence]
+  var bare = List<Operation>()
+  for at in 0..7 {
+    kind = if at % 4 == 0 { Kind.load } else { pick(edit rng, kinds) }
+    bare.push(Operation { thread: at / 4, kind, location: rng.below(2), value: 1 + rng.below(2) })
+  }
+
+  operations = decorated(edit rng, bare, 2)
+  forbidden = random_formula(edit rng, operations, 4)
+  Program { initial: random_initial_values(edit rng, 2), operations, forbidden }
+}
+
 // A barrier seldom matters in a wholly random program, so this makes the shapes in which one does:
 // message passing, store buffering and the like. Each thread uses one location and then the next
 // thread's, with up to two fences between. The forbidden result is that each thread's last access
