@@ -57,8 +57,8 @@
   gives the forbidden result comes after all the others.
 - A run that checks nothing ends by saying that its barriers aren't judged, or that it has none.
 - A comparison in `forbid` that no write could satisfy gets a warning, and so does an `if` that
-  every write would send the same way. By themselves, these don't change the verdicts or the exit
-  code.
+  every write would send the same way, whatever its branches hold. By themselves, these don't change
+  the verdicts or the exit code.
 - Parentheses, brackets or branches that are nested about 200 deep are refused.
 - A `forbid` that's a hard puzzle may be slow. The answer is exact, and there's no time limit.
 - A barrier is unnecessary even if the model allows no graph without it.

@@ -123,7 +123,8 @@ fn warnings(litmus: Test) -> List<Text> {
     "Warning: {never_true} is never true, since no write gives it such a value.\n"
   })
 
-  for guard in litmus.instructions.flat_map(instruction => instruction.guards) {
+  for place in litmus.places {
+    :if_branch(guard) = place.next else continue
     for side in [guard.comparison, guard.comparison.negated()] {
       never_true = if_never_true(litmus, :register(guard.register), side) else continue
       lines.push_unique(
