@@ -1112,3 +1112,86 @@ test "an empty `if` with a mistyped value gets its warning" with scenarios {
     `
   expect_run(litmus, 0, printed, phone)
 }
+
+test "an `if` that contradicts the one around it gets a warning" with scenarios {
+  litmus = `
+    shared data, flag, bad
+    thread a { write data 1  fence wmb  write flag 1
+               own = read data  if own == 0 { write bad 1 } }
+    thread b { ready = read flag  fence rmb  got = read data
+               if ready == 1 { if ready == 0 { write bad 1 } } }
+    forbid bad == 1
+    `
+  printed = `
+    Allowed outcomes: 3
+      own  ready  got  bad  (graphs)
+        1      0    0    0         1
+        1      0    1    0         1
+        1      1    1    0         1
+
+    The forbidden result is EXCLUDED: bad == 1
+
+    Warning: the 'if' on line 5 always goes the same way, since ready == 0 is never true there.
+
+    Barriers, each removed alone:
+      1  unnecessary  fence wmb  line 2, in thread a
+      2  unnecessary  fence rmb  line 4, in thread b
+
+    The unnecessary barriers can all go at once.
+    `
+  expect_run(litmus, 0, printed, phone)
+}
+
+test "an `if` that can't go both ways gets its warning when the result is allowed too"
+    with scenarios {
+  litmus = `
+    shared data, flag
+    thread writer {
+      write data 42
+      write flag 1
+    }
+    thread reader {
+      ready = read flag
+      if ready == 1 {
+        fence rmb
+        got = read data
+        if ready == 0 {
+          fence mb
+        }
+      }
+    }
+    forbid got == 0
+    `
+  printed = `
+    Allowed outcomes: 3
+      ready  got  (graphs)
+          0    -         1
+          1    0         1  <- forbidden
+          1   42         1
+
+    The forbidden result is ALLOWED: got == 0
+
+    Warning: the 'if' on line 11 always goes the same way, since ready == 0 is never true there.
+
+    Offending graph 1 of 1:
+                                                    rf  rf  co  co  fr
+      initially
+        e1 data = 0 ····································●···●
+        e2 flag = 0 ····································│···│···●
+      thread writer                                     │   │   │
+        e3 write data 42 ·······························│···▼···│···▲
+        e4 write flag 1 ····························●···│·······▼   │
+      thread reader                                 │   │           │
+        e5 ready = read flag, sees 1 ···············▼   │           │
+        e6 if ready == 1: fence rmb                     │           │
+        e7 if ready == 1: got = read data, sees 0 ······▼···········●
+
+    An arrow runs down or up its own column, from ● to ▼ or ▲.
+      rf  from a write to a read that sees it
+      co  from a write to the next one that reaches the same location
+      fr  from a read to the write that overwrites what it saw
+
+    The barriers aren't judged, since all of them together aren't enough.
+    `
+  expect_run(litmus, 1, printed, phone)
+}
