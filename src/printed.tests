@@ -4,9 +4,9 @@ import random
 import ./drawing
 import ./litmus_parser
 import ./model_parser
-import ./reference { Answer, Fingerprint, PlainRule, Trial, plain_answer }
+import ./reference { Answer, Ending, Fingerprint, PlainRule, Trial, plain_answer }
 import ./report
-import ./samples { Check, Formula, Program, location_names }
+import ./samples { Check, Fork, Formula, Program, location_names }
 
 // `rows` has the headings and the events. An arrow is its kind, and the events that it joins.
 data Picture { rows: List<Text>, arrows: List<(Text, Size, Size)> }
@@ -166,17 +166,32 @@ fn formula_warnings(program: Program, formula: Formula) -> List<Text> {
   ["Warning: {formula.source()} is never true, since no write gives it such a value."]
 }
 
+fn fork_warning(program: Program, fork: Fork, endings: [Ending]) -> Text? {
+  sides = [true, false].map(is_equal => Check { ..fork.check, is_equal })
+  location = program.operations[fork.register].location
+  if sides.first_where(side => not can_pass(program, location, side)) is some(side) {
+    cause = "no write makes r{fork.register} {side.source()} true"
+    return "Warning: an 'if' always goes the same way, since {cause}."
+  }
+
+  reaching = endings.filter(ending => {
+    fork.outer.all(branch => branch.taken_if().passes(ending.registers[branch.register]))
+  })
+
+  [unused] = sides.filter(
+    side => not reaching.any(each => side.passes(each.registers[fork.register]))
+  ) else return none
+  cause = "r{fork.register} {unused.source()} is never true there"
+  "Warning: the 'if' on line {fork.line} always goes the same way, since {cause}."
+}
+
 // Wherever a program compares a value, its user is told if that shuts out a result or a branch
 // under every model.
 fn warning_lines(program: Program) -> List<Text> {
+  endings = reference.plain_endings(program)
   var lines = formula_warnings(program, program.forbidden)
-  for branch in program.operations.flat_map(operation => operation.branches) {
-    for is_equal in [true, false] {
-      side = Check { ..branch.check, is_equal }
-      if can_pass(program, program.operations[branch.register].location, side) { continue }
-      cause = "no write makes r{branch.register} {side.source()} true"
-      lines.push_unique("Warning: an 'if' always goes the same way, since {cause}.")
-    }
+  for fork in program.forks() {
+    if fork_warning(program, fork, endings) is some(line) { lines.push_unique(line) }
   }
 
   lines
@@ -374,7 +389,7 @@ test "a test gets the plain version's warnings, whatever its barriers, its model
     lines.append(wanted)
   }
 
-  for part in ["no write gives", "no write makes"] {
+  for part in ["no write gives", "no write makes", "never true there"] {
     expect (part, lines.count(line => line.contains(part)) >= 30) == (part, true)
   }
 }

@@ -289,6 +289,21 @@ pub fn plain_answer(program: Program, rules: [PlainRule]) -> Answer {
   answer
 }
 
+// What one candidate leaves in each operation's register, and in each location.
+pub data Ending { registers: List<Int?>, memory: List<Int> }
+
+// The endings of all of a program's candidates, with no model to reject any.
+pub fn plain_endings(program: Program) -> List<Ending> {
+  plain_answer(program.naming_every_location(), []).counts.keys().map(outcome => {
+    var registers = List<Int?>(), left = outcome.reversed()
+    for operation in program.operations {
+      registers.push(if operation.reads() { left.pop() else panic("it's listed") } else { none })
+    }
+
+    Ending { registers, memory: left.reversed().map(value => value else panic("it has a value")) }
+  })
+}
+
 fn running_set(operations: [Operation], registers: [Int?]) -> Int {
   var running = 0
   for at, operation in operations {

@@ -308,6 +308,27 @@ fn crossing(from: [Branch], to: [Branch]) -> Text {
   "{"} ".repeat(from.size)}if r{entered.register} {entered.check.source()} \{ {skipped}{inner}"
 }
 
+// An `if`, with the branches that it's in.
+pub data Fork { line: Int, outer: List<Branch>, register: Size, check: Check }
+
+// Each `if` in the source, in order.
+pub fn Program.forks(self) -> List<Fork> {
+  var forks = List<Fork>(), open = List<Branch>()
+  for at, operation in @operations {
+    for depth, branch in operation.branches {
+      outer = operation.branches[..depth]
+      is_open = open.first_items(depth + 1) == outer + [branch]
+        or open.first_items(depth + 1) == outer + [Branch { ..branch, is_else: false }]
+      if is_open { continue }
+      forks.push(Fork { line: at + 2, outer, register: branch.register, check: branch.check })
+    }
+
+    open = operation.branches
+  }
+
+  forks
+}
+
 // Operation n is on line n + 2.
 pub fn Program.source(self) -> Text {
   locations = List.filled_by(@initial.size, at => {
