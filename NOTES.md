@@ -35,6 +35,8 @@
 11. A test whose barriers all run prints just what it did before rows could say `never runs`, apart
     from its warnings and what rule 12 changes.
 12. LF, CR LF and CR line ends give the same report, and the same errors, in tests and in models.
+13. Whether an `if` is warned of depends on my test's candidate graphs, and never on my model's
+    rules or my barriers.
 
 ## Other rules
 - Outcomes are sorted by value. They show every register, and the locations that `forbid` names.
@@ -57,8 +59,13 @@
   gives the forbidden result comes after all the others.
 - A run that checks nothing ends by saying that its barriers aren't judged, or that it has none.
 - A comparison in `forbid` that no write could satisfy gets a warning, and so does an `if` that
-  every write would send the same way, whatever its branches hold. By themselves, these don't change
-  the verdicts or the exit code.
+  every write would send the same way, even if no graph reaches it.
+- Any other `if` gets a warning if some candidate graph reaches it, and all that do go the same way.
+  That gives the line of the word `if`, and the comparison that's never true there.
+- Both warnings for an `if` apply whatever its branches hold.
+- The warnings on comparisons come first, and then those on each `if`, each kind in written order.
+  Only a comparison's can be printed twice. By themselves, they change no verdict, placement or exit
+  code.
 - Parentheses, brackets or branches that are nested about 200 deep are refused.
 - A `forbid` that's a hard puzzle may be slow. The answer is exact, and there's no time limit.
 - A barrier is unnecessary even if the model allows no graph without it.

@@ -1,4 +1,4 @@
-// Decides whether any candidate graph of a test gives its forbidden result, whatever the model.
+// Decides whether any candidate graph of a test makes a condition true, whatever the model.
 //
 // With no rule to drop drafts by, there are far too many graphs to go through. But then nothing
 // ties one choice to another either: on a given path, each variable can end with any of its values,
@@ -16,23 +16,46 @@ pub fn is_impossible(litmus: Test) -> Bool {
   // Rule 6.
   claim result == not search.can_be_given(litmus)
 
+  not which_can_be_true(litmus, [litmus.forbidden])[0]
+}
+
+// Some candidate graph of the test makes the condition true, whatever a model may say of it.
+pub spec fn can_be_true(litmus: Test, condition: Condition) -> Bool {
+  opaque
+
+  any graph: Graph {
+    runs.is_run_of(litmus, graph.choices) and is_true(condition, graph.choices)
+  }
+}
+
+// There can be very many paths, so this goes through them once for all the conditions.
+pub fn which_can_be_true(litmus: Test, conditions: [Condition]) -> List<Bool> {
+  claim result.size == conditions.size
+  claim every at, condition in conditions { result[at] == can_be_true(litmus, condition) }
+
+  var is_met = List.filled(conditions.size, false)
   var ways = Paths.new(litmus), dead_ends = Map<Variable, Int>()
-  while ways.next() is some(path) {
-    invariant every graph: Graph {
-      if runs.is_run_of(litmus, graph.choices) and is_true(litmus.forbidden, graph.choices) {
-        ways.lead_to(graph.choices)
+  while is_met.has(false) and ways.next() is some(path) {
+    invariant is_met.size == conditions.size
+    invariant every at, condition in conditions {
+      if is_met[at] {
+        can_be_true(litmus, condition)
+      } else {
+        every graph: Graph {
+          if runs.is_run_of(litmus, graph.choices) and is_true(condition, graph.choices) {
+            ways.lead_to(graph.choices)
+          }
+        }
       }
     }
 
     draft = Draft.new(path.events, litmus.locations.size)
     candidates = Candidates { path, draft }
     proof has_the_runs(candidates, litmus)
-    if not candidates.exist() { continue }
-    var hopeless = Set<Condition>()
-    if candidates.can_meet(litmus.forbidden, edit hopeless, edit dead_ends) { return false }
+    if candidates.exist() { candidates.mark_met(conditions, edit is_met, edit dead_ends) }
   }
 
-  true
+  is_met
 }
 
 // The candidate graphs of one path.
@@ -98,6 +121,24 @@ fn Candidates.final_values(self, variable: Variable) -> List<Int?> {
       if @draft.value_of(variable) is some(initial) { return [initial] }
       proof last_write_is_free(self, location)
       @values_for(:next_write(location))
+    }
+  }
+}
+
+fn Candidates.mark_met(
+  self,
+  conditions: [Condition],
+  edit is_met: List<Bool>,
+  edit dead_ends: Map<Variable, Int>,
+) {
+  proved require @have_one() and is_met.size == conditions.size
+  claim is_met.size == conditions.size
+  claim every at, condition in conditions { is_met[at] == ((old is_met)[at] or @give(condition)) }
+
+  var hopeless = Set<Condition>()
+  for at, condition in conditions {
+    if not is_met[at] {
+      is_met[at] = @can_meet(condition, edit hopeless, edit dead_ends)
     }
   }
 }

@@ -24,7 +24,7 @@ pub data Location { name: Text, initial: Int }
 pub data Place { thread: Size, guards: List<Guard>, next: Landmark }
 
 // What comes after a place: a read, a write or a swap, `if … {`, `} else {` or `}`.
-pub type Landmark = access | if_branch(Guard) | else_branch | block_end
+pub type Landmark = access | if_branch(Guard, line: Int) | else_branch | block_end
 
 pub data Instruction {
   thread: Size,
@@ -41,6 +41,10 @@ pub data Instruction {
 }
 
 pub data Guard { register: Size, comparison: Comparison }
+
+pub fn Guard.negated(self) -> Guard { Guard { ..self, comparison: @comparison.negated() } }
+
+pub fn Guard.condition(self) -> Condition { :compare(:register(@register), @comparison) }
 
 pub fn Instruction.is_guarded_by(self, register: Size) -> Bool {
   @guards.any(guard => guard.register == register)
@@ -200,10 +204,7 @@ pub fn Test.source(self) -> Text {
 
     match place.next {
       :access => {}
-      :if_branch(guard) => {
-        condition = @describe(:compare(:register(guard.register), guard.comparison))
-        text += "{margin}  if {condition} \{\n"
-      }
+      :if_branch(guard, _) => text += "{margin}  if {@describe(guard.condition())} \{\n"
       :else_branch => text += "{margin}} else \{\n"
       :block_end => text += "{margin}}\n"
     }

@@ -97,10 +97,11 @@ fn Parser.read_block(edit self, thread: Size, guards: [Guard]) {
   outer_count = @in_scope.size
   expect_symbol(edit @input, "\{")
   while not @input.eat_token("}") {
+    line = @lines.line_at(next_offset(edit @input))
     if eat_keyword(edit @input, "if") {
-      @read_branches(thread, guards)
+      @read_branches(thread, line, guards)
     } else {
-      @read_instruction(thread, guards)
+      @read_instruction(thread, line, guards)
     }
   }
 
@@ -108,20 +109,19 @@ fn Parser.read_block(edit self, thread: Size, guards: [Guard]) {
   @in_scope.truncate(outer_count)
 }
 
-fn Parser.read_branches(edit self, thread: Size, guards: [Guard]) {
+fn Parser.read_branches(edit self, thread: Size, line: Int, guards: [Guard]) {
   register = @read_register()
   comparison = @read_comparison()
   guard = Guard { register, comparison }
-  @places.push(Place { thread, guards, next: :if_branch(guard) })
+  @places.push(Place { thread, guards, next: :if_branch(guard, line) })
   @read_block(thread, guards + [guard])
   if eat_keyword(edit @input, "else") {
     @places[@places.size - 1].next = :else_branch
-    @read_block(thread, guards + [Guard { register, comparison: comparison.negated() }])
+    @read_block(thread, guards + [guard.negated()])
   }
 }
 
-fn Parser.read_instruction(edit self, thread: Size, guards: [Guard]) {
-  line = @lines.line_at(next_offset(edit @input))
+fn Parser.read_instruction(edit self, thread: Size, line: Int, guards: [Guard]) {
   (action, barrier) = @read_action()
   var depends_on = List<Size>()
   if action is not :fence and eat_keyword(edit @input, "after") {

@@ -571,6 +571,8 @@ test "a run that judges no barrier doesn't say that one never runs" with scenari
 
     The forbidden result is ALLOWED: got == 0
 
+    Warning: the 'if' on line 11 always goes the same way, since ready == 0 is never true there.
+
     Offending graph 1 of 1:
                                                     rf  rf  co  co  fr
       initially
@@ -1140,58 +1142,4 @@ test "an `if` that contradicts the one around it gets a warning" with scenarios 
     The unnecessary barriers can all go at once.
     `
   expect_run(litmus, 0, printed, phone)
-}
-
-test "an `if` that can't go both ways gets its warning when the result is allowed too"
-    with scenarios {
-  litmus = `
-    shared data, flag
-    thread writer {
-      write data 42
-      write flag 1
-    }
-    thread reader {
-      ready = read flag
-      if ready == 1 {
-        fence rmb
-        got = read data
-        if ready == 0 {
-          fence mb
-        }
-      }
-    }
-    forbid got == 0
-    `
-  printed = `
-    Allowed outcomes: 3
-      ready  got  (graphs)
-          0    -         1
-          1    0         1  <- forbidden
-          1   42         1
-
-    The forbidden result is ALLOWED: got == 0
-
-    Warning: the 'if' on line 11 always goes the same way, since ready == 0 is never true there.
-
-    Offending graph 1 of 1:
-                                                    rf  rf  co  co  fr
-      initially
-        e1 data = 0 ····································●···●
-        e2 flag = 0 ····································│···│···●
-      thread writer                                     │   │   │
-        e3 write data 42 ·······························│···▼···│···▲
-        e4 write flag 1 ····························●···│·······▼   │
-      thread reader                                 │   │           │
-        e5 ready = read flag, sees 1 ···············▼   │           │
-        e6 if ready == 1: fence rmb                     │           │
-        e7 if ready == 1: got = read data, sees 0 ······▼···········●
-
-    An arrow runs down or up its own column, from ● to ▼ or ▲.
-      rf  from a write to a read that sees it
-      co  from a write to the next one that reaches the same location
-      fr  from a read to the write that overwrites what it saw
-
-    The barriers aren't judged, since all of them together aren't enough.
-    `
-  expect_run(litmus, 1, printed, phone)
 }

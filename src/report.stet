@@ -4,11 +4,12 @@ import ./candidates
 import ./cheapest
 import ./drawing
 import ./fillings
-import ./litmus { Comparison, Instruction, Test, Variable }
+import ./litmus { Instruction, Test }
 import ./models { Model }
 import ./necessity { Verdict }
 import ./placements
 import ./search { Findings }
+import ./slips
 
 // A run checks nothing if no graph gives the forbidden result, or the model allows no graph.
 pub type Conclusion = passed | allowed | checks_nothing
@@ -41,7 +42,7 @@ pub fn check(litmus: Test, model: Model, draws_all: Bool = false) -> Report {
   findings = search.explore(litmus, model, keeps_all: draws_all)
   is_excluded = findings.offenders.is_empty()
   var sections: List<Text> = [outcome_table(litmus, findings), verdict_line(litmus, is_excluded)]
-  sections.append(warnings(litmus))
+  sections.append(slips.warnings(litmus))
   if not is_excluded {
     sections.append(offender_sections(litmus, findings))
     return Report { text: sections.join("\n"), conclusion: :allowed }
@@ -102,7 +103,7 @@ pub fn check_cheapest(litmus: Test, model: Model) -> Report {
     none => "No placement works.\n"
   }
 
-  var sections = [verdict_line(litmus, is_excluded)] + warnings(litmus)
+  var sections = [verdict_line(litmus, is_excluded)] + slips.warnings(litmus)
   sections.push("The test's barriers cost {cost}. {answer}")
   Report { text: sections.join("\n"), conclusion: if is_excluded { :passed } else { :allowed } }
 }
@@ -114,32 +115,6 @@ fn verdict_line(litmus: Test, is_excluded: Bool) -> Text {
 
 fn has_barriers(litmus: Test) -> Bool {
   litmus.instructions.any(instruction => instruction.barrier is not none)
-}
-
-// A mistyped value could shut out a part of the result, or a branch, under any model.
-fn warnings(litmus: Test) -> List<Text> {
-  var lines = litmus.forbidden.comparisons().filter_map(((variable, comparison)) => {
-    never_true = try if_never_true(litmus, variable, comparison)
-    "Warning: {never_true} is never true, since no write gives it such a value.\n"
-  })
-
-  for place in litmus.places {
-    :if_branch(guard) = place.next else continue
-    for side in [guard.comparison, guard.comparison.negated()] {
-      never_true = if_never_true(litmus, :register(guard.register), side) else continue
-      lines.push_unique(
-        "Warning: an 'if' always goes the same way, since no write makes {never_true} true.\n"
-      )
-    }
-  }
-
-  lines
-}
-
-// Spells out the comparison, if it accepts none of the values that the variable could have.
-fn if_never_true(litmus: Test, variable: Variable, comparison: Comparison) -> Text? {
-  if litmus.possible_values(variable).any(value => comparison.accepts(value)) { return none }
-  litmus.describe(:compare(variable, comparison))
 }
 
 fn offender_sections(litmus: Test, findings: Findings) -> List<Text> {

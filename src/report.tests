@@ -103,3 +103,38 @@ test "a forbidden result that no graph gives gets a warning, though each compari
   )
   expect report_for(text, phone).contains(impossible)
 }
+
+fn warnings_in(test_text: Str) -> List<Text> {
+  report_for(test_text, phone).lines().filter_map(line => "{try line.strip_prefix("Warning: ")}")
+}
+
+test "each `if` that's reached and goes one way is warned of once, by the line of its first word" {
+  expect warnings_in(`
+    shared x
+    thread t { write x 1  r = read x
+      if r == 1 { if r == 1 { } if r == 1 { fence mb } if r != 0 { }
+        if r == 7 { }
+        if
+          r == 0 { if r == 1 { } if r != 8 { } }
+      } else { if r == 1 { } }
+    }
+    forbid r == 0
+    `)
+    == [
+      "the 'if' on line 3 always goes the same way, since r != 1 is never true there.",
+      "the 'if' on line 3 always goes the same way, since r == 0 is never true there.",
+      "an 'if' always goes the same way, since no write makes r == 7 true.",
+      "the 'if' on line 5 always goes the same way, since r == 0 is never true there.",
+      "an 'if' always goes the same way, since no write makes r == 8 true.",
+      "the 'if' on line 7 always goes the same way, since r == 1 is never true there.",
+    ]
+}
+
+test "an `if` goes one way if the only write that could turn it is in its other branch" {
+  expect warnings_in(`shared x thread t { r = read x  if r == 0 { write x 1 } } forbid x == 1`)
+    == ["the 'if' on line 1 always goes the same way, since r != 0 is never true there."]
+
+  // Only the model stops a value from coming out of thin air.
+  expect warnings_in(`shared x thread t { r = read x  if r == 1 { write x 1 } } forbid x == 1`)
+    == []
+}
