@@ -1143,3 +1143,64 @@ test "an `if` that contradicts the one around it gets a warning" with scenarios 
     `
   expect_run(litmus, 0, printed, phone)
 }
+
+test "a slip beside an `or` gets a warning" with scenarios {
+  litmus = `
+    shared data, flag
+    thread a { write data 1  fence wmb  write flag 1  own = read data }
+    thread b { ready = read flag  fence rmb  got = read data }
+    forbid ready == 1 and ready == 0 or own == 0
+    `
+  printed = `
+    Allowed outcomes: 3
+      own  ready  got  (graphs)
+        1      0    0         1
+        1      0    1         1
+        1      1    1         1
+
+    The forbidden result is EXCLUDED: ready == 1 and ready == 0 or own == 0
+
+    Warning: ready == 1 and ready == 0 can never give the forbidden result.
+
+    Barriers, each removed alone:
+      1  unnecessary  fence wmb  line 2, in thread a
+      2  unnecessary  fence rmb  line 3, in thread b
+
+    The unnecessary barriers can all go at once.
+    `
+  expect_run(litmus, 0, printed, phone)
+}
+
+test "--cheapest warns of alternatives too, after the comparisons and not again for those"
+    with scenarios {
+  litmus = `
+    shared data, flag
+    thread a { write data 1  fence wmb  write flag 1  own = read data }
+    thread b { ready = read flag  fence rmb  got = read data }
+    forbid ready == 1 and (ready == 0 or data == 0 or own == 0) or got == 7 and own == 1
+    `
+  printed = `
+    The forbidden result is EXCLUDED: ready == 1 and (ready == 0 or data == 0 or own == 0) or got == 7 and own == 1
+
+    Warning: got == 7 is never true, since no write gives it such a value.
+
+    Warning: ready == 0 can never give the forbidden result.
+
+    Warning: data == 0 can never give the forbidden result.
+
+    The test's barriers cost 7. The cheapest that work cost 0:
+
+    shared data, flag
+    thread a {
+      write data 1
+      write flag 1
+      own = read data
+    }
+    thread b {
+      ready = read flag
+      got = read data
+    }
+    forbid ready == 1 and (ready == 0 or data == 0 or own == 0) or got == 7 and own == 1
+    `
+  expect_cheapest(litmus, 0, printed)
+}
