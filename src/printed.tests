@@ -166,6 +166,29 @@ fn formula_warnings(program: Program, formula: Formula) -> List<Text> {
   ["Warning: {formula.source()} is never true, since no write gives it such a value."]
 }
 
+// `around` has every part that contains the formula, outermost first.
+fn alternative_warnings(
+  program: Program,
+  formula: Formula,
+  around: [Formula],
+  endings: [Ending],
+) -> List<Text> {
+  parts = around + [formula]
+  is_alternative = around.last() is some(:either(_, _)) and formula is not :either(_, _)
+  if is_alternative and not can_all_be_true(parts, endings) {
+    if not formula_warnings(program, formula).is_empty() { return [] }
+    return ["Warning: {formula.source()} can never give the forbidden result."]
+  }
+
+  :both(left, right) | :either(left, right) = formula else return []
+  alternative_warnings(program, left, parts, endings)
+    + alternative_warnings(program, right, parts, endings)
+}
+
+fn can_all_be_true(parts: [Formula], endings: [Ending]) -> Bool {
+  endings.any(ending => parts.all(part => part.is_true(ending.registers, ending.memory)))
+}
+
 fn fork_warning(program: Program, fork: Fork, endings: [Ending]) -> Text? {
   sides = [true, false].map(is_equal => Check { ..fork.check, is_equal })
   location = program.operations[fork.register].location
@@ -190,6 +213,12 @@ fn fork_warning(program: Program, fork: Fork, endings: [Ending]) -> Text? {
 fn warning_lines(program: Program) -> List<Text> {
   endings = reference.plain_endings(program)
   var lines = formula_warnings(program, program.forbidden)
+  if can_all_be_true([program.forbidden], endings) {
+    for line in alternative_warnings(program, program.forbidden, [], endings) {
+      lines.push_unique(line)
+    }
+  }
+
   for fork in program.forks() {
     if fork_warning(program, fork, endings) is some(line) { lines.push_unique(line) }
   }
@@ -389,7 +418,7 @@ test "a test gets the plain version's warnings, whatever its barriers, its model
     lines.append(wanted)
   }
 
-  for part in ["no write gives", "no write makes", "never true there"] {
+  for part in ["no write gives", "no write makes", "never true there", "can never give"] {
     expect (part, lines.count(line => line.contains(part)) >= 30) == (part, true)
   }
 }

@@ -176,8 +176,29 @@ pub fn random_branches(edit rng: Rng) -> Program {
   }
 
   operations = decorated(edit rng, bare, 2)
-  forbidden = random_formula(edit rng, operations, 4)
-  Program { initial: random_initial_values(edit rng, 2), operations, forbidden }
+  initial = random_initial_values(edit rng, 2)
+  Program { initial, operations, forbidden: random_alternatives(edit rng, operations, initial, 4) }
+}
+
+// This has many an `or`, and compares only with values that some write gives.
+fn random_alternatives(
+  edit rng: Rng,
+  operations: [Operation],
+  initial: [Int],
+  depth: Size,
+) -> Formula {
+  if depth > 0 and rng.below(5) > 0 {
+    left = random_alternatives(edit rng, operations, initial, depth - 1)
+    right = random_alternatives(edit rng, operations, initial, depth - 1)
+    return if rng.below(2) == 0 { :both(left, right) } else { :either(left, right) }
+  }
+
+  at = rng.below(operations.size)
+  location = operations[at].location
+  writes = operations.filter(operation => operation.writes() and operation.location == location)
+  values = writes.map(operation => operation.value) + [initial[location]]
+  check = Check { is_equal: rng.below(6) > 0, value: pick(edit rng, values) }
+  if operations[at].reads() { :on_register(at, check) } else { :on_location(location, check) }
 }
 
 // A barrier seldom matters in a wholly random program, so this makes the shapes in which one does:
