@@ -35,8 +35,8 @@
 11. A test whose barriers all run prints just what it did before rows could say `never runs`, apart
     from its warnings and what rule 12 changes.
 12. LF, CR LF and CR line ends give the same report, and the same errors, in tests and in models.
-13. Whether an `if` is warned of depends on my test's candidate graphs, and never on my model's
-    rules or my barriers.
+13. Whether an alternative or an `if` is warned of depends on my test's candidate graphs, and never
+    on my model's rules or my barriers.
 
 ## Other rules
 - Outcomes are sorted by value. They show every register, and the locations that `forbid` names.
@@ -63,11 +63,16 @@
 - Any other `if` gets a warning if some candidate graph reaches it, and all that do go the same way.
   That gives the line of the word `if`, and the comparison that's never true there.
 - Both warnings for an `if` apply whatever its branches hold.
-- The warnings on comparisons come first, and then those on each `if`, each kind in written order.
-  Only a comparison's can be printed twice. By themselves, they change no verdict, placement or exit
-  code.
+- An alternative of an `or` gets a warning if no candidate graph makes both it and every part that
+  contains it true. `(a or b) or c` has three. Only the outermost such alternatives are named. One
+  that contains a comparison that's warned of is skipped, with all that's inside it, and all are
+  skipped if no graph gives the whole result.
+- The warnings on comparisons come first, then those on alternatives, then those on each `if`, each
+  kind in written order. Only a comparison's can be printed twice. They appear whether the result is
+  allowed or excluded, and change no verdict, placement or exit code.
 - Parentheses, brackets or branches that are nested about 200 deep are refused.
-- A `forbid` that's a hard puzzle may be slow. The answer is exact, and there's no time limit.
+- A `forbid` that's a hard puzzle, or has an alternative that is, may be slow. The answer is exact,
+  and there's no time limit.
 - A barrier is unnecessary even if the model allows no graph without it.
 - A barrier's cost is a whole number from 1 to 1000000, and is 1 if it's left out. A test's cost is
   the sum over its barriers as written, whichever branches run, and a swap's mark counts once.

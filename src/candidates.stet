@@ -16,7 +16,7 @@ pub fn is_impossible(litmus: Test) -> Bool {
   // Rule 6.
   claim result == not search.can_be_given(litmus)
 
-  not which_can_be_true(litmus, [litmus.forbidden])[0]
+  not which_can_be_true(litmus, [litmus.forbidden], whole => whole)[0]
 }
 
 // Some candidate graph of the test makes the condition true, whatever a model may say of it.
@@ -28,21 +28,22 @@ pub spec fn can_be_true(litmus: Test, condition: Condition) -> Bool {
   }
 }
 
-// There can be very many paths, so this goes through them once for all the conditions.
-pub fn which_can_be_true(litmus: Test, conditions: [Condition]) -> List<Bool> {
-  claim result.size == conditions.size
-  claim every at, condition in conditions { result[at] == can_be_true(litmus, condition) }
+// There can be very many paths, so this goes through them once for all the items. Their conditions
+// can be long, so it makes only one at a time.
+pub fn which_can_be_true<T>(litmus: Test, items: [T], condition: fn(T) -> Condition) -> List<Bool> {
+  claim result.size == items.size
+  claim every at, item in items { result[at] == can_be_true(litmus, condition(item)) }
 
-  var is_met = List.filled(conditions.size, false)
+  var is_met = List.filled(items.size, false)
   var ways = Paths.new(litmus), dead_ends = Map<Variable, Int>()
   while is_met.has(false) and ways.next() is some(path) {
-    invariant is_met.size == conditions.size
-    invariant every at, condition in conditions {
+    invariant is_met.size == items.size
+    invariant every at, item in items {
       if is_met[at] {
-        can_be_true(litmus, condition)
+        can_be_true(litmus, condition(item))
       } else {
         every graph: Graph {
-          if runs.is_run_of(litmus, graph.choices) and is_true(condition, graph.choices) {
+          if runs.is_run_of(litmus, graph.choices) and is_true(condition(item), graph.choices) {
             ways.lead_to(graph.choices)
           }
         }
@@ -52,7 +53,18 @@ pub fn which_can_be_true(litmus: Test, conditions: [Condition]) -> List<Bool> {
     draft = Draft.new(path.events, litmus.locations.size)
     candidates = Candidates { path, draft }
     proof has_the_runs(candidates, litmus)
-    if candidates.exist() { candidates.mark_met(conditions, edit is_met, edit dead_ends) }
+    if not candidates.exist() { continue }
+    var hopeless = Set<Condition>()
+    spec before = is_met
+    for at, item in items {
+      invariant is_met.size == items.size and every known in hopeless { not candidates.give(known) }
+      invariant every each in 0..items.size {
+        is_met[each] == (before[each] or each < at and candidates.give(condition(items[each])))
+      }
+
+      if is_met[at] { continue }
+      is_met[at] = candidates.can_meet(condition(item), edit hopeless, edit dead_ends)
+    }
   }
 
   is_met
@@ -121,24 +133,6 @@ fn Candidates.final_values(self, variable: Variable) -> List<Int?> {
       if @draft.value_of(variable) is some(initial) { return [initial] }
       proof last_write_is_free(self, location)
       @values_for(:next_write(location))
-    }
-  }
-}
-
-fn Candidates.mark_met(
-  self,
-  conditions: [Condition],
-  edit is_met: List<Bool>,
-  edit dead_ends: Map<Variable, Int>,
-) {
-  proved require @have_one() and is_met.size == conditions.size
-  claim is_met.size == conditions.size
-  claim every at, condition in conditions { is_met[at] == ((old is_met)[at] or @give(condition)) }
-
-  var hopeless = Set<Condition>()
-  for at, condition in conditions {
-    if not is_met[at] {
-      is_met[at] = @can_meet(condition, edit hopeless, edit dead_ends)
     }
   }
 }

@@ -79,6 +79,16 @@ pub fn Condition.comparisons(self) -> List<(Variable, Comparison)> {
   }
 }
 
+// The parts that `and` joins, however they're grouped. Any other condition is its own only part.
+pub fn Condition.factors(self) -> List<Condition> {
+  if self is :all_of(parts) { parts.flat_map(part => part.factors()) } else { [self] }
+}
+
+// The same for `or`, so `(a or b) or c` has three.
+pub fn Condition.alternatives(self) -> List<Condition> {
+  if self is :any_of(parts) { parts.flat_map(part => part.alternatives()) } else { [self] }
+}
+
 // What an outcome is made of: every register, and the locations that the forbidden result names.
 pub fn Test.observed(self) -> List<Variable> {
   named = @forbidden.comparisons().map(((variable, _)) => variable)

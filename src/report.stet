@@ -41,14 +41,14 @@ pub fn check(litmus: Test, model: Model, draws_all: Bool = false) -> Report {
 
   findings = search.explore(litmus, model, keeps_all: draws_all)
   is_excluded = findings.offenders.is_empty()
+  is_impossible = is_excluded and candidates.is_impossible(litmus)
   var sections: List<Text> = [outcome_table(litmus, findings), verdict_line(litmus, is_excluded)]
-  sections.append(slips.warnings(litmus))
+  sections.append(slips.warnings(litmus, is_impossible))
   if not is_excluded {
     sections.append(offender_sections(litmus, findings))
     return Report { text: sections.join("\n"), conclusion: :allowed }
   }
 
-  is_impossible = candidates.is_impossible(litmus)
   if is_impossible {
     sections.push(
       "Warning: no graph of this test gives the forbidden result, whatever the model.\n"
@@ -103,7 +103,7 @@ pub fn check_cheapest(litmus: Test, model: Model) -> Report {
     none => "No placement works.\n"
   }
 
-  var sections = [verdict_line(litmus, is_excluded)] + slips.warnings(litmus)
+  var sections = [verdict_line(litmus, is_excluded)] + slips.warnings(litmus, is_impossible: false)
   sections.push("The test's barriers cost {cost}. {answer}")
   Report { text: sections.join("\n"), conclusion: if is_excluded { :passed } else { :allowed } }
 }

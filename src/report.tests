@@ -138,3 +138,34 @@ test "an `if` goes one way if the only write that could turn it is in its other 
   expect warnings_in(`shared x thread t { r = read x  if r == 1 { write x 1 } } forbid x == 1`)
     == []
 }
+
+// The alternatives that are warned of, if `a`, `b` and `c` can each be 0 or 1.
+fn idle_in(forbidden: Str) -> List<Text> {
+  threads = `shared x thread t { write x 1  a = read x  b = read x  c = read x }`
+  warnings_in("{threads} forbid {forbidden}")
+    .filter_map(line => "{try line.strip_suffix(" can never give the forbidden result.")}")
+}
+
+test "an alternative is judged along with every part that contains it" {
+  expect idle_in("a == 1 or b == 1 and (a == 0 or c == 1)") == []
+  expect idle_in("a == 1 and (b == 1 and (a == 0 or b == 0 or c == 1) or c == 0)")
+    == ["a == 0", "b == 0"]
+  expect idle_in("(a == 0 or b == 0) and (a == 1 or x == 0)") == ["a == 0", "x == 0"]
+}
+
+test "an `or` inside an `or` adds its own alternatives, and only the outermost are named" {
+  expect idle_in("(x == 0 or a == 1 and a == 0) or b == 1") == ["x == 0", "a == 1 and a == 0"]
+  expect idle_in("b == 1 or ((a == 1) and (x == 0 or a == 0))") == ["a == 1 and (x == 0 or a == 0)"]
+}
+
+test "alternatives are named in written order, and only once" {
+  expect idle_in("a == 1 and (a == 0 or b == 1) or x == 0 or b == 1 and (a == 1 or x == 0)")
+    == ["a == 0", "x == 0"]
+}
+
+test "no alternative is named for a comparison that's warned of, or for an impossible result" {
+  expect idle_in("a == 1 or b == 7 and (x == 0 or c == 1)") == []
+  expect idle_in("a == 1 or b == 1 and (b == 0 or c == 7)") == []
+  expect idle_in("a == 1 and (b == 7 or x == 0 or c == 1)") == ["x == 0"]
+  expect idle_in("a == 1 and a == 0 or x == 0") == []
+}

@@ -97,3 +97,22 @@ expect_impossible threads "$crowded"
 echo "forbid $loose and r40 == 1 and x == 2" | cat threads - > possible
 timeout 20 "$PROGRAM" possible model > out
 grep -qx 'The test has no barriers.' out
+
+# Each of these alternatives and `if`s is hopeless on all of 4,096 ways through the branches.
+forbidden="bad == 1"
+{
+  echo "shared x, bad thread t { write x 1"
+  for i in $(seq 1 12); do
+    echo "r$i = read x  if r$i != 1 { write bad 1  if r$i == 1 { } }"
+    forbidden="$forbidden or r$i == 0 and bad == 0"
+  done
+  echo "} forbid $forbidden"
+} > slips
+timeout 20 "$PROGRAM" slips model > out
+test "$(grep -c 'can never give the forbidden result.$' out)" = 12
+test "$(grep -c 'is never true there.$' out)" = 12
+
+# Only the last of these many `or`s has alternatives that can't give the result.
+echo "forbid $loose and r40 == 1 and (r40 == 2 or x == 0 or x == 2)" | cat threads - > idle
+timeout 20 "$PROGRAM" idle model > out
+test "$(sed -n 's/^Warning: \(.*\) can never give.*/\1/p' out | tr '\n' ,)" = 'r40 == 2,x == 0,'
