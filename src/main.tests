@@ -1204,3 +1204,80 @@ test "--cheapest warns of alternatives too, after the comparisons and not again 
     `
   expect_cheapest(litmus, 0, printed)
 }
+
+const kernel: Str = `
+  fences mb = 10, rmb = 4, wmb = 3  marks acquire = 5, release = 6
+  let strong = [M] ; po ; [mb] ; po ; [M]
+  let cumul = rfe? ; (strong | [M] ; po ; [W & release]) | [W] ; po ; [wmb] ; po ; [W]
+  let prop = (coe | fre)? ; cumul* ; rfe?
+  let hb = cumul | [R] ; po ; [rmb] ; po ; [R] | [R & acquire] ; po | rfe | (prop \ id) & int
+  acyclic po-loc | rf | co | fr as coherence
+  acyclic hb as happens-before
+  acyclic prop ; strong ; hb* as propagation
+  `
+
+test "two readers that disagree get their fences quickly, under the kernel's model" with scenarios {
+  litmus = `
+    shared x, y
+    thread a { write x 1 }  thread b { write y 1 }
+    thread c { p = read x  q = read y }  thread d { r = read y  s = read x }
+    forbid p == 1 and q == 0 and r == 1 and s == 0
+    `
+  printed = `
+    The forbidden result is ALLOWED: p == 1 and q == 0 and r == 1 and s == 0
+
+    The test's barriers cost 0. The cheapest that work cost 20:
+
+    shared x, y
+    thread a {
+      write x 1
+    }
+    thread b {
+      write y 1
+    }
+    thread c {
+      p = read x
+      fence mb
+      q = read y
+    }
+    thread d {
+      r = read y
+      fence mb
+      s = read x
+    }
+    forbid p == 1 and q == 0 and r == 1 and s == 0
+    `
+  expect_cheapest(litmus, 1, printed, kernel)
+}
+
+test "store buffering round three threads gets its fences quickly too" with scenarios {
+  litmus = `
+    shared x, y, z
+    thread a { write x 1 p = read y } thread b { write y 1 q = read z } thread c { write z 1 r = read x }
+    forbid p == 0 and q == 0 and r == 0
+    `
+  printed = `
+    The forbidden result is ALLOWED: p == 0 and q == 0 and r == 0
+
+    The test's barriers cost 0. The cheapest that work cost 30:
+
+    shared x, y, z
+    thread a {
+      write x 1
+      fence mb
+      p = read y
+    }
+    thread b {
+      write y 1
+      fence mb
+      q = read z
+    }
+    thread c {
+      write z 1
+      fence mb
+      r = read x
+    }
+    forbid p == 0 and q == 0 and r == 0
+    `
+  expect_cheapest(litmus, 1, printed, kernel)
+}
