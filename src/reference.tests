@@ -24,7 +24,7 @@ const relation_names: List<Text> = [
   "[release]", "rfi", "coe", "coi", "fri", "[M]",
 ]
 
-fn random_expression(edit rng: Rng, depth: Size) -> Expression {
+pub fn random_expression(edit rng: Rng, depth: Size) -> Expression {
   if depth == 0 or rng.below(6) == 0 { return :named(pick(edit rng, relation_names)) }
   left = random_expression(edit rng, depth - 1)
   if rng.below(5) == 0 {
@@ -90,7 +90,7 @@ pub fn random_trial(edit rng: Rng, is_ring: Bool) -> Trial {
   Trial { program: samples.random_program(edit rng, pick(edit rng, [2, 3, 4, 4, 5, 5, 6])), rules }
 }
 
-fn Expression.source(self) -> Text {
+pub fn Expression.source(self) -> Text {
   match self {
     :named(name) => name
     :postfix(operator, inner) => inner.source() + operator

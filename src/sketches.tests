@@ -54,6 +54,46 @@ test "every placement in a family fails as the one that it's around did" {
   expect offending_count >= 50 and graphless_count >= 10
 }
 
+// Two ways to write the same part of a relation, of which the first takes pairs away.
+const spellings: List<(Text, Text)> = [
+  (`(some \ id) & int`, `some & (po | po^-1)`),
+  (`some \ ext`, `some & int`),
+  (`some \ int`, `some & ext`),
+  (`some \ po`, `some & (ext | id | po^-1)`),
+  (`some \ (po^-1)?`, `some & (ext | po)`),
+  (`some \ po*`, `some & (ext | po^-1)`),
+  (`some \ (po+ | id & int)`, `some & (ext | po^-1)`),
+  (`some \ (int \ po)`, `some & (ext | po)`),
+  (`some ; (id \ [F])`, `some ; [M]`),
+  (`some ; [F \ wmb] ; po`, `some ; [mb] ; po`),
+]
+
+// A family that's smaller than it need be gives no wrong answer, but has the placements that it
+// leaves out tried one by one.
+test "a family is as large when a model takes pairs away as when it lists those that are left" {
+  set_time_limit(120s)
+  (taking, listing) = spellings[each(0..spellings.size)]
+  var rng = random.new(1), compared_count = 0
+  for round in 0..150 {
+    trial = reference.random_trial(edit rng, is_ring: round % 2 == 0)
+    relation = reference.random_expression(edit rng, 2).source()
+    rule = pick<Str>(edit rng, ["acyclic rf | co | fr |", "acyclic", "irreflexive", "empty"])
+    start = "{reference.model_source([])}let some = {relation}\n{rule}"
+    one = model_parser.parse("{start} {taking} as rule")
+    other = model_parser.parse("{start} {listing} as rule")
+    litmus = litmus_parser.parse(trial.program.source(), one.vocabulary)
+    menu = Menu.new(litmus, one)
+    placement = random_placement(edit rng, menu, List.filled(menu.options.size, true))
+    graph = search.find_offender(menu.test_for(placement), one) else continue
+    sketch = Sketch.of_all(menu).narrowed_to(graph, placement)
+    expect (start, sketch.family_around(placement, one, is_allowed: true))
+      == (start, sketch.family_around(placement, other, is_allowed: true))
+    compared_count += 1
+  }
+
+  expect compared_count >= 20
+}
+
 const phone: Str = embed "../models/phone.model"
 
 test "a family leaves out only the barriers that could stop its graph" {
