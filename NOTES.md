@@ -87,4 +87,6 @@
   every `if` and `else`, even empty ones, and has no comments or blank lines.
 - `--cheapest` with `--all` is bad input.
 - Under the supplied models, with any costs, `--cheapest` takes a few seconds at most on a dozen
-  accesses that are checked in a moment. Under other models it may be slow, but is still exact.
+  accesses that are checked in a moment. Under a model like the Linux kernel's, it's about as quick
+  with `(prop \ id) & int` as with `prop & (po | po^-1)`. Under other models it may be slow, but is
+  still exact.

@@ -22,6 +22,11 @@ pub type Menu {
   pub readonly options: List<Option>,
 }
   claim every option in @options { option.site < @sites.size }
+  claim every option in @options {
+    if @sites[option.site].action is :fence and option.barrier is not none {
+      option.barrier == @sites[option.site].barrier
+    }
+  }
 
 pub fn Menu.new(litmus: Test, model: Model) -> Menu {
   from litmus

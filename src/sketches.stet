@@ -14,7 +14,7 @@ import ./placements { Family, Menu }
 import ./relation { Relation }
 import ./results { is_true }
 import ./runs { is_run_of }
-import ./spans { Span }
+import ./spans { Presence, Span }
 
 part proofs/sketches
 
@@ -134,9 +134,9 @@ fn Sketch.verdict(self, family: [Bool], model: Model) -> Bool? {
       every done in 0..index { @is_always(model.rules[done], true, family, model) }
     }
 
-    is_met = values[rule.step].meets(rule.demand)
+    is_met = values[rule.step].meets(rule.demand, present)
     proof if is_met is some(always) {
-      rule_is_settled(self, rule, values[rule.step], always, family, model)
+      rule_is_settled(self, rule, values[rule.step], present, always, family, model)
     }
 
     if is_met == false { return false }
@@ -147,7 +147,7 @@ fn Sketch.verdict(self, family: [Bool], model: Model) -> Bool? {
 }
 
 // The pairs of events that are both there.
-fn Sketch.present_pairs(self, family: [Bool]) -> Span {
+fn Sketch.present_pairs(self, family: [Bool]) -> Presence {
   claim @is_presence(result, family)
 
   is_bare = @layout.menu.agreement(family, none)
@@ -170,19 +170,19 @@ fn Sketch.present_pairs(self, family: [Bool]) -> Span {
     }
   }
 
-  Span {
-    least: Relation.of(is_there.size, (a, b) => is_there[a] == true and is_there[b] == true),
-    most: Relation.of(is_there.size, (a, b) => is_there[a] != false and is_there[b] != false),
+  Presence {
+    sure: Relation.of(is_there.size, (a, b) => is_there[a] == true and is_there[b] == true),
+    possible: Relation.of(is_there.size, (a, b) => is_there[a] != false and is_there[b] != false),
   }
 }
 
 // Works out the step that comes after those whose values are given.
-fn Sketch.evaluate(self, model: Model, values: [Span], family: [Bool], present: Span) -> Span {
+fn Sketch.evaluate(self, model: Model, values: [Span], family: [Bool], present: Presence) -> Span {
   proved require @is_presence(present, family) and values.size < model.steps.size
   proved require every done, value in values { @is_span_of(value, done, family, model) }
   claim every placement: List<Size>, draft: Draft {
     if @layout.menu.is_in(family, placement) and @covers(placement, draft) {
-      result.bounds(@actual(model, values.size, placement, draft))
+      @frames(result, step_pairs(model.steps, values.size, draft), placement, draft)
     }
   } by {
     step_spreads(self, model, values.size, placement, draft)
@@ -191,8 +191,8 @@ fn Sketch.evaluate(self, model: Model, values: [Span], family: [Bool], present: 
   match model.steps[values.size] {
     :builtin(builtin) => @builtin_span(builtin).within(present)
     :barrier(name) => @barrier_span(name, family).within(present)
-    :unary(operator, operand) => values[operand].unary(operator).binary(:intersection, present)
-    :binary(operator, left, right) => values[left].binary(operator, values[right])
+    :unary(operator, operand) => values[operand].unary(operator, present)
+    :binary(operator, left, right) => values[left].binary(operator, values[right], present)
   }
 }
 
@@ -230,9 +230,14 @@ fn Sketch.barrier_span(self, name: Text, family: [Bool]) -> Span {
     }
   }
 
+  // A fence's site may be left empty, but if its event is there, then so is its barrier.
   owners = @layout.owners
+  sites = @layout.menu.sites
   Span {
-    least: Relation.of_set(owners.size, at => owners[at] is some(site) and has_it[site] == true),
+    least: Relation.of_set(owners.size, at => {
+      site = owners[at] else return false
+      if sites[site].action is :fence { sites[site].barrier == name } else { has_it[site] == true }
+    }),
     most: Relation.of_set(owners.size, at => owners[at] is some(site) and has_it[site] != false),
   }
 }

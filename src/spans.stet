@@ -5,89 +5,127 @@ import ./models { Binary, Demand, Unary }
 import ./pairs { Pairs }
 import ./relation { Relation }
 
-// The relation has every pair in `least`, and no pair that's not in `most`.
+part proofs/spans
+
+// The relation has no pair that's not in `most`, and each pair in `least` whose events are both
+// there. So `least` can keep an event that's in doubt, and `a \ id` is known not to relate it to
+// itself: either it's missing, or `id` takes that pair away.
 pub data Span { least: Relation, most: Relation }
 
-pub spec fn Span.bounds(self, actual: Pairs) -> Bool {
+// `there` has the pairs of events that are both there.
+pub spec fn Span.bounds(self, actual: Pairs, there: Pairs) -> Bool {
   opaque
 
-  actual.includes(@least.pairs()) and @most.pairs().includes(actual)
+  is_floor(@least.pairs(), actual, there)
+    and @most.pairs().includes(actual)
+    and there.includes(actual)
 }
 
-// It bounds the relation once it's cut down to the pairs in `present`.
-pub spec fn Span.bounds_within(self, actual: Pairs, present: Pairs) -> Bool {
+// The pairs of events that are sure to be both there, and those that may be.
+pub data Presence { sure: Relation, possible: Relation }
+
+pub spec fn Presence.bounds(self, there: Pairs) -> Bool {
   opaque
 
-  actual.includes(@least.pairs().intersection(present))
-    and @most.pairs().includes(actual)
-    and present.includes(actual)
+  there.includes(@sure.pairs()) and @possible.pairs().includes(there) and is_square(there)
 }
 
 // Nothing is known of the relation but its size.
 pub fn Span.unknown(size: Size) -> Span {
-  claim every actual: Pairs, present: Pairs {
-    if actual.size() == size and present.includes(actual) { result.bounds_within(actual, present) }
+  claim every actual: Pairs, there: Pairs {
+    if actual.size() == size and there.includes(actual) { result.bounds(actual, there) }
   }
 
   Span { least: Relation.empty(size), most: Relation.of(size, (_, _) => true) }
 }
 
-pub fn Span.within(self, present: Span) -> Span {
+// Leaves out the events that can't be there.
+pub fn Span.within(self, present: Presence) -> Span {
   claim every actual: Pairs, there: Pairs {
-    if @bounds_within(actual, there) and present.bounds(there) { result.bounds(actual) }
+    if @bounds(actual, there) and present.bounds(there) { result.bounds(actual, there) }
   }
 
-  Span { least: @least.intersection(present.least), most: @most.intersection(present.most) }
+  Span { least: @least.intersection(present.possible), most: @most.intersection(present.possible) }
 }
 
-pub fn Span.unary(self, operator: Unary) -> Span {
-  claim every actual: Pairs {
-    if @bounds(actual) { result.bounds(unary_pairs(operator, actual)) }
+// The pairs that the relation has, whichever events are there. Only these are sure to join up.
+fn Span.sure_pairs(self, present: Presence) -> Relation {
+  claim every actual: Pairs, there: Pairs {
+    if @bounds(actual, there) and present.bounds(there) { actual.includes(result.pairs()) }
+  }
+
+  @least.intersection(present.sure)
+}
+
+pub fn Span.unary(self, operator: Unary, present: Presence) -> Span {
+  claim every actual: Pairs, there: Pairs {
+    if @bounds(actual, there) and present.bounds(there) {
+      result.bounds(unary_pairs(operator, actual).intersection(there), there)
+    }
   } by {
-    // More pairs in the operand never make fewer in the result, so both ends stay in order.
-    filter.unary_grows(operator, @least.pairs(), actual)
+    unary_keeps_floor(operator, @least.pairs(), actual, present.sure.pairs(), there)
     filter.unary_grows(operator, actual, @most.pairs())
   }
 
-  Span { least: apply_unary(operator, @least), most: apply_unary(operator, @most) }
+  least = match operator {
+    :inverse | :optional => apply_unary(operator, @least)
+    :one_or_more | :any_number => apply_unary(operator, @sure_pairs(present)).union(@least)
+  }
+
+  Span { least, most: apply_unary(operator, @most).intersection(present.possible) }
 }
 
-pub fn Span.binary(self, operator: Binary, other: Span) -> Span {
-  claim every left: Pairs, right: Pairs {
-    if @bounds(left) and other.bounds(right) and left.size() == right.size() {
-      result.bounds(binary_pairs(operator, left, right))
+pub fn Span.binary(self, operator: Binary, other: Span, present: Presence) -> Span {
+  claim every left: Pairs, right: Pairs, there: Pairs {
+    if @bounds(left, there) and other.bounds(right, there) and present.bounds(there) {
+      result.bounds(binary_pairs(operator, left, right), there)
     }
   } by {
-    pairs.binary_operators_grow(@least.pairs(), left, other.least.pairs(), right)
-    pairs.binary_operators_grow(left, @most.pairs(), right, other.most.pairs())
+    if operator == :sequence {
+      sure = present.sure.pairs()
+      sequence_is_there(left, right, there)
+      sequence_keeps_floor(
+        @least.pairs().intersection(sure),
+        left,
+        other.least.pairs().intersection(sure),
+        right,
+        there,
+      )
+      pairs.binary_operators_grow(left, @most.pairs(), right, other.most.pairs())
+    } else {
+      binary_keeps_bounds(operator, self, other, left, right, there)
+    }
   }
 
-  // The more that's taken away, the less is left.
-  if operator == :difference {
-    return Span { least: @least.difference(other.most), most: @most.difference(other.least) }
+  least = match operator {
+    :union | :intersection => apply_binary(operator, @least, other.least)
+    :sequence => @sure_pairs(present).then(other.sure_pairs(present))
+    // The more that's taken away, the less is left.
+    :difference => {
+      return Span { least: @least.difference(other.most), most: @most.difference(other.least) }
+    }
   }
 
-  Span {
-    least: apply_binary(operator, @least, other.least),
-    most: apply_binary(operator, @most, other.most),
-  }
+  Span { least, most: apply_binary(operator, @most, other.most) }
 }
 
 // Whether the relation meets the demand, if that's sure.
-pub fn Span.meets(self, demand: Demand) -> Bool? {
-  claim every actual: Pairs {
-    if @bounds(actual) and result is some(is_sure_to) { is_sure_to == is_met(demand, actual) }
+pub fn Span.meets(self, demand: Demand, present: Presence) -> Bool? {
+  claim every actual: Pairs, there: Pairs {
+    if @bounds(actual, there) and present.bounds(there) and result is some(is_sure_to) {
+      is_sure_to == is_met(demand, actual)
+    }
   } by {
-    // A broken rule stays broken with more pairs, from `least` to the relation and on to `most`.
+    // A broken rule stays broken with more pairs, from the sure ones to the relation and on to
+    // `most`.
     if not is_met(demand, actual) {
       filter.more_pairs_mend_nothing(demand, actual, @most.pairs())
     }
 
-    if not is_met(demand, @least.pairs()) {
-      filter.more_pairs_mend_nothing(demand, @least.pairs(), actual)
-    }
+    sure = @least.pairs().intersection(present.sure.pairs())
+    if not is_met(demand, sure) { filter.more_pairs_mend_nothing(demand, sure, actual) }
   }
 
   if filter.meets(@most, demand) { return true }
-  if filter.meets(@least, demand) { none } else { false }
+  if filter.meets(@sure_pairs(present), demand) { none } else { false }
 }

@@ -15,7 +15,7 @@ spec fn are_builtins(fixed: [Relation], layout: Layout) -> Bool {
 // The span bounds a relation of this graph of the placement, among the events that are there.
 spec fn Sketch.frames(self, span: Span, pairs: Pairs, placement: [Size], draft: Draft) -> Bool {
   embedding = @layout.embedding_of(placement, draft)
-  span.bounds_within(embedding.spread(pairs), embedding.present())
+  span.bounds(embedding.spread(pairs), embedding.present())
 }
 
 // It's a graph of the placement, and all that the sketch says is true of it.
@@ -61,17 +61,17 @@ spec fn Sketch.is_span_of(self, span: Span, step: Int, family: [Bool], model: Mo
 
   every placement: List<Size>, draft: Draft {
     if @layout.menu.is_in(family, placement) and @covers(placement, draft) {
-      span.bounds(@actual(model, step, placement, draft))
+      @frames(span, step_pairs(model.steps, step, draft), placement, draft)
     }
   }
 }
 
-spec fn Sketch.is_presence(self, span: Span, family: [Bool]) -> Bool {
+spec fn Sketch.is_presence(self, present: Presence, family: [Bool]) -> Bool {
   opaque
 
   every placement: List<Size>, draft: Draft {
     if @layout.menu.is_in(family, placement) and @covers(placement, draft) {
-      span.bounds(@layout.embedding_of(placement, draft).present())
+      present.bounds(@layout.embedding_of(placement, draft).present())
     }
   }
 }
@@ -143,13 +143,16 @@ proof fn rule_is_settled(
   sketch: Sketch,
   rule: models.Rule,
   span: Span,
+  present: Presence,
   is_met: Bool,
   family: [Bool],
   model: Model,
 ) {
-  require sketch.is_span_of(span, rule.step, family, model)
-  require every actual: Pairs {
-    if span.bounds(actual) { meaning.is_met(rule.demand, actual) == is_met }
+  require sketch.is_span_of(span, rule.step, family, model), sketch.is_presence(present, family)
+  require every actual: Pairs, there: Pairs {
+    if span.bounds(actual, there) and present.bounds(there) {
+      meaning.is_met(rule.demand, actual) == is_met
+    }
   }
 
   claim every placement: List<Size>, draft: Draft {
