@@ -37,7 +37,6 @@ pub fn which_can_be_true<T>(litmus: Test, items: [T], condition: fn(T) -> Condit
   var is_met = List.filled(items.size, false)
   var ways = Paths.new(litmus), dead_ends = Map<Variable, Int>()
   while is_met.has(false) and ways.next() is some(path) {
-    invariant is_met.size == items.size
     invariant every at, item in items {
       if is_met[at] {
         can_be_true(litmus, condition(item))
@@ -57,7 +56,6 @@ pub fn which_can_be_true<T>(litmus: Test, items: [T], condition: fn(T) -> Condit
     var hopeless = Set<Condition>()
     spec before = is_met
     for at, item in items {
-      invariant is_met.size == items.size and every known in hopeless { not candidates.give(known) }
       invariant every each in 0..items.size {
         is_met[each] == (before[each] or each < at and candidates.give(condition(items[each])))
       }

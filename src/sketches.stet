@@ -230,6 +230,15 @@ fn Sketch.barrier_span(self, name: Text, family: [Bool]) -> Span {
     }
   }
 
+  prove every placement: List<Size>, site: Size {
+    barrier = layouts.barrier_at(@layout.menu, placement, site)
+    if @layout.menu.is_in(family, placement)
+        and @layout.menu.sites.get(site) is some(fence)
+        and fence.action is :fence {
+      barrier is none or barrier == fence.barrier
+    }
+  }
+
   // A fence's site may be left empty, but if its event is there, then so is its barrier.
   owners = @layout.owners
   sites = @layout.menu.sites

@@ -56,8 +56,6 @@ proof fn sequence_keeps_floor(
 ) {
   require left.includes(left_least), right.includes(right_least), left.size() == right.size()
   claim is_floor(left_least.then(right_least), binary_pairs(:sequence, left, right), there)
-
-  pairs.binary_operators_grow(left_least, left, right_least, right)
 }
 
 proof fn binary_keeps_bounds(
