@@ -1,18 +1,7 @@
 # Notes
 
 ## Open questions
-- Is `necessary … never runs` the row that you want for a barrier that never runs, but is needed?
-  The ticket says to list every barrier that never runs as unnecessary. But a barrier can be the
-  very reason that the model rejects each graph that takes its branch. Under phone.model this fence
-  never runs, and the forbidden result is allowed without it:
-
-      shared x, y
-      thread a { r = read x  if r == 1 { fence mb }  write y 1 }
-      thread b { s = read y  if s == 1 { write x 1 } }
-      forbid r == 1
-
-  Calling it unnecessary would break rule 2, which is in SPEC.md. So it stays necessary, keeps its
-  picture and is left out of the advice, and its row still ends with `, never runs`.
+None.
 
 ## Rules that must always hold
 1. In every graph that I'm shown, each read takes its value from exactly one write to the same
@@ -33,7 +22,7 @@
    nothing cheaper works. I'm told that no placement works only if none does.
 10. I'm told that a barrier never runs only if it's in no graph of my test that my model allows.
 11. A test whose barriers all run prints just what it did before rows could say `never runs`, apart
-    from its warnings and what rule 12 changes.
+    from the warnings on alternatives and on each `if`, and from how a lone CR is read.
 12. LF, CR LF and CR line ends give the same report, and the same errors, in tests and in models.
 13. Whether an alternative or an `if` is warned of depends on my test's candidate graphs, and never
     on my model's rules or my barriers.
@@ -54,6 +43,8 @@
 - If several graphs offend, the one that's drawn may be any of them.
 - A barrier's row ends with `, never runs` whenever it's in none of the graphs that my model allows
   for my test as written. That doesn't change its number, its verdict or its part in the advice.
+- A barrier that keeps its own branch from running is `necessary … never runs`, if the result is
+  allowed without it. It keeps its picture, and stays out of the advice.
 - Barriers aren't judged while the forbidden result is allowed.
 - A model that allows no graph gets a warning in place of the outcomes. The warning that no graph
   gives the forbidden result comes after all the others.

@@ -49,6 +49,29 @@ to be a typing mistake, so you get a warning, and the barriers aren't judged.
 If the result is allowed, `--all` draws every graph that gives it.
 examples/ has more tests, and models/ has sequential consistency, x86's order and an invented phone.
 
+## Warnings of typing slips
+
+A slip can shut out a part of the forbidden result, or a branch, and so make a barrier that you need
+look unnecessary. These warnings come after the ALLOWED or EXCLUDED line, in this order:
+
+```text
+Warning: got == 7 is never true, since no write gives it such a value.
+
+Warning: ready == 1 and ready == 0 can never give the forbidden result.
+
+Warning: an 'if' always goes the same way, since no write makes ready == 11 true.
+
+Warning: the 'if' on line 5 always goes the same way, since ready == 0 is never true there.
+```
+
+The second is about an alternative of an `or`, at any depth: no graph makes both it and every part
+that contains it true. Only the outermost is named, and not if it has a comparison that's warned of,
+or if no graph gives the whole result. The last is about an `if` that goes the same way in every
+graph that reaches it. The two kinds for an `if` come together, in written order.
+
+They depend on all of your test's graphs, and never on your model or your barriers. They change no
+verdict, placement or exit code, and `--cheapest` prints them too.
+
 ## Barriers that never run
 
 A barrier never runs if it's in none of the graphs that the model allows for your test as written.
@@ -101,10 +124,11 @@ You get the cheapest as a test that you can save, or `Nothing cheaper works.` if
 can't be beaten, or `No placement works.` The exit code is still about your test as written. A run
 that checks nothing prints what it does without the option, and `--all` can't be used with it.
 
-Under the supplied models, a dozen accesses usually take under a second, whatever the costs, and
-whether or not any placement works. The answer is exact under any model. But if barriers can leave
-yours with no graph in a way that depends on `rf` or `co`, or on which branches run, it may have to
-try placements one by one, which takes seconds even for four accesses.
+Under the supplied models, or one like the Linux kernel's, a dozen accesses usually take under a
+second, whatever the costs, and whether or not any placement works. The answer is exact under any
+model. But it may have to try placements one by one, which can take minutes even for four accesses.
+That can happen if barriers can leave your model with no graph in a way that depends on `rf` or
+`co`, or on which branches run, or if it has a `;` that goes through fences to the right of a `\`.
 
 ## Writing a test
 
@@ -132,6 +156,8 @@ forbid ready == 1 and (got != 42 or data == 0)
 In `forbid`, a location stands for its final value. A register whose read was skipped is listed as
 `-`, and no comparison with it is true. To remove a barrier is to delete a fence, or to take the
 mark off a read, a write or a swap.
+
+In a test or a model, a line may end in LF, CR LF or CR, and a comment runs to the end of its line.
 
 ## Writing a model
 
@@ -176,9 +202,10 @@ if they all use one.
 Put the rule that rejects most first. A rule with `rf`, `co` or `fr` to the right of a `\` is only
 tested on finished graphs, which can turn a moment into minutes. So write `rfe`, and not `rf \ rfi`.
 
-Finding out whether any graph gives the forbidden result adds next to nothing, unless `forbid` is a
-hard puzzle in itself, which is then solved for each way through the branches. Asking for eleven
-different values in ten registers takes 0.3 seconds, and thirteen in twelve takes three.
+Finding out whether any graph gives the forbidden result, and what to warn of, adds next to nothing,
+unless `forbid` or one of its alternatives is a hard puzzle in itself, which is then solved for each
+way through the branches. Asking for eleven different values in ten registers takes 0.3 seconds, and
+thirteen in twelve takes three. Two thousand different `or`s that are joined by `and` take two.
 
 ## What's proved, and what's tested
 
@@ -193,6 +220,9 @@ Proved, for every test and model once they've been read:
   forbidden result is found to be excluded exactly when none of those graphs gives it.
 - The forbidden result is found to be impossible exactly when none of the test's graphs gives it,
   whether or not the model allows them.
+- In the same way, each condition that's asked about for a warning on an alternative or an `if` is
+  found to be impossible exactly when none of the test's graphs makes it true. Choosing those
+  conditions, and which warnings follow from the answers, is only tested.
 - A run exits with 0, or judges barriers, only if the test passes. `--help` exits with 0 too.
 - When barriers are judged, each gets one verdict. It's "unnecessary" exactly when the result is
   still excluded without that one barrier. Removing a barrier changes nothing else in the test.
@@ -220,6 +250,7 @@ the checker's code, so read those to see just what's promised:
 | src/results.stet | What a read sees, each final value, and when `forbid` is true |
 | src/meaning.stet, src/pairs.stet | The operators, the rules, and the built-in names other than the shorthands below |
 | The top of src/search.stet | When a graph offends, when the result is excluded, and when a test passes |
+| The top of src/candidates.stet | When some graph makes a condition true |
 | src/fillings.stet | What a placement is, given the places that were read, and what it costs |
 
 The proofs stop where text is read or written, and they're about runs that finish. They don't rule
@@ -228,7 +259,8 @@ out a panic, or a search that takes too long. No rule is left to a check at run 
 Only tested:
 - Reading the two languages. That includes `M`, `fr`, `po-loc` and the names like `rfe`, which are
   shorthands that the model's reader defines. Each word of a test and of a model is misspelled in
-  turn, and has to be refused unless it's a name that nothing refers to.
+  turn, and has to be refused unless it's a name that nothing refers to. 300 random tests and
+  models have to give the same report or error with each kind of line end.
 - Which variables an outcome shows, its count of graphs, and its `<- forbidden` mark. Outcomes,
   offending graphs and verdicts are compared with a plain version that skips nothing, on 2,600
   random programs under random models. 600 of them are shapes like message passing, in which
@@ -236,10 +268,14 @@ Only tested:
 - What's printed. On 1,600 more, the report is read back and compared with the plain version: each
   outcome, each warning, each verdict beside its barrier, each `never runs`, the advice, and each
   picture's events, values and arrows. Another 800 have a shape in which barriers often never run.
+  On 600 with many branches and alternatives, the warnings are compared with the plain version's,
+  with and without the barriers, and with `--cheapest`.
 - For `--cheapest`: reading the costs, finding the places where a fence can go, writing the
   placement out as a test, and wording the answer. On 600 small random programs under random models,
   the placement's text and cost are compared with a plain version that writes barriers into the test
-  in every way. A few tests of a dozen accesses or more have to get their answer in good time.
+  in every way. A few tests of a dozen accesses or more have to get their answer in good time,
+  also under a model like the Linux kernel's. For ten ways to write a relation with `\`, a failed
+  placement has to rule out the same others as it does when the relation is written without.
 - That sc.model and tso.model allow what machines that run step by step can do, on 1,800 programs.
 - That locks, turns, tests with many branches and long forbidden results finish in good time, on a
   few large ones.
