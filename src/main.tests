@@ -1281,3 +1281,163 @@ test "store buffering round three threads gets its fences quickly too" with scen
     `
   expect_cheapest(litmus, 1, printed, kernel)
 }
+
+const sequential: Str = `
+  fences mb
+  acyclic po | rf | co | fr as sequential
+  `
+
+test "a fence that the model lacks is bad input, as is a register that may be unread"
+    with scenarios {
+  unknown = `
+    shared x
+    thread t { write x 1  fence rmb  r = read x }
+    forbid r == 0
+    `
+  unread = `
+    shared x
+    thread t {
+      r = read x
+      if r == 0 { inner = read x }
+      write x 1 after inner
+    }
+    forbid r == 1
+    `
+  with_tool(() => {
+    write_file("unknown", unknown)
+    write_file("unread", unread)
+    write_file("model", sequential)
+    expect run_command("unknown model")
+      == refused("unknown:2:29: 'rmb' isn't a fence in the model, which has mb")
+    expect run_command("unread model") == refused(
+      "unread:5:19: 'inner' isn't a register that this thread is sure to have read by now"
+    )
+  })
+}
+
+test "values may take all of 64 bits, and are sorted as numbers" with scenarios {
+  litmus = `
+    shared x = -9223372036854775808
+    thread a { write x 10  write x 9  write x 9223372036854775807 }
+    thread b { r = read x }
+    forbid x == 10
+    `
+  printed = `
+    Allowed outcomes: 4
+                         r                    x  (graphs)
+      -9223372036854775808  9223372036854775807         1
+                         9  9223372036854775807         1
+                        10  9223372036854775807         1
+       9223372036854775807  9223372036854775807         1
+
+    The forbidden result is EXCLUDED: x == 10
+
+    The test has no barriers.
+    `
+  expect_run(litmus, 0, printed, sequential)
+}
+
+test "--all draws a swap that's split, if the model doesn't make it atomic" with scenarios {
+  litmus = `
+    shared x
+    thread a { r = swap x 1 }
+    thread b { write x 2 }
+    forbid r == 0 and x == 1
+    `
+  printed = `
+    Allowed outcomes: 3
+      r  x  (graphs)
+      0  1         1  <- forbidden
+      0  2         1
+      2  1         1
+
+    The forbidden result is ALLOWED: r == 0 and x == 1
+
+    Offending graph 1 of 1:
+                                    rf  co  co  fr
+      initially
+        e1 x = 0 ···················●···●
+      thread a                      │   │
+        e2 r = swap x 1, sees 0 ····▼···│·······●
+        e3   and the swap's write ······│···▲   │
+      thread b                          │   │   │
+        e4 write x 2 ···················▼···●···▼
+
+    An arrow runs down or up its own column, from ● to ▼ or ▲.
+      rf  from a write to a read that sees it
+      co  from a write to the next one that reaches the same location
+      fr  from a read to the write that overwrites what it saw
+    `
+  with_tool(() => {
+    write_file("test", litmus)
+    write_file("model", sequential)
+    expect run_command("--all test model") == CommandResult { exit_code: 1, stdout: "{printed}\n" }
+  })
+}
+
+test "a barrier is unnecessary even if the model allows no graph without it" with scenarios {
+  litmus = `
+    shared x
+    thread t { write x 1  fence mb  r = read x }
+    forbid r == 0
+    `
+  model = `
+    fences mb
+    acyclic po | rf | co | fr as sequential
+    empty [R] \ (po^-1 ; [mb] ; po) as reads-are-fenced
+    `
+  printed = `
+    Allowed outcomes: 1
+      r  (graphs)
+      1         1
+
+    The forbidden result is EXCLUDED: r == 0
+
+    Barriers, each removed alone:
+      1  unnecessary  fence mb  line 2, in thread t
+    `
+  expect_run(litmus, 0, printed, model)
+}
+
+test "no placement works, if only fences out of the model's order would" with scenarios {
+  litmus = `
+    shared x
+    thread t { write x 1  r = read x }
+    forbid r == 0
+    `
+  model = `
+    fences a, b
+    acyclic po ; [b] ; po ; [a] ; po | rf | co | fr as ordering
+    `
+  printed = `
+    The forbidden result is ALLOWED: r == 0
+
+    The test's barriers cost 0. No placement works.
+    `
+  expect_cheapest(litmus, 1, printed, model)
+}
+
+test "a comparison is warned of each time, and nothing inside its alternative is" with scenarios {
+  litmus = `
+    shared x
+    thread a { write x 1 }
+    thread b { r = read x  s = read x }
+    forbid r == 1 and s == 0 or r == 1 and s == 7 and (r == 0 or s == 1) or s == 7
+    `
+  printed = `
+    Allowed outcomes: 3
+      r  s  (graphs)
+      0  0         1
+      0  1         1
+      1  1         1
+
+    The forbidden result is EXCLUDED: r == 1 and s == 0 or r == 1 and s == 7 and (r == 0 or s == 1) or s == 7
+
+    Warning: s == 7 is never true, since no write gives it such a value.
+
+    Warning: s == 7 is never true, since no write gives it such a value.
+
+    The test has no barriers.
+    `
+  expect_run(litmus, 0, printed, sequential)
+}
