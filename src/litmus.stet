@@ -79,14 +79,30 @@ pub fn Condition.comparisons(self) -> List<(Variable, Comparison)> {
   }
 }
 
-// The parts that `and` joins, however they're grouped. Any other condition is its own only part.
-pub fn Condition.factors(self) -> List<Condition> {
-  if self is :all_of(parts) { parts.flat_map(part => part.factors()) } else { [self] }
+// What an `and` or an `or` joins directly. A comparison has no parts.
+pub fn Condition.parts(self) -> [Condition] {
+  match self {
+    :compare(_, _) => []
+    :all_of(parts) | :any_of(parts) => parts
+  }
 }
 
-// The same for `or`, so `(a or b) or c` has three.
-pub fn Condition.alternatives(self) -> List<Condition> {
-  if self is :any_of(parts) { parts.flat_map(part => part.alternatives()) } else { [self] }
+// The same condition, with no `and` directly inside an `and`, and no `or` directly inside an `or`.
+// So `(a or b) or c` then has three parts.
+pub fn Condition.flattened(self) -> Condition {
+  if self is :compare(_, _) { return self }
+
+  var parts = List<Condition>()
+  for part in @parts() {
+    flat = part.flattened()
+    match take flat {
+      :all_of(inner) if self is :all_of(_) => parts.append(inner)
+      :any_of(inner) if self is :any_of(_) => parts.append(inner)
+      other => parts.push(other)
+    }
+  }
+
+  if self is :all_of(_) { :all_of(parts) } else { :any_of(parts) }
 }
 
 // What an outcome is made of: every register, and the locations that the forbidden result names.
