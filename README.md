@@ -249,8 +249,7 @@ the checker's code, so read those to see just what's promised:
 | src/runs.stet | Which graphs belong to a test, given its branches |
 | src/results.stet | What a read sees, each final value, and when `forbid` is true |
 | src/meaning.stet, src/pairs.stet | The operators, the rules, and the built-in names other than the shorthands below |
-| The top of src/search.stet | When a graph offends, when the result is excluded, and when a test passes |
-| The top of src/candidates.stet | When some graph makes a condition true |
+| The top of src/search.stet | When a graph offends, when the result is excluded, when some graph makes a condition true, and when a test passes |
 | src/fillings.stet | What a placement is, given the places that were read, and what it costs |
 
 The proofs stop where text is read or written, and they're about runs that finish. They don't rule

@@ -8,24 +8,15 @@ import ./litmus { Condition, Test, Variable }
 import ./paths { Path, Paths }
 import ./results { final_value, is_true, value_written }
 import ./runs
-import ./search
+import ./search { can_be_true }
 
 part proofs/candidates
 
 pub fn is_impossible(litmus: Test) -> Bool {
   // Rule 6.
-  claim result == not search.can_be_given(litmus)
+  claim result == not can_be_true(litmus, litmus.forbidden)
 
   not which_can_be_true(litmus, [litmus.forbidden], whole => whole)[0]
-}
-
-// Some candidate graph of the test makes the condition true, whatever a model may say of it.
-pub spec fn can_be_true(litmus: Test, condition: Condition) -> Bool {
-  opaque
-
-  any graph: Graph {
-    runs.is_run_of(litmus, graph.choices) and is_true(condition, graph.choices)
-  }
 }
 
 // There can be very many paths, so this goes through them once for all the items. Their conditions

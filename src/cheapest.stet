@@ -282,7 +282,7 @@ fn charge(edit extras: List<Int>, options: [Size]) -> Int? {
 
 pub fn checks_nothing(litmus: Test, model: Model) -> Bool {
   claim result
-    == not (search.can_be_given(litmus)
+    == not (search.can_be_true(litmus, litmus.forbidden)
       and any graph: Graph { search.is_possible(litmus, model, graph) })
 
   not search.allows_some_graph(litmus, model) or candidates.is_impossible(litmus)

@@ -4,7 +4,7 @@
 import ./events { Event }
 import ./filter { Filter }
 import ./graphs { Choice, Draft, Graph, Question }
-import ./litmus { Instruction, Test, Variable }
+import ./litmus { Condition, Instruction, Test, Variable }
 import ./meaning
 import ./models { Model }
 import ./paths { Path, Paths }
@@ -29,18 +29,18 @@ pub spec fn is_excluded(litmus: Test, model: Model) -> Bool {
   every graph: Graph { not is_offender(litmus, model, graph) }
 }
 
-// Some candidate graph of the test gives the forbidden result, whatever a model may say of it.
-pub spec fn can_be_given(litmus: Test) -> Bool {
+// Some candidate graph of the test makes the condition true, whatever a model may say of it.
+pub spec fn can_be_true(litmus: Test, condition: Condition) -> Bool {
   opaque
 
   any graph: Graph {
-    runs.is_run_of(litmus, graph.choices) and is_true(litmus.forbidden, graph.choices)
+    runs.is_run_of(litmus, graph.choices) and is_true(condition, graph.choices)
   }
 }
 
 // There's something to exclude, and the model excludes it without excluding everything.
 pub spec fn is_passed(litmus: Test, model: Model) -> Bool {
-  can_be_given(litmus)
+  can_be_true(litmus, litmus.forbidden)
     and is_excluded(litmus, model)
     and any graph: Graph { is_possible(litmus, model, graph) }
 }

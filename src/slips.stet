@@ -6,7 +6,7 @@ import ./search
 
 // `is_impossible` says that no graph gives the whole result, so that no alternative is to blame.
 pub fn warnings(litmus: Test, is_impossible: Bool) -> List<Text> {
-  proved require is_impossible == not search.can_be_given(litmus)
+  proved require is_impossible == not search.can_be_true(litmus, litmus.forbidden)
 
   var lines = comparison_warnings(litmus)
   if not is_impossible { lines.append(alternative_warnings(litmus)) }
