@@ -200,8 +200,10 @@ fn failing_family(menu: Menu, model: Model, sketch: Sketch, placement: [Size]) -
   placed = menu.test_for(placement)
   wider = if search.find_offender(placed, model) is some(graph) {
     sketch.narrowed_to(graph, placement).family_around(placement, model, is_allowed: true)
-  } else if checks_nothing(placed, model) {
+  } else if not search.allows_some_graph(placed, model) {
     sketch.family_around(placement, model, is_allowed: false)
+  } else if candidates.is_impossible(placed) {
+    none  // The model isn't to blame, so a sketch has nothing to add.
   } else {
     return none
   }
@@ -278,12 +280,4 @@ fn charge(edit extras: List<Int>, options: [Size]) -> Int? {
   }
 
   least
-}
-
-pub fn checks_nothing(litmus: Test, model: Model) -> Bool {
-  claim result
-    == not (search.can_be_true(litmus, litmus.forbidden)
-      and any graph: Graph { search.is_possible(litmus, model, graph) })
-
-  not search.allows_some_graph(litmus, model) or candidates.is_impossible(litmus)
 }

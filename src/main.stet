@@ -64,6 +64,6 @@ fn main() -> u8 {
   match checked.conclusion {
     :passed => 0
     :allowed => 1
-    :checks_nothing => 4
+    :impossible | :no_graph => 4
   }
 }

@@ -302,7 +302,7 @@ fn compare_report(trial: Trial, draws_all: Bool) -> Printed {
   is_impossible = plain_answer(program, []).offenders.is_empty()
   checks_nothing = is_impossible or answer.counts.is_empty()
   expect (shown, checked.conclusion != :allowed) == (shown, is_excluded)
-  expect (shown, checked.conclusion == :checks_nothing) == (shown, checks_nothing)
+  expect (shown, checked.conclusion.checks_nothing()) == (shown, checks_nothing)
 
   var wanted = Wanted { lines: outcome_lines(program, answer) }
   verdict = if is_excluded { "EXCLUDED" } else { "ALLOWED" }

@@ -1,7 +1,7 @@
 // Checks a test against a model, and words what was found.
 import unicode
-import ./candidates
 import ./cheapest
+import ./conclusions { Conclusion, conclude }
 import ./drawing
 import ./fillings
 import ./litmus { Instruction, Test }
@@ -10,9 +10,6 @@ import ./necessity { Verdict }
 import ./placements
 import ./search { Findings }
 import ./slips
-
-// A run checks nothing if no graph gives the forbidden result, or the model allows no graph.
-pub type Conclusion = passed | allowed | checks_nothing
 
 pub data Report { text: Text, conclusion: Conclusion }
 
@@ -40,34 +37,14 @@ pub fn check(litmus: Test, model: Model, draws_all: Bool = false) -> Report {
   }
 
   findings = search.explore(litmus, model, keeps_all: draws_all)
-  is_excluded = findings.offenders.is_empty()
-  is_impossible = is_excluded and candidates.is_impossible(litmus)
-  var sections: List<Text> = [outcome_table(litmus, findings), verdict_line(litmus, is_excluded)]
-  sections.append(slips.warnings(litmus, is_impossible))
-  if not is_excluded {
-    sections.append(offender_sections(litmus, findings))
-    return Report { text: sections.join("\n"), conclusion: :allowed }
-  }
+  conclusion = conclude(
+    litmus,
+    model,
+    is_excluded: findings.offenders.is_empty(),
+    allows_some_graph: not findings.outcomes.is_empty(),
+  )
 
-  if is_impossible {
-    sections.push(
-      "Warning: no graph of this test gives the forbidden result, whatever the model.\n"
-    )
-  }
-
-  checks_nothing = is_impossible or findings.outcomes.is_empty()
-  if not has_barriers(litmus) {
-    sections.push("The test has no barriers.\n")
-  } else if checks_nothing {
-    sections.push("The barriers aren't judged, since this run checks nothing.\n")
-  } else {
-    sections.append(barrier_sections(litmus, model, findings.running_barriers))
-  }
-
-  Report {
-    text: sections.join("\n"),
-    conclusion: if checks_nothing { :checks_nothing } else { :passed },
-  }
+  full_report(litmus, model, findings, conclusion)
 }
 
 // Gives the cheapest barriers that work, in place of the outcomes, the verdicts and the pictures.
@@ -91,8 +68,15 @@ pub fn check_cheapest(litmus: Test, model: Model) -> Report {
     fillings.is_placement(litmus, model, placed) and search.is_passed(placed, model)
   }
 
+  // Even the full report of a run that checks nothing has no verdict and no picture.
+  claim necessity.judge_barriers never called and drawing.draw never called
+
   is_excluded = search.find_offender(litmus, model) is none
-  if is_excluded and cheapest.checks_nothing(litmus, model) { return check(litmus, model) }
+  allows_some_graph = not is_excluded or search.allows_some_graph(litmus, model)
+  conclusion = conclude(litmus, model, is_excluded, allows_some_graph)
+  if conclusion.checks_nothing() {
+    return full_report(litmus, model, search.explore(litmus, model), conclusion)
+  }
 
   cost = placements.cost_of(litmus, model)
   answer = match cheapest.find(litmus, model, limit: if is_excluded { cost } else { none }) {
@@ -103,14 +87,46 @@ pub fn check_cheapest(litmus: Test, model: Model) -> Report {
     none => "No placement works.\n"
   }
 
-  var sections = [verdict_line(litmus, is_excluded)] + slips.warnings(litmus, is_impossible: false)
+  var sections = conclusion_sections(litmus, conclusion)
   sections.push("The test's barriers cost {cost}. {answer}")
-  Report { text: sections.join("\n"), conclusion: if is_excluded { :passed } else { :allowed } }
+  Report { text: sections.join("\n"), conclusion }
 }
 
-fn verdict_line(litmus: Test, is_excluded: Bool) -> Text {
-  verdict = if is_excluded { "EXCLUDED" } else { "ALLOWED" }
-  "The forbidden result is {verdict}: {litmus.describe(litmus.forbidden)}\n"
+// The outcomes, the conclusion and its warnings, and then any pictures and verdicts.
+fn full_report(litmus: Test, model: Model, findings: Findings, conclusion: Conclusion) -> Report {
+  proved require (conclusion == :impossible) == not search.can_be_true(litmus, litmus.forbidden)
+  claim result.conclusion == conclusion
+
+  var sections = [outcome_table(litmus, findings)] + conclusion_sections(litmus, conclusion)
+  if conclusion == :allowed {
+    sections.append(offender_sections(litmus, findings))
+  } else if not has_barriers(litmus) {
+    sections.push("The test has no barriers.\n")
+  } else if conclusion.checks_nothing() {
+    sections.push("The barriers aren't judged, since this run checks nothing.\n")
+  } else {
+    sections.append(barrier_sections(litmus, model, findings.running_barriers))
+  }
+
+  Report { text: sections.join("\n"), conclusion }
+}
+
+// The ALLOWED or EXCLUDED line, and the warnings that follow it.
+fn conclusion_sections(litmus: Test, conclusion: Conclusion) -> List<Text> {
+  proved require (conclusion == :impossible) == not search.can_be_true(litmus, litmus.forbidden)
+
+  fate = if conclusion == :allowed { "ALLOWED" } else { "EXCLUDED" }
+  var sections: List<Text> = [
+    "The forbidden result is {fate}: {litmus.describe(litmus.forbidden)}\n",
+  ]
+  sections.append(slips.warnings(litmus, is_impossible: conclusion == :impossible))
+  if conclusion == :impossible {
+    sections.push(
+      "Warning: no graph of this test gives the forbidden result, whatever the model.\n"
+    )
+  }
+
+  sections
 }
 
 fn has_barriers(litmus: Test) -> Bool {
