@@ -5,9 +5,7 @@ import ./litmus_parser
 import ./model_parser
 import ./samples { Operation, Program }
 import ./search
-
-const sc: Str = embed "../models/sc.model"
-const tso: Str = embed "../models/tso.model"
+import ./testing/inputs { sc, tso }
 
 data Machine {
   is_done: List<Bool>,

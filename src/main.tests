@@ -1,20 +1,7 @@
 // These tests run the real main on a simulated machine.
 import server/scenarios { CommandResult, run_command, start_command, write_file }
-
-const store_buffering: Str = embed "../examples/store-buffering.litmus"
-const sc: Str = embed "../models/sc.model"
-const tso: Str = embed "../models/tso.model"
-const phone: Str = embed "../models/phone.model"
-
-fn with_tool(scene: fn()) {
-  scenarios.run(main, autostart: false, () => {
-    write_file("store-buffering", store_buffering)
-    write_file("unfenced", store_buffering.replace("fence mb", ""))
-    write_file("sc", sc)
-    write_file("tso", tso)
-    scene()
-  })
-}
+import ./testing/commands { expect_run, with_tool }
+import ./testing/inputs { kernel, phone, sc, sequential, store_buffering }
 
 fn refused(message: Str) -> CommandResult {
   CommandResult { exit_code: 2, stderr: "barriers: {message}\n" }
@@ -70,14 +57,6 @@ const plain_model: Str = `
   empty rmw & (fre ; coe) as atomic-swap
   `
 
-fn expect_run(litmus: Str, exit_code: Int, printed: Str, model: Str = plain_model) {
-  with_tool(() => {
-    write_file("test", litmus)
-    write_file("model", model)
-    expect run_command("test model") == CommandResult { exit_code, stdout: "{printed}\n" }
-  })
-}
-
 test "a register that's typed for another checks nothing" with scenarios {
   litmus = `
     shared x, y
@@ -106,7 +85,7 @@ test "a register that's typed for another checks nothing" with scenarios {
 
     The barriers aren't judged, since this run checks nothing.
     `
-  expect_run(litmus, 4, printed)
+  expect_run(litmus, plain_model, 4, printed)
 }
 
 test "an initial value that's always overwritten checks nothing, with no barriers either"
@@ -134,7 +113,7 @@ test "an initial value that's always overwritten checks nothing, with no barrier
 
     The test has no barriers.
     `
-  expect_run(litmus, 4, printed)
+  expect_run(litmus, plain_model, 4, printed)
 }
 
 test "registers from opposite branches check nothing" with scenarios {
@@ -168,7 +147,7 @@ test "registers from opposite branches check nothing" with scenarios {
 
     The barriers aren't judged, since this run checks nothing.
     `
-  expect_run(litmus, 4, printed)
+  expect_run(litmus, plain_model, 4, printed)
 }
 
 test "a mistyped value in an `if` checks nothing" with scenarios {
@@ -201,7 +180,7 @@ test "a mistyped value in an `if` checks nothing" with scenarios {
 
     The barriers aren't judged, since this run checks nothing.
     `
-  expect_run(litmus, 4, printed)
+  expect_run(litmus, plain_model, 4, printed)
 }
 
 test "a model that allows no graph checks nothing" with scenarios {
@@ -230,7 +209,7 @@ test "a model that allows no graph checks nothing" with scenarios {
 
     The barriers aren't judged, since this run checks nothing.
     `
-  expect_run(litmus, 4, printed, model)
+  expect_run(litmus, model, 4, printed)
 }
 
 test "six swaps are quickly found to check nothing" with scenarios {
@@ -272,7 +251,7 @@ test "six swaps are quickly found to check nothing" with scenarios {
 
     The barriers aren't judged, since this run checks nothing.
     `
-  expect_run(litmus, 4, printed)
+  expect_run(litmus, plain_model, 4, printed)
 }
 
 test "a result that only coherence excludes passes, even with a warning" with scenarios {
@@ -302,7 +281,7 @@ test "a result that only coherence excludes passes, even with a warning" with sc
     Barriers, each removed alone:
       1  unnecessary  fence mb  line 7, in thread reader
     `
-  expect_run(litmus, 0, printed)
+  expect_run(litmus, plain_model, 0, printed)
 }
 
 test "a result that only comes out of thin air passes" with scenarios {
@@ -331,7 +310,7 @@ test "a result that only comes out of thin air passes" with scenarios {
 
     The test has no barriers.
     `
-  expect_run(litmus, 0, printed)
+  expect_run(litmus, plain_model, 0, printed)
 }
 
 test "the barriers on a slow path that nobody takes never run" with scenarios {
@@ -368,7 +347,7 @@ test "the barriers on a slow path that nobody takes never run" with scenarios {
 
     The unnecessary barriers can all go at once.
     `
-  expect_run(litmus, 0, printed, phone)
+  expect_run(litmus, phone, 0, printed)
 }
 
 test "a barrier never runs, even if it would once another is gone" with scenarios {
@@ -439,7 +418,7 @@ test "a barrier never runs, even if it would once another is gone" with scenario
       co  from a write to the next one that reaches the same location
       fr  from a read to the write that overwrites what it saw
     `
-  expect_run(litmus, 0, printed, phone)
+  expect_run(litmus, phone, 0, printed)
 }
 
 const twin_fences: Str = `
@@ -480,7 +459,7 @@ test "a barrier never runs if the model rejects its branch" with scenarios {
 
     The unnecessary barriers can all go at once.
     `
-  expect_run(twin_fences, 0, printed, sc)
+  expect_run(twin_fences, sc, 0, printed)
 }
 
 test "the same barrier runs under a model that allows its branch" with scenarios {
@@ -502,7 +481,7 @@ test "the same barrier runs under a model that allows its branch" with scenarios
 
     The unnecessary barriers can all go at once.
     `
-  expect_run(twin_fences, 0, printed, phone)
+  expect_run(twin_fences, phone, 0, printed)
 }
 
 test "barriers that are spelled alike on one line are told apart" with scenarios {
@@ -540,7 +519,7 @@ test "barriers that are spelled alike on one line are told apart" with scenarios
     Careful: an unnecessary barrier may be needed once another is gone.
     The result is still excluded if you remove barriers 2, 3, 4 and keep the rest.
     `
-  expect_run(litmus, 0, printed, phone)
+  expect_run(litmus, phone, 0, printed)
 }
 
 test "a run that judges no barrier doesn't say that one never runs" with scenarios {
@@ -593,7 +572,7 @@ test "a run that judges no barrier doesn't say that one never runs" with scenari
 
     The barriers aren't judged, since all of them together aren't enough.
     `
-  expect_run(litmus, 1, printed, phone)
+  expect_run(litmus, phone, 1, printed)
 }
 
 test "a barrier that never runs is necessary, if the result is allowed without it" with scenarios {
@@ -631,21 +610,7 @@ test "a barrier that never runs is necessary, if the result is allowed without i
       co  from a write to the next one that reaches the same location
       fr  from a read to the write that overwrites what it saw
     `
-  expect_run(litmus, 0, printed, phone)
-}
-
-fn expect_cheapest(litmus: Str, exit_code: Int, printed: Str, model: Str = phone) {
-  with_tool(() => {
-    write_file("test", litmus)
-    write_file("model", model)
-    expect run_command("--cheapest test model")
-      == CommandResult { exit_code, stdout: "{printed}\n" }
-    if printed.cut_text(":\n\n").1 is some(placed) {
-      write_file("placed", placed)
-      again = run_command("--cheapest placed model")
-      expect again.exit_code == 0 and again.stdout.ends_with(" Nothing cheaper works.\n")
-    }
-  })
+  expect_run(litmus, phone, 0, printed)
 }
 
 test "a seqlock gets the cheapest barriers that work" with scenarios {
@@ -689,7 +654,7 @@ test "a seqlock gets the cheapest barriers that work" with scenarios {
     }
     forbid s0 == 0 and s1 == 0 and (a != 0 or b != 0) or s0 == 2 and s1 == 2 and (a != 1 or b != 1)
     `
-  expect_cheapest(litmus, 1, printed)
+  expect_run(litmus, phone, 1, printed, options: "--cheapest")
 }
 
 test "a full fence gives way to a cheaper one, after the warnings" with scenarios {
@@ -725,7 +690,7 @@ test "a full fence gives way to a cheaper one, after the warnings" with scenario
     }
     forbid p == 1 and (value != 7 or value == 5)
     `
-  expect_cheapest(litmus, 0, printed)
+  expect_run(litmus, phone, 0, printed, options: "--cheapest")
 }
 
 test "a test that has the cheapest barriers is told so" with scenarios {
@@ -748,7 +713,7 @@ test "a test that has the cheapest barriers is told so" with scenarios {
 
     The test's barriers cost 20. Nothing cheaper works.
     `
-  expect_cheapest(litmus, 0, printed)
+  expect_run(litmus, phone, 0, printed, options: "--cheapest")
 }
 
 test "one fence before an `if` is cheaper than one in each branch" with scenarios {
@@ -798,7 +763,7 @@ test "one fence before an `if` is cheaper than one in each branch" with scenario
     }
     forbid early == 0 or late == 0
     `
-  expect_cheapest(litmus, 0, printed)
+  expect_run(litmus, phone, 0, printed, options: "--cheapest")
 }
 
 test "a lock gets marks, if they're cheap" with scenarios {
@@ -862,12 +827,8 @@ test "a lock gets marks, if they're cheap" with scenarios {
     }
     forbid r1 == 0 and r2 == 0 or r1 == 0 and r3 == 0 or r2 == 0 and r3 == 0
     `
-  expect_cheapest(
-    litmus,
-    1,
-    printed,
-    phone.replace("acquire = 5, release = 6", "acquire = 2, release = 2"),
-  )
+  model = phone.replace("acquire = 5, release = 6", "acquire = 2, release = 2")
+  expect_run(litmus, model, 1, printed, options: "--cheapest")
 }
 
 test "no placement mends a broken algorithm" with scenarios {
@@ -894,7 +855,7 @@ test "no placement mends a broken algorithm" with scenarios {
 
     The test's barriers cost 20. No placement works.
     `
-  expect_cheapest(litmus, 1, printed)
+  expect_run(litmus, phone, 1, printed, options: "--cheapest")
 }
 
 test "the cheapest placement may have to leave out barriers that do harm" with scenarios {
@@ -936,7 +897,7 @@ test "the cheapest placement may have to leave out barriers that do harm" with s
     acyclic (po ; [mb] ; po) \ (po ; [lazy] ; po) | rf | co | fr as ordering
     empty halt as never-halts
     `
-  expect_cheapest(litmus, 1, printed, model)
+  expect_run(litmus, model, 1, printed, options: "--cheapest")
 }
 
 test "a test that needs no barriers is printed without them" with scenarios {
@@ -953,7 +914,7 @@ test "a test that needs no barriers is printed without them" with scenarios {
     forbid r == 0
     `
   litmus = `shared x thread t { write.release x 1  fence mb  fence mb  r = read x } forbid r == 0`
-  expect_cheapest(litmus, 0, printed)
+  expect_run(litmus, phone, 0, printed, options: "--cheapest")
 }
 
 test "nothing cheaper works, if the test passes in a way that no placement can" with scenarios {
@@ -963,7 +924,8 @@ test "nothing cheaper works, if the test passes in a way that no placement can" 
     The test's barriers cost 4. Nothing cheaper works.
     `
   model = `fences mb  acyclic po ; [mb] ; po ; [mb] ; po | rf | co | fr as ordering`
-  expect_cheapest(store_buffering.replace("fence mb", "fence mb fence mb"), 0, printed, model)
+  litmus = store_buffering.replace("fence mb", "fence mb fence mb")
+  expect_run(litmus, model, 0, printed, options: "--cheapest")
 }
 
 test "a barrier whose name is a keyword of tests is never put in" with scenarios {
@@ -977,7 +939,7 @@ test "a barrier whose name is a keyword of tests is never put in" with scenarios
     marks after
     acyclic po ; [mb | write] ; po | [after] ; po | rf | co | fr as ordering
     `
-  expect_cheapest(store_buffering, 0, printed, model)
+  expect_run(store_buffering, model, 0, printed, options: "--cheapest")
 }
 
 test "--cheapest doesn't say that a barrier never runs" with scenarios {
@@ -1021,7 +983,7 @@ test "--cheapest doesn't say that a barrier never runs" with scenarios {
     }
     forbid error == 1
     `
-  expect_cheapest(litmus, 0, printed)
+  expect_run(litmus, phone, 0, printed, options: "--cheapest")
 }
 
 test "--cheapest changes nothing in a run that checks nothing" with scenarios {
@@ -1072,7 +1034,7 @@ test "a lone CR ends a comment" with scenarios {
       co  from a write to the next one that reaches the same location
       fr  from a read to the write that overwrites what it saw
     `
-  expect_run(litmus, 1, printed, phone)
+  expect_run(litmus, phone, 1, printed)
 }
 
 test "a test and a model may mix their line ends, and each counts once" with scenarios {
@@ -1092,7 +1054,7 @@ test "a test and a model may mix their line ends, and each counts once" with sce
 
     The unnecessary barriers can all go at once.
     `
-  expect_run(litmus, 0, printed, phone.replace("\n", " # note\r"))
+  expect_run(litmus, phone.replace("\n", " # note\r"), 0, printed)
 }
 
 test "an empty `if` with a mistyped value gets its warning" with scenarios {
@@ -1112,7 +1074,7 @@ test "an empty `if` with a mistyped value gets its warning" with scenarios {
 
     The test has no barriers.
     `
-  expect_run(litmus, 0, printed, phone)
+  expect_run(litmus, phone, 0, printed)
 }
 
 test "an `if` that contradicts the one around it gets a warning" with scenarios {
@@ -1141,7 +1103,7 @@ test "an `if` that contradicts the one around it gets a warning" with scenarios 
 
     The unnecessary barriers can all go at once.
     `
-  expect_run(litmus, 0, printed, phone)
+  expect_run(litmus, phone, 0, printed)
 }
 
 test "a slip beside an `or` gets a warning" with scenarios {
@@ -1168,7 +1130,7 @@ test "a slip beside an `or` gets a warning" with scenarios {
 
     The unnecessary barriers can all go at once.
     `
-  expect_run(litmus, 0, printed, phone)
+  expect_run(litmus, phone, 0, printed)
 }
 
 test "--cheapest warns of alternatives too, after the comparisons and not again for those"
@@ -1202,19 +1164,8 @@ test "--cheapest warns of alternatives too, after the comparisons and not again 
     }
     forbid ready == 1 and (ready == 0 or data == 0 or own == 0) or got == 7 and own == 1
     `
-  expect_cheapest(litmus, 0, printed)
+  expect_run(litmus, phone, 0, printed, options: "--cheapest")
 }
-
-const kernel: Str = `
-  fences mb = 10, rmb = 4, wmb = 3  marks acquire = 5, release = 6
-  let strong = [M] ; po ; [mb] ; po ; [M]
-  let cumul = rfe? ; (strong | [M] ; po ; [W & release]) | [W] ; po ; [wmb] ; po ; [W]
-  let prop = (coe | fre)? ; cumul* ; rfe?
-  let hb = cumul | [R] ; po ; [rmb] ; po ; [R] | [R & acquire] ; po | rfe | (prop \ id) & int
-  acyclic po-loc | rf | co | fr as coherence
-  acyclic hb as happens-before
-  acyclic prop ; strong ; hb* as propagation
-  `
 
 test "two readers that disagree get their fences quickly, under the kernel's model" with scenarios {
   litmus = `
@@ -1247,7 +1198,7 @@ test "two readers that disagree get their fences quickly, under the kernel's mod
     }
     forbid p == 1 and q == 0 and r == 1 and s == 0
     `
-  expect_cheapest(litmus, 1, printed, kernel)
+  expect_run(litmus, kernel, 1, printed, options: "--cheapest")
 }
 
 test "store buffering round three threads gets its fences quickly too" with scenarios {
@@ -1279,13 +1230,8 @@ test "store buffering round three threads gets its fences quickly too" with scen
     }
     forbid p == 0 and q == 0 and r == 0
     `
-  expect_cheapest(litmus, 1, printed, kernel)
+  expect_run(litmus, kernel, 1, printed, options: "--cheapest")
 }
-
-const sequential: Str = `
-  fences mb
-  acyclic po | rf | co | fr as sequential
-  `
 
 test "a fence that the model lacks is bad input, as is a register that may be unread"
     with scenarios {
@@ -1334,7 +1280,7 @@ test "values may take all of 64 bits, and are sorted as numbers" with scenarios 
 
     The test has no barriers.
     `
-  expect_run(litmus, 0, printed, sequential)
+  expect_run(litmus, sequential, 0, printed)
 }
 
 test "--all draws a swap that's split, if the model doesn't make it atomic" with scenarios {
@@ -1368,11 +1314,7 @@ test "--all draws a swap that's split, if the model doesn't make it atomic" with
       co  from a write to the next one that reaches the same location
       fr  from a read to the write that overwrites what it saw
     `
-  with_tool(() => {
-    write_file("test", litmus)
-    write_file("model", sequential)
-    expect run_command("--all test model") == CommandResult { exit_code: 1, stdout: "{printed}\n" }
-  })
+  expect_run(litmus, sequential, 1, printed, options: "--all")
 }
 
 test "a barrier is unnecessary even if the model allows no graph without it" with scenarios {
@@ -1396,7 +1338,7 @@ test "a barrier is unnecessary even if the model allows no graph without it" wit
     Barriers, each removed alone:
       1  unnecessary  fence mb  line 2, in thread t
     `
-  expect_run(litmus, 0, printed, model)
+  expect_run(litmus, model, 0, printed)
 }
 
 test "no placement works, if only fences out of the model's order would" with scenarios {
@@ -1414,7 +1356,7 @@ test "no placement works, if only fences out of the model's order would" with sc
 
     The test's barriers cost 0. No placement works.
     `
-  expect_cheapest(litmus, 1, printed, model)
+  expect_run(litmus, model, 1, printed, options: "--cheapest")
 }
 
 test "a comparison is warned of each time, and nothing inside its alternative is" with scenarios {
@@ -1439,5 +1381,5 @@ test "a comparison is warned of each time, and nothing inside its alternative is
 
     The test has no barriers.
     `
-  expect_run(litmus, 0, printed, sequential)
+  expect_run(litmus, sequential, 0, printed)
 }

@@ -2,6 +2,7 @@
 import scan
 import ./litmus_parser
 import ./model_parser
+import ./testing/inputs { phone }
 
 const every_part = `
   shared data, flag = 1, idle
@@ -13,8 +14,6 @@ const every_part = `
   }
   forbid ready == 2 and (first != 42 or data == 0)
   `
-
-const phone: Str = embed "../models/phone.model"
 
 fn is_name_byte(byte: u8) -> Bool { byte.is_letter() or byte.is_digit() or byte is '_' | '-' }
 

@@ -1,7 +1,6 @@
 import ./litmus_parser
 import ./model_parser
-
-const tso: Str = embed "../models/tso.model"
+import ./testing/inputs { phone, tso }
 
 // The lines of the unnecessary barriers, and of those that can go together.
 fn spare_lines(test_text: Str, model_text: Str) -> (List<Int>, List<Int>) {
@@ -48,7 +47,6 @@ test "a barrier is removed alone, even if the model forbids more without the oth
   expect spare_lines(text, model) == ([], [])
 }
 
-const phone: Str = embed "../models/phone.model"
 const publish: Str = embed "../examples/publish.litmus"
 const spinlock: Str = embed "../examples/spinlock.litmus"
 

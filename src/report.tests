@@ -1,5 +1,6 @@
 import ./litmus_parser
 import ./model_parser
+import ./testing/inputs { message_passing, phone, sc }
 
 fn report_for(test_text: Str, model_text: Str) -> Text {
   model = model_parser.parse(model_text)
@@ -23,10 +24,6 @@ test "a model that allows nothing gets a warning" {
   expect report_for("shared x forbid x == 0", "empty W as none-at-all")
     .starts_with("Warning: the model allows no graph at all")
 }
-
-const sc: Str = embed "../models/sc.model"
-const phone: Str = embed "../models/phone.model"
-const message_passing: Str = embed "../examples/message-passing.litmus"
 
 test "each barrier gets a verdict, and each necessary one a graph without it" {
   text = report_for(message_passing, phone)

@@ -5,6 +5,7 @@ import ./placements { Placement }
 import ./reference
 import ./samples { pick }
 import ./search
+import ./testing/inputs { phone }
 
 // One that has few barriers is likelier to fail, and one that has many to show up a wrong family.
 fn random_placement(edit rng: Rng, menu: Menu, family: [Bool]) -> Placement {
@@ -93,8 +94,6 @@ test "a family is as large when a model takes pairs away as when it lists those 
 
   expect compared_count >= 20
 }
-
-const phone: Str = embed "../models/phone.model"
 
 test "a family leaves out only the barriers that could stop its graph" {
   model = model_parser.parse(phone)

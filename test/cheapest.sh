@@ -3,6 +3,7 @@
 # try one by one. It runs in an empty folder.
 set -eu
 models="$(dirname "$0")/../models"
+kernel="$(dirname "$0")/kernel.model"
 
 # The answer for test $1 under model $2 has to come in good time, and end its line with $3.
 expect_answer() {
@@ -62,18 +63,8 @@ expect_answer ring "$models/phone.model" 'cost 140:'
 expect_answer ring "$models/tso.model" 'cost 14:'
 
 # A model like the Linux kernel's, which takes `id` away, and the same one written without that.
-cat > kernel <<'END'
-fences mb = 10, rmb = 4, wmb = 3  marks acquire = 5, release = 6
-let strong = [M] ; po ; [mb] ; po ; [M]
-let cumul = rfe? ; (strong | [M] ; po ; [W & release]) | [W] ; po ; [wmb] ; po ; [W]
-let prop = (coe | fre)? ; cumul* ; rfe?
-let hb = cumul | [R] ; po ; [rmb] ; po ; [R] | [R & acquire] ; po | rfe | (prop \ id) & int
-acyclic po-loc | rf | co | fr as coherence
-acyclic hb as happens-before
-acyclic prop ; strong ; hb* as propagation
-END
-sed 's/(prop \\ id) & int/prop \& (po | po^-1)/' kernel > respelled
-for model in kernel respelled; do
+sed 's/(prop \\ id) & int/prop \& (po | po^-1)/' "$kernel" > respelled
+for model in "$kernel" respelled; do
   expect_answer chain "$model" 'cost 35:'
   expect_answer hopeless "$model" 'No placement works.'
   expect_answer ring "$model" 'cost 140:'

@@ -1,0 +1,12 @@
+// The tests and models that several test files use.
+
+pub const message_passing: Str = embed "../../examples/message-passing.litmus"
+pub const store_buffering: Str = embed "../../examples/store-buffering.litmus"
+
+pub const sc: Str = embed "../../models/sc.model"
+pub const tso: Str = embed "../../models/tso.model"
+pub const phone: Str = embed "../../models/phone.model"
+pub const kernel: Str = embed "../../test/kernel.model"
+
+// Unlike sc.model, this has one barrier, and its swaps aren't atomic.
+pub const sequential: Str = "fences mb\nacyclic po | rf | co | fr as sequential\n"
