@@ -21,6 +21,11 @@ pub fn run_on(litmus: Str, model: Str, options: Str = "") -> CommandResult {
   run_command("{options} test model")
 }
 
+// What a run gives for bad input.
+pub fn refused(message: Str) -> CommandResult {
+  CommandResult { exit_code: 2, stderr: "barriers: {message}\n" }
+}
+
 // `printed` is the whole output but its last line end. If that ends with a placement, then it's fed
 // back too, and has to pass and be the cheapest.
 pub fn expect_run(litmus: Str, model: Str, exit_code: Int, printed: Str, options: Str = "") {

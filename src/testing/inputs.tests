@@ -1,4 +1,7 @@
-// The tests and models that several test files use.
+// The tests and models that several test files use, and the steps that read them.
+import ../litmus_parser
+import ../model_parser
+import ../report
 
 pub const message_passing: Str = embed "../../examples/message-passing.litmus"
 pub const store_buffering: Str = embed "../../examples/store-buffering.litmus"
@@ -10,3 +13,8 @@ pub const kernel: Str = embed "../../test/kernel.model"
 
 // Unlike sc.model, this has one barrier, and its swaps aren't atomic.
 pub const sequential: Str = "fences mb\nacyclic po | rf | co | fr as sequential\n"
+
+pub fn report_for(test_text: Str, model_text: Str) -> Text {
+  model = model_parser.parse(model_text)
+  report.check(litmus_parser.parse(test_text, model.vocabulary), model).text
+}
