@@ -1,12 +1,12 @@
 import random
-import ./litmus_parser
-import ./models { Vocabulary }
-import ./reference { plain_answer }
+import ./reference { declarations, plain_answer }
 import ./samples
+import ./testing/inputs { parse_both }
 
-const vocabulary = Vocabulary { fences: ["mb", "wmb"], marks: ["acquire", "release"] }
-
-fn is_impossible_in(text: Str) -> Bool { is_impossible(litmus_parser.parse(text, vocabulary)) }
+fn is_impossible_in(text: Str) -> Bool {
+  (litmus, _) = parse_both(text, declarations)
+  is_impossible(litmus)
+}
 
 test "a result is possible even if only an incoherent graph gives it" {
   expect not is_impossible_in(`shared x thread a { r = read x  write x 1 } forbid r == 1`)

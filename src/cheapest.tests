@@ -2,10 +2,10 @@
 // that it can, and checks each result in full.
 import random { Rng }
 import ./litmus_parser
-import ./model_parser
-import ./reference
+import ./reference { PlainRule }
 import ./report
 import ./samples { Program, pick }
+import ./testing/inputs { parse_both }
 
 data Kind { name: Text, cost: Int }
 
@@ -59,10 +59,10 @@ fn Stock.fillings(self, blanks: Str, budget: Int) -> List<(Text, Int)> {
 }
 
 // Returns the cheapest placement's cost, if one works.
-fn compare_with_plain(blanks: Str, stock: Stock, rules: Str) -> Int? {
-  inputs = "{blanks}\n{stock.declarations()}{rules}"
-  model = model_parser.parse(stock.declarations() + rules)
-  litmus = litmus_parser.parse(blanks.replace("@", "").replace("%", ""), model.vocabulary)
+fn compare_with_plain(blanks: Str, stock: Stock, rules: [PlainRule]) -> Int? {
+  model_text = reference.model_source(rules, stock.declarations())
+  inputs = "{blanks}\n{model_text}"
+  (litmus, model) = parse_both(blanks.replace("@", "").replace("%", ""), model_text)
   found = find(litmus, model)
     .map(placed => (on_one_line(placed.source()), placements.cost_of(placed, model)))
   working = stock.fillings(blanks, found?.1 else Int.max_value()).filter(((text, _)) => {
@@ -110,8 +110,7 @@ test "the cheapest placement is that of the plain version, under invented models
   for round in 0..150 {
     trial = reference.random_trial(edit rng, is_ring: round >= 50)
     blanks = blanks_in(trial.program)
-    rules = reference.model_source(trial.rules).cut('\n').1 else ""
-    costs.push(compare_with_plain(blanks, small_stock(edit rng, blanks), rules))
+    costs.push(compare_with_plain(blanks, small_stock(edit rng, blanks), trial.rules))
   }
 
   expect costs.count(cost => cost is none) >= 20

@@ -3,6 +3,7 @@ import ./litmus { Test }
 import ./litmus_parser
 import ./model_parser
 import ./paths { Paths }
+import ./testing/inputs { parse_both }
 
 // A draft of the path that has the most events.
 fn longest_draft(litmus: Test) -> Draft {
@@ -30,9 +31,11 @@ fn sample_draft() -> Draft {
   draft
 }
 
+const barriers: Str = "fences mb, wmb  marks strong"
+
 // Writes each pair as two digits.
 fn pairs_in(expression: Str, draft: Draft) -> Text {
-  model = model_parser.parse("fences mb, wmb  marks strong  empty {expression} as rule")
+  model = model_parser.parse("{barriers}  empty {expression} as rule")
   var filter = Filter.new(model, draft)
   _ = filter.meets_rules(draft, true)
   value = filter.values[model.rules[0].step]
@@ -77,9 +80,9 @@ test "a graph is allowed only if it meets every rule" {
 }
 
 test "a barrier's name is the set of the events that have it" {
-  litmus = litmus_parser.parse(
+  (litmus, _) = parse_both(
     `shared x thread t { write.strong x 1  fence mb  fence wmb  r = read.strong x } forbid r == 1`,
-    models.Vocabulary { fences: ["mb", "wmb"], marks: ["strong"] },
+    barriers,
   )
   draft = longest_draft(litmus)
   expect pairs_in("F", draft) == "22 33"
@@ -89,9 +92,9 @@ test "a barrier's name is the set of the events that have it" {
 }
 
 test "a swap is a read and a write, which both have its mark and its dependencies" {
-  litmus = litmus_parser.parse(
+  (litmus, _) = parse_both(
     `shared x thread t { r = swap x 1  s = swap.strong x 2 after r  write x 3 after s } forbid r == 1`,
-    models.Vocabulary { marks: ["strong"] },
+    barriers,
   )
   draft = longest_draft(litmus)
   expect pairs_in("rmw", draft) == "12 34"

@@ -1,11 +1,9 @@
 // Runs programs on a machine, step by step in every order, and compares the outcomes with those of
 // the two textbook models. The machine knows nothing of graphs.
 import random
-import ./litmus_parser
-import ./model_parser
 import ./samples { Operation, Program }
 import ./search
-import ./testing/inputs { sc, tso }
+import ./testing/inputs { parse_both, sc, tso }
 
 data Machine {
   is_done: List<Bool>,
@@ -79,8 +77,7 @@ fn machine_outcomes(program: Program, has_buffers: Bool) -> Set<List<Int?>> {
 }
 
 fn model_outcomes(program: Program, model_text: Str) -> Set<List<Int?>> {
-  model = model_parser.parse(model_text)
-  litmus = litmus_parser.parse(program.source(), model.vocabulary)
+  (litmus, model) = parse_both(program.source(), model_text)
   Set.of(search.explore(litmus, model).outcomes.keys())
 }
 

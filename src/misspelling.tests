@@ -1,8 +1,6 @@
 // Rule 5: misspells each word of a test and of a model in turn.
 import scan
-import ./litmus_parser
-import ./model_parser
-import ./testing/inputs { phone }
+import ./testing/inputs { parse_both, phone }
 
 const every_part = `
   shared data, flag = 1, idle
@@ -35,8 +33,7 @@ fn misspellings(text: Str, misspell: fn(Str) -> Text) -> List<(Text, Text)> {
 }
 
 fn is_accepted(test_text: Str, model_text: Str) -> Bool {
-  model = model_parser.parse(model_text) catch scan.ParseError(_) { return false }
-  _ = litmus_parser.parse(test_text, model.vocabulary) catch scan.ParseError(_) { return false }
+  _ = parse_both(test_text, model_text) catch scan.ParseError(_) { return false }
   true
 }
 

@@ -1,11 +1,8 @@
-import ./litmus_parser
-import ./model_parser
-import ./testing/inputs { phone, tso }
+import ./testing/inputs { parse_both, phone, tso }
 
 // The lines of the unnecessary barriers, and of those that can go together.
 fn spare_lines(test_text: Str, model_text: Str) -> (List<Int>, List<Int>) {
-  model = model_parser.parse(model_text)
-  litmus = litmus_parser.parse(test_text, model.vocabulary)
+  (litmus, model) = parse_both(test_text, model_text)
   expect find_offender(litmus, model) is none
   verdicts = judge_barriers(litmus, model)
   alone = verdicts.filter(verdict => verdict.finding is :unnecessary)

@@ -1,9 +1,7 @@
 import random
-import ./litmus_parser
-import ./models { Vocabulary }
+import ./reference { declarations }
 import ./samples { Operation }
-
-const vocabulary = Vocabulary { fences: ["mb", "wmb"], marks: ["acquire", "release"] }
+import ./testing/inputs { parse_both }
 
 fn path_count(litmus: Test) -> Int {
   var paths = Paths.new(litmus), count = 0
@@ -34,7 +32,8 @@ test "there are no more paths than ways through the branches, whatever is writte
   var rng = random.new(seed)
   for _ in 0..10 {
     program = samples.random_program(edit rng, 8)
-    count = path_count(litmus_parser.parse(program.source(), vocabulary))
+    (litmus, _) = parse_both(program.source(), declarations)
+    count = path_count(litmus)
     expect (program.source(), count <= ways_through(program.operations)) == (program.source(), true)
   }
 }

@@ -1,5 +1,4 @@
-import ./litmus_parser
-import ./model_parser
+import ./testing/inputs { parse_both }
 
 const priced: Str = "fences wmb = 3, mb = 10  marks acquire = 5, release"
 
@@ -11,16 +10,15 @@ const branching: Str = `
 
 // The cheapest placement of those that take only the options that are wanted.
 fn cheapest_with(is_wanted: fn(Instruction, Text?) -> Bool) -> Text? {
-  model = model_parser.parse(priced)
-  litmus = litmus_parser.parse(branching, model.vocabulary)
+  (litmus, model) = parse_both(branching, priced)
   menu = Menu.new(litmus, model)
   family = menu.options.map(option => is_wanted(menu.sites[option.site], option.barrier))
   menu.test_for(try menu.cheapest_in(family)).source().words().list().join(" ")
 }
 
 test "a test's cost counts each barrier as written, and a swap's mark once" {
-  model = model_parser.parse(priced)
-  expect cost_of(litmus_parser.parse(branching, model.vocabulary), model) == 28
+  (litmus, model) = parse_both(branching, priced)
+  expect cost_of(litmus, model) == 28
 }
 
 test "the cheapest placement of all has no barriers" {

@@ -2,11 +2,10 @@
 // what the plain version finds.
 import random
 import ./drawing
-import ./litmus_parser
-import ./model_parser
 import ./reference { Answer, Ending, Fingerprint, PlainRule, Trial, plain_answer }
 import ./report
 import ./samples { Check, Fork, Formula, Program, location_names }
+import ./testing/inputs { parse_both, report_for }
 
 // `rows` has the headings and the events. An arrow is its kind, and the events that it joins.
 data Picture { rows: List<Text>, arrows: List<(Text, Size, Size)> }
@@ -294,8 +293,8 @@ fn Wanted.add_advice(edit self, trial: Trial, barriers: [Size], spare: [Size]) {
 
 fn compare_report(trial: Trial, draws_all: Bool) -> Printed {
   Trial { program, rules } = trial
-  model = model_parser.parse(reference.model_source(rules))
-  checked = report.check(litmus_parser.parse(program.source(), model.vocabulary), model, draws_all)
+  (litmus, model) = parse_both(program.source(), reference.model_source(rules))
+  checked = report.check(litmus, model, draws_all)
   shown = "{program.source()}\n{reference.model_source(rules)}\n{checked.text}"
   answer = plain_answer(program, rules)
   is_excluded = answer.offenders.is_empty()
@@ -405,16 +404,15 @@ test "a test gets the plain version's warnings, whatever its barriers, its model
     trial = reference.random_trial(edit rng, is_ring: false)
     program = samples.random_branches(edit rng)
     wanted = warning_lines(program)
-    model = model_parser.parse(reference.model_source(trial.rules))
     for text in [program.source(), source_without_barriers(program)] {
-      litmus = litmus_parser.parse(text, model.vocabulary)
-      expect (text, warnings_of_slips(report.check(litmus, model).text)) == (text, wanted)
+      printed = report_for(text, reference.model_source(trial.rules))
+      expect (text, warnings_of_slips(printed)) == (text, wanted)
     }
 
     // With no barriers to place, the answer comes at once.
-    plain_model = model_parser.parse("acyclic po | rf | co | fr as sequential")
-    bare = litmus_parser.parse(source_without_barriers(program))
-    expect warnings_of_slips(report.check_cheapest(bare, plain_model).text) == wanted
+    (bare, model) =
+      parse_both(source_without_barriers(program), "acyclic po | rf | co | fr as sequential")
+    expect warnings_of_slips(report.check_cheapest(bare, model).text) == wanted
     lines.append(wanted)
   }
 

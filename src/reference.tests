@@ -3,11 +3,10 @@
 // code.
 import random { Rng }
 import ./graphs { Graph }
-import ./litmus_parser
-import ./model_parser
 import ./necessity
 import ./samples { Operation, Program, pick }
 import ./search
+import ./testing/inputs { parse_both }
 
 // `at` is the operation that it comes from, which an initial value doesn't have.
 data Node { at: Size?, thread: Int, is_read: Bool = false, written: Int? = none, location: Size? }
@@ -98,8 +97,11 @@ pub fn Expression.source(self) -> Text {
   }
 }
 
-pub fn model_source(rules: [PlainRule]) -> Text {
-  var text = "fences mb, wmb marks acquire, release\n"
+// A model with every barrier that a program may have, and no rules.
+pub const declarations: Str = "fences mb, wmb marks acquire, release\n"
+
+pub fn model_source(rules: [PlainRule], barriers: Str = declarations) -> Text {
+  var text = "{barriers}"
   for at, rule in rules {
     text += "{rule.demand} {rule.expression.source()} as rule{at}\n"
   }
@@ -326,8 +328,7 @@ fn fingerprint_of(graph: Graph) -> Fingerprint {
 fn compare_with_plain(trial: Trial) -> (List<Text>, List<Text>) {
   Trial { program, rules } = trial
   inputs = "{program.source()}\n{model_source(rules)}"
-  model = model_parser.parse(model_source(rules))
-  litmus = litmus_parser.parse(program.source(), model.vocabulary)
+  (litmus, model) = parse_both(program.source(), model_source(rules))
   findings = search.explore(litmus, model, keeps_all: true)
   answer = Answer {
     counts: Map.of(findings.outcomes.entry_list(), entry => (entry.key, entry.value.graph_count)),

@@ -1,8 +1,8 @@
-import ./litmus_parser
-import ./model_parser
+import ./testing/inputs { parse_both }
 
-fn explore_text(text: Str, model: Str = "") -> Findings {
-  explore(litmus_parser.parse(text), model_parser.parse(model))
+fn explore_text(text: Str, model_text: Str = "") -> Findings {
+  (litmus, model) = parse_both(text, model_text)
+  explore(litmus, model)
 }
 
 // The outcomes are sorted, since they may be found in any order.
@@ -93,7 +93,6 @@ test "a barrier runs only if the model allows a graph that takes its branch" {
     ("acyclic po-loc | rf | co | fr as coherence", "2 5"),
     ("empty W as nothing", ""),
   )
-  model = model_parser.parse("fences f  marks m  {rules}")
-  running = explore(litmus_parser.parse(text, model.vocabulary), model).running_barriers
+  running = explore_text(text, "fences f  marks m  {rules}").running_barriers
   expect running.map(instruction => "{instruction.line}").sorted().join(" ") == lines
 }

@@ -1,11 +1,10 @@
 import random { Rng }
-import ./litmus_parser
 import ./model_parser
 import ./placements { Placement }
 import ./reference
 import ./samples { pick }
 import ./search
-import ./testing/inputs { phone }
+import ./testing/inputs { parse_both, phone }
 
 // One that has few barriers is likelier to fail, and one that has many to show up a wrong family.
 fn random_placement(edit rng: Rng, menu: Menu, family: [Bool]) -> Placement {
@@ -28,8 +27,7 @@ test "every placement in a family fails as the one that it's around did" {
   var rng = random.new(each(1..=4)), offending_count = 0, graphless_count = 0
   for round in 0..300 {
     trial = reference.random_trial(edit rng, is_ring: round % 2 == 0)
-    model = model_parser.parse(reference.model_source(trial.rules))
-    litmus = litmus_parser.parse(trial.program.source(), model.vocabulary)
+    (litmus, model) = parse_both(trial.program.source(), reference.model_source(trial.rules))
     menu = Menu.new(litmus, model)
     sketch = Sketch.of_all(menu)
     placement = random_placement(edit rng, menu, List.filled(menu.options.size, true))
@@ -80,9 +78,8 @@ test "a family is as large when a model takes pairs away as when it lists those 
     relation = reference.random_expression(edit rng, 2).source()
     rule = pick<Str>(edit rng, ["acyclic rf | co | fr |", "acyclic", "irreflexive", "empty"])
     start = "{reference.model_source([])}let some = {relation}\n{rule}"
-    one = model_parser.parse("{start} {taking} as rule")
+    (litmus, one) = parse_both(trial.program.source(), "{start} {taking} as rule")
     other = model_parser.parse("{start} {listing} as rule")
-    litmus = litmus_parser.parse(trial.program.source(), one.vocabulary)
     menu = Menu.new(litmus, one)
     placement = random_placement(edit rng, menu, List.filled(menu.options.size, true))
     graph = search.find_offender(menu.test_for(placement), one) else continue
@@ -96,13 +93,13 @@ test "a family is as large when a model takes pairs away as when it lists those 
 }
 
 test "a family leaves out only the barriers that could stop its graph" {
-  model = model_parser.parse(phone)
-  litmus = litmus_parser.parse(`
+  text = `
     shared data, flag
     thread writer { write data 1  write flag 1 }
     thread reader { ready = read flag  got = read data }
     forbid ready == 1 and got == 0
-    `)
+    `
+  (litmus, model) = parse_both(text, phone)
   menu = Menu.new(litmus, model)
   bare = menu.cheapest_in(List.filled(menu.options.size, true)) else panic("there's a placement")
   graph = search.find_offender(menu.test_for(bare), model) else panic("nothing orders it")
