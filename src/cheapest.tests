@@ -26,9 +26,8 @@ fn Stock.declarations(self) -> Text {
 fn on_one_line(text: Str) -> Text { text.words().list().join(" ") }
 
 // The program without its barriers, with `@` wherever a fence may go, and `%` wherever a mark may.
-fn blanks_in(take program: Program) -> Text {
-  for edit operation in program.operations { operation.barrier = none }
-  var text = program.source().replace("fence", "").replace("\n", " @ ")
+fn blanks_in(program: Program) -> Text {
+  var text = program.bare().source().replace("\n", " @ ")
   text = on_one_line(text.replace("\{", "\{ @").replace("}", "} @"))
   while text.contains("@ @") { text = text.replace("@ @", "@") }
   for word in ["else", "thread", "forbid"] { text = text.replace("@ {word}", word) }

@@ -1,7 +1,7 @@
 // Runs programs on a machine, step by step in every order, and compares the outcomes with those of
 // the two textbook models. The machine knows nothing of graphs.
 import random
-import ./samples { Operation, Program }
+import ./samples { Check, Operation, Program }
 import ./search
 import ./testing/inputs { parse_both, sc, tso }
 
@@ -74,6 +74,15 @@ fn machine_outcomes(program: Program, has_buffers: Bool) -> Set<List<Int?>> {
   }
 
   outcomes
+}
+
+// The same program, whose outcomes end with every location's final value. Nothing writes a 9.
+fn Program.naming_every_location(take self) -> Program {
+  for location in 0..@initial.size {
+    @forbidden = :either(:on_location(location, Check { is_equal: true, value: 9 }), @forbidden)
+  }
+
+  self
 }
 
 fn model_outcomes(program: Program, model_text: Str) -> Set<List<Int?>> {

@@ -4,7 +4,7 @@ import random
 import ./drawing
 import ./reference { Answer, Ending, Fingerprint, PlainRule, Trial, plain_answer }
 import ./report
-import ./samples { Check, Fork, Formula, Program, location_names }
+import ./samples { Check, Fork, Formula, Program, line_of, location_names, operation_on }
 import ./testing/inputs { parse_both, report_for }
 
 // `rows` has the headings and the events. An arrow is its kind, and the events that it joins.
@@ -73,7 +73,7 @@ fn writes_in(program: Program, graph: Fingerprint) -> List<Write?> {
       return Write { location: n, value: program.initial[n], rank }
     }
 
-    operation = program.operations[line - 2]
+    operation = program.operations[operation_on(line)]
     if operation.kind != :store and graph[n - 1].0 != line { return none }
     Write { location: operation.location, value: operation.value, rank }
   })
@@ -97,7 +97,7 @@ fn picture_of(program: Program, graph: Fingerprint) -> Picture {
       continue
     }
 
-    operation = program.operations[line - 2]
+    operation = program.operations[operation_on(line)]
     if operation.thread != thread { rows.push("thread t{operation.thread}") }
     thread = operation.thread
     if graph[n - 1].0 == line {
@@ -107,7 +107,7 @@ fn picture_of(program: Program, graph: Fingerprint) -> Picture {
 
     guards =
       operation.branches.map(branch => "if r{branch.register} {branch.taken_if().source()}: ")
-    var row = "e{n + 1} {guards.join("")}{operation.source(line - 2)}"
+    var row = "e{n + 1} {guards.join("")}{operation.source(operation_on(line))}"
     if operation.reads() {
       seen = writes[source] else panic("a read sees a write")
       row += ", sees {seen.value}"
@@ -237,28 +237,26 @@ fn Wanted.add_offenders(edit self, program: Program, answer: Answer, draws_all: 
     @choices.push(pictures)
   }
 
-  if program.operations.any(operation => operation.barrier is not none) {
+  if not program.barriers().is_empty() {
     @lines.push("The barriers aren't judged, since all of them together aren't enough.")
   }
 }
 
 // The graphs that offend once the barriers of these operations are gone.
 fn offenders_without(trial: Trial, removed: [Size]) -> List<Picture> {
-  var weaker = copy trial.program
-  for at in removed { weaker.operations[at].barrier = none }
+  weaker = trial.program.without_barriers(removed)
   plain_answer(weaker, trial.rules).offenders.map(graph => picture_of(weaker, graph))
 }
 
 fn Wanted.add_verdicts(edit self, trial: Trial, answer: Answer) {
   operations = trial.program.operations
-  barriers =
-    List<Size>.filled_by(operations.size, at => at).filter(at => operations[at].barrier is not none)
+  barriers = trial.program.barriers()
   @lines.push("Barriers, each removed alone:")
   var spare = List<Size>(), titles = List<Text>()
   for index, at in barriers {
     pictures = offenders_without(trial, [at])
     verdict = if pictures.is_empty() { "unnecessary" } else { "necessary" }
-    place = "line {at + 2}, in thread t{operations[at].thread}"
+    place = "line {line_of(at)}, in thread t{operations[at].thread}"
     ending = if answer.running_barriers.has(at) { "" } else { ", never runs" }
     @lines.push("{index + 1} {verdict} {operations[at].source(at)} {place}{ending}")
     if pictures.is_empty() {
@@ -315,7 +313,7 @@ fn compare_report(trial: Trial, draws_all: Bool) -> Printed {
 
   if not is_excluded {
     wanted.add_offenders(program, answer, draws_all)
-  } else if program.operations.all(operation => operation.barrier is none) {
+  } else if program.barriers().is_empty() {
     wanted.lines.push("The test has no barriers.")
   } else if checks_nothing {
     wanted.lines.push("The barriers aren't judged, since this run checks nothing.")
@@ -382,12 +380,6 @@ test "the barriers that are said never to run are those of the plain version" {
   }
 }
 
-// Leaves each line where it was, and each branch too, even if that empties it.
-fn source_without_barriers(take program: Program) -> Text {
-  for edit operation in program.operations { operation.barrier = none }
-  program.source().replace("fence ", "")
-}
-
 // The other warnings are about a run that checks nothing.
 fn warnings_of_slips(printed: Str) -> List<Text> {
   read_report(printed).lines.filter(line => {
@@ -404,14 +396,13 @@ test "a test gets the plain version's warnings, whatever its barriers, its model
     trial = reference.random_trial(edit rng, is_ring: false)
     program = samples.random_branches(edit rng)
     wanted = warning_lines(program)
-    for text in [program.source(), source_without_barriers(program)] {
+    for text in [program.source(), program.bare().source()] {
       printed = report_for(text, reference.model_source(trial.rules))
       expect (text, warnings_of_slips(printed)) == (text, wanted)
     }
 
     // With no barriers to place, the answer comes at once.
-    (bare, model) =
-      parse_both(source_without_barriers(program), "acyclic po | rf | co | fr as sequential")
+    (bare, model) = parse_both(program.bare().source(), "acyclic po | rf | co | fr as sequential")
     expect warnings_of_slips(report.check_cheapest(bare, model).text) == wanted
     lines.append(wanted)
   }

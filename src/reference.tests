@@ -4,7 +4,7 @@
 import random { Rng }
 import ./graphs { Graph }
 import ./necessity
-import ./samples { Operation, Program, pick }
+import ./samples { Operation, Program, line_of, operation_on, pick }
 import ./search
 import ./testing/inputs { parse_both }
 
@@ -239,73 +239,6 @@ fn all_picks(nodes: [Node]) -> List<List<Size>> {
   lists
 }
 
-// What tells a program's graphs apart: each event's line, or 0 for an initial value, and its pick.
-pub type Fingerprint = List<(Int, Size)>
-
-pub data Answer {
-  counts: Map<List<Int?>, Int> = Map(),
-  forbidden: Set<List<Int?>> = Set(),
-  offenders: List<Fingerprint> = [],
-  // The operations that have a barrier, and are in some allowed graph.
-  running_barriers: Set<Int> = Set(),
-}
-
-pub fn plain_answer(program: Program, rules: [PlainRule]) -> Answer {
-  var answer = Answer {}
-  operations = program.operations
-  unconditional = running_set(operations, List<Int?>.filled(operations.size, none))
-  for running in 0..(1 << operations.size) {
-    if (running | unconditional) != running { continue }
-    nodes = nodes_for(program, running)
-    for picks in all_picks(nodes) {
-      var registers = List<Int?>.filled(operations.size, none)
-      var memory = copy program.initial, ranks = List.filled(program.initial.size, 0)
-      for n, node in nodes {
-        some(at) = node.at else continue
-        if node.is_read { registers[at] = nodes[picks[n]].written }
-        if node.written is some(value) and picks[n] > ranks[operations[at].location] {
-          ranks[operations[at].location] = picks[n]
-          memory[operations[at].location] = value
-        }
-      }
-
-      if running_set(operations, registers) != running { continue }
-      candidate = Candidate { operations, nodes, picks }
-      if not rules.all(rule => candidate.obeys(rule)) { continue }
-      answer.counts.increment(program.outcome(registers, memory))
-      for node in nodes {
-        if node.at is some(at) and operations[at].barrier is not none {
-          answer.running_barriers.add(at)
-        }
-      }
-
-      if not program.forbidden.is_true(registers, memory) { continue }
-      answer.forbidden.add(program.outcome(registers, memory))
-      answer.offenders.push(
-        List.filled_by(nodes.size, n => (nodes[n].at.map(at => at + 2) else 0, picks[n]))
-      )
-    }
-  }
-
-  answer.offenders.sort()
-  answer
-}
-
-// What one candidate leaves in each operation's register, and in each location.
-pub data Ending { registers: List<Int?>, memory: List<Int> }
-
-// The endings of all of a program's candidates, with no model to reject any.
-pub fn plain_endings(program: Program) -> List<Ending> {
-  plain_answer(program.naming_every_location(), []).counts.keys().map(outcome => {
-    var registers = List<Int?>(), left = outcome.reversed()
-    for operation in program.operations {
-      registers.push(if operation.reads() { left.pop() else panic("it's listed") } else { none })
-    }
-
-    Ending { registers, memory: left.reversed().map(value => value else panic("it has a value")) }
-  })
-}
-
 fn running_set(operations: [Operation], registers: [Int?]) -> Int {
   var running = 0
   for at, operation in operations {
@@ -313,6 +246,90 @@ fn running_set(operations: [Operation], registers: [Int?]) -> Int {
   }
 
   running
+}
+
+// What one candidate leaves in each operation's register, and in each location.
+pub data Ending { registers: List<Int?>, memory: List<Int> }
+
+fn ending_of(program: Program, nodes: [Node], picks: [Size]) -> Ending {
+  var registers = List<Int?>.filled(program.operations.size, none)
+  var memory = copy program.initial, ranks = List.filled(program.initial.size, 0)
+  for n, node in nodes {
+    some(at) = node.at else continue
+    location = program.operations[at].location
+    if node.is_read { registers[at] = nodes[picks[n]].written }
+    if node.written is some(value) and picks[n] > ranks[location] {
+      ranks[location] = picks[n]
+      memory[location] = value
+    }
+  }
+
+  Ending { registers, memory }
+}
+
+// Tries each set of operations with each list of picks, and keeps those whose reads send the
+// threads through just those operations.
+fn for_each_candidate(program: Program, visit: fn(Candidate, Ending)) {
+  operations = program.operations
+  unconditional = running_set(operations, List<Int?>.filled(operations.size, none))
+  for running in 0..(1 << operations.size) {
+    if (running | unconditional) != running { continue }
+    nodes = nodes_for(program, running)
+    for picks in all_picks(nodes) {
+      ending = ending_of(program, nodes, picks)
+      if running_set(operations, ending.registers) == running {
+        visit(Candidate { operations, nodes, picks }, ending)
+      }
+    }
+  }
+}
+
+// What tells a program's graphs apart: each event's line, or 0 for an initial value, and its pick.
+pub type Fingerprint = List<(Int, Size)>
+
+fn Candidate.fingerprint(self) -> Fingerprint {
+  List.filled_by(@nodes.size, n => (@nodes[n].at.map(at => line_of(at)) else 0, @picks[n]))
+}
+
+pub data Answer {
+  counts: Map<List<Int?>, Int> = Map(),
+  forbidden: Set<List<Int?>> = Set(),
+  offenders: List<Fingerprint> = [],
+  // The operations that have a barrier, and are in some allowed graph.
+  running_barriers: Set<Size> = Set(),
+}
+
+pub fn plain_answer(program: Program, rules: [PlainRule]) -> Answer {
+  var answer = Answer {}
+  for_each_candidate(program, (candidate, ending) => {
+    if rules.all(rule => candidate.obeys(rule)) { answer.add(program, candidate, ending) }
+  })
+
+  answer.offenders.sort()
+  answer
+}
+
+// Counts a candidate that the model allows.
+fn Answer.add(edit self, program: Program, candidate: Candidate, ending: Ending) {
+  outcome = program.outcome(ending.registers, ending.memory)
+  @counts.increment(outcome)
+  for node in candidate.nodes {
+    if node.at is some(at) and program.operations[at].barrier is not none {
+      @running_barriers.add(at)
+    }
+  }
+
+  if program.forbidden.is_true(ending.registers, ending.memory) {
+    @forbidden.add(outcome)
+    @offenders.push(candidate.fingerprint())
+  }
+}
+
+// The endings of all of a program's candidates, with no model to reject any.
+pub fn plain_endings(program: Program) -> List<Ending> {
+  var endings = Set<Ending>()
+  for_each_candidate(program, (_, ending) => endings.add(ending))
+  endings.keys()
 }
 
 fn fingerprint_of(graph: Graph) -> Fingerprint {
@@ -338,18 +355,19 @@ fn compare_with_plain(trial: Trial) -> (List<Text>, List<Text>) {
       none
     })),
     offenders: findings.offenders.map(graph => fingerprint_of(graph)).sorted(),
-    running_barriers: Set.of(findings.running_barriers.map(instruction => instruction.line - 2)),
+    running_barriers: Set.of(
+      findings.running_barriers.map(instruction => operation_on(instruction.line))
+    ),
   }
 
   expect (inputs, answer) == (inputs, plain_answer(program, rules))
 
   var needed = List<Text>(), spare = List<Text>()
   verdicts = necessity.judge_barriers(litmus, model)
-  expect verdicts.size == program.operations.count(operation => operation.barrier is not none)
+  expect verdicts.size == program.barriers().size
   for verdict in verdicts {
-    var weaker = copy program
-    barrier = weaker.operations[verdict.at].barrier.take() else panic("it has no barrier")
-    offenders = plain_answer(weaker, rules).offenders
+    barrier = program.operations[verdict.at].barrier else panic("it has no barrier")
+    offenders = plain_answer(program.without_barriers([verdict.at]), rules).offenders
     is_right = match verdict.finding {
       :necessary(graph) => offenders.has(fingerprint_of(graph))
       :unnecessary => offenders.is_empty()
@@ -360,11 +378,8 @@ fn compare_with_plain(trial: Trial) -> (List<Text>, List<Text>) {
   }
 
   if not answer.offenders.is_empty() { return ([], []) }
-  var leanest = copy program
-  for index in necessity.removable_together(litmus, model, verdicts) {
-    leanest.operations[verdicts[index].at].barrier = none
-  }
-
+  removable = necessity.removable_together(litmus, model, verdicts)
+  leanest = program.without_barriers(removable.map(index => verdicts[index].at))
   expect (inputs, plain_answer(leanest, rules).offenders.size) == (inputs, 0)
   (needed, spare)
 }

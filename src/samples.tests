@@ -77,14 +77,19 @@ pub fn Program.outcome(self, registers: [Int?], memory: [Int]) -> List<Int?> {
   outcome
 }
 
-// The same program, whose outcomes end with every location's final value. Nothing writes a 9.
-pub fn Program.naming_every_location(take self) -> Program {
-  for location in 0..@initial.size {
-    @forbidden = :either(:on_location(location, Check { is_equal: true, value: 9 }), @forbidden)
-  }
+// The positions of the operations that have a barrier.
+pub fn Program.barriers(self) -> List<Size> {
+  List<Size>.filled_by(@operations.size, at => at).filter(at => @operations[at].barrier is not none)
+}
 
+// Removes the barriers of these operations. Each line stays where it was, and each branch too, even
+// if that empties it.
+pub fn Program.without_barriers(take self, removed: [Size]) -> Program {
+  for at in removed { @operations[at].barrier = none }
   self
 }
+
+pub fn Program.bare(self) -> Program { @without_barriers(@barriers()) }
 
 pub fn pick<T: Copy>(edit rng: Rng, choices: [T]) -> T { choices[rng.below(choices.size)] }
 
@@ -309,6 +314,7 @@ pub fn Operation.source(self, at: Size) -> Text {
     :load => "r{at} = read{mark} {name}"
     :store => "write{mark} {name} {@value}"
     :swap => "r{at} = swap{mark} {name} {@value}"
+    :fence if barrier.is_empty() => ""
     :fence => "fence {barrier}"
   }
 
@@ -341,7 +347,7 @@ pub fn Program.forks(self) -> List<Fork> {
       is_open = open.first_items(depth + 1) == outer + [branch]
         or open.first_items(depth + 1) == outer + [Branch { ..branch, is_else: false }]
       if is_open { continue }
-      forks.push(Fork { line: at + 2, outer, register: branch.register, check: branch.check })
+      forks.push(Fork { line: line_of(at), outer, register: branch.register, check: branch.check })
     }
 
     open = operation.branches
@@ -350,7 +356,13 @@ pub fn Program.forks(self) -> List<Fork> {
   forks
 }
 
-// Operation n is on line n + 2.
+// The source declares the locations on line 1, and then gives each operation a line.
+const first_line = 2
+
+pub fn line_of(operation: Size) -> Int { first_line + operation }
+
+pub fn operation_on(line: Int) -> Size { line - first_line }
+
 pub fn Program.source(self) -> Text {
   locations = List.filled_by(@initial.size, at => {
     if @initial[at] == 0 { "{location_names[at]}" } else { "{location_names[at]} = {@initial[at]}" }
