@@ -1,7 +1,8 @@
 import random
-import ./reference { declarations, plain_answer }
-import ./samples
+import ./plain/answers { plain_answer }
+import ./plain/rules { declarations }
 import ./testing/inputs { parse_both }
+import ./testing/samples
 
 fn is_impossible_in(text: Str) -> Bool {
   (litmus, _) = parse_both(text, declarations)

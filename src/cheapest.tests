@@ -1,65 +1,16 @@
-// Compares the search with a plain version, which writes barriers into a test's text in every way
-// that it can, and checks each result in full.
+// Compares the search with checking, in full, each placement that the plain version lists.
 import random { Rng }
 import ./litmus_parser
-import ./reference { PlainRule }
+import ./plain/blanks { Kind, Stock, blanks_in, on_one_line }
+import ./plain/rules { PlainRule, model_source }
 import ./report
-import ./samples { Program, pick }
 import ./testing/inputs { parse_both }
-
-data Kind { name: Text, cost: Int }
-
-// The barriers that a model declares.
-data Stock { fences: List<Kind>, marks: List<Kind> }
-
-fn Stock.declarations(self) -> Text {
-  var text = ""
-  for kind in @fences { text += "fences {kind.name} = {kind.cost}\n" }
-  for kind in @marks { text += "marks {kind.name} = {kind.cost}\n" }
-  for name in ["mb", "wmb", "acquire", "release"] {
-    if not (@fences + @marks).any(kind => kind.name == name) { text += "let {name} = R & W\n" }
-  }
-
-  text
-}
-
-fn on_one_line(text: Str) -> Text { text.words().list().join(" ") }
-
-// The program without its barriers, with `@` wherever a fence may go, and `%` wherever a mark may.
-fn blanks_in(program: Program) -> Text {
-  var text = program.bare().source().replace("\n", " @ ")
-  text = on_one_line(text.replace("\{", "\{ @").replace("}", "} @"))
-  while text.contains("@ @") { text = text.replace("@ @", "@") }
-  for word in ["else", "thread", "forbid"] { text = text.replace("@ {word}", word) }
-  for word in ["read", "write", "swap"] { text = text.replace(" {word} ", " {word}% ") }
-  text
-}
-
-// Each way to fill in the blanks for no more than `budget`, with its cost.
-fn Stock.fillings(self, blanks: Str, budget: Int) -> List<(Text, Int)> {
-  var texts: List<(Text, Int)> = [("", 0)]
-  for byte in blanks.bytes {
-    if byte == '@' {
-      for kind in @fences {
-        texts += texts.map(((text, cost)) => ("{text} fence {kind.name}", cost + kind.cost))
-      }
-    } else if byte == '%' {
-      texts += @marks.flat_map(kind => {
-        texts.map(((text, cost)) => ("{text}.{kind.name}", cost + kind.cost))
-      })
-    } else {
-      for edit filling in texts { filling.0.push_char(Char(byte)) }
-    }
-
-    texts.retain(((_, cost)) => cost <= budget)
-  }
-
-  texts.map(((text, cost)) => (on_one_line(text), cost))
-}
+import ./testing/samples { pick }
+import ./testing/trials
 
 // Returns the cheapest placement's cost, if one works.
 fn compare_with_plain(blanks: Str, stock: Stock, rules: [PlainRule]) -> Int? {
-  model_text = reference.model_source(rules, stock.declarations())
+  model_text = model_source(rules, stock.declarations())
   inputs = "{blanks}\n{model_text}"
   (litmus, model) = parse_both(blanks.replace("@", "").replace("%", ""), model_text)
   found = find(litmus, model)
@@ -107,7 +58,7 @@ test "the cheapest placement is that of the plain version, under invented models
   set_time_limit(120s)
   var rng = random.new(each(1..=4)), costs = List<Int?>()
   for round in 0..150 {
-    trial = reference.random_trial(edit rng, is_ring: round >= 50)
+    trial = trials.random_trial(edit rng, is_ring: round >= 50)
     blanks = blanks_in(trial.program)
     costs.push(compare_with_plain(blanks, small_stock(edit rng, blanks), trial.rules))
   }

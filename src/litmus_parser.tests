@@ -1,5 +1,5 @@
 import random
-import ./samples
+import ./testing/samples
 
 const vocabulary = Vocabulary { fences: ["mb", "wmb"], marks: ["strong"] }
 

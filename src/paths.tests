@@ -1,7 +1,8 @@
 import random
-import ./reference { declarations }
-import ./samples { Operation }
+import ./plain/programs { Operation }
+import ./plain/rules { declarations }
 import ./testing/inputs { parse_both }
+import ./testing/samples
 
 fn path_count(litmus: Test) -> Int {
   var paths = Paths.new(litmus), count = 0

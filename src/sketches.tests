@@ -1,10 +1,11 @@
 import random { Rng }
 import ./model_parser
 import ./placements { Placement }
-import ./reference
-import ./samples { pick }
+import ./plain/rules { declarations, model_source }
 import ./search
 import ./testing/inputs { parse_both, phone }
+import ./testing/samples { pick }
+import ./testing/trials
 
 // One that has few barriers is likelier to fail, and one that has many to show up a wrong family.
 fn random_placement(edit rng: Rng, menu: Menu, family: [Bool]) -> Placement {
@@ -26,8 +27,8 @@ test "every placement in a family fails as the one that it's around did" {
   set_time_limit(120s)
   var rng = random.new(each(1..=4)), offending_count = 0, graphless_count = 0
   for round in 0..300 {
-    trial = reference.random_trial(edit rng, is_ring: round % 2 == 0)
-    (litmus, model) = parse_both(trial.program.source(), reference.model_source(trial.rules))
+    trial = trials.random_trial(edit rng, is_ring: round % 2 == 0)
+    (litmus, model) = parse_both(trial.program.source(), model_source(trial.rules))
     menu = Menu.new(litmus, model)
     sketch = Sketch.of_all(menu)
     placement = random_placement(edit rng, menu, List.filled(menu.options.size, true))
@@ -74,10 +75,10 @@ test "a family is as large when a model takes pairs away as when it lists those 
   (taking, listing) = spellings[each(0..spellings.size)]
   var rng = random.new(1), compared_count = 0
   for round in 0..150 {
-    trial = reference.random_trial(edit rng, is_ring: round % 2 == 0)
-    relation = reference.random_expression(edit rng, 2).source()
+    trial = trials.random_trial(edit rng, is_ring: round % 2 == 0)
+    relation = trials.random_expression(edit rng, 2).source()
     rule = pick<Str>(edit rng, ["acyclic rf | co | fr |", "acyclic", "irreflexive", "empty"])
-    start = "{reference.model_source([])}let some = {relation}\n{rule}"
+    start = "{declarations}let some = {relation}\n{rule}"
     (litmus, one) = parse_both(trial.program.source(), "{start} {taking} as rule")
     other = model_parser.parse("{start} {listing} as rule")
     menu = Menu.new(litmus, one)

@@ -1,10 +1,11 @@
 // Rule 12: tests and models whose lines end in every way.
 import random { Rng }
 import server/scenarios { CommandResult }
-import ../reference
-import ../samples { pick }
+import ../plain/rules { model_source }
 import ../testing/commands { expect_run, run_on, with_tool }
 import ../testing/inputs { phone }
+import ../testing/samples { pick }
+import ../testing/trials
 
 test "a lone CR ends a comment" with scenarios {
   litmus = "shared x\rthread t \{ write x 1  r = read x }\rforbid r == 0 # stale\ror r == 1\r"
@@ -88,9 +89,9 @@ test "LF, CR LF, CR and any mix of them give the same report or error" with scen
   with_tool(() => {
     var rng = random.new(1), printed = ""
     for round in 0..300 {
-      trial = reference.random_trial(edit rng, is_ring: round % 2 == 0)
+      trial = trials.random_trial(edit rng, is_ring: round % 2 == 0)
       litmus = untidy_lines(edit rng, trial.program.source())
-      model = untidy_lines(edit rng, reference.model_source(trial.rules))
+      model = untidy_lines(edit rng, model_source(trial.rules))
       wanted = run_with(edit rng, litmus, model, ["\n"])
       expect run_with(edit rng, litmus, model, ["\r\n"]) == wanted
       expect run_with(edit rng, litmus, model, ["\r"]) == wanted
