@@ -60,7 +60,7 @@ pub spec fn Embedding.spread(self, pairs: Pairs) -> Pairs {
 }
 
 // The pairs of events that are both there.
-pub spec fn Embedding.present(self) -> Pairs {
+pub spec fn Embedding.there(self) -> Pairs {
   opaque
 
   claim result.size() == @ranks.size
@@ -99,12 +99,12 @@ proof fn closure_spreads(embedding: Embedding, steps: Pairs) {
 pub proof fn unary_spreads(embedding: Embedding, operator: Unary, operand: Pairs) {
   require operand.size() == embedding.origins.size
   claim embedding.spread(unary_pairs(operator, operand))
-    == unary_pairs(operator, embedding.spread(operand)).intersection(embedding.present())
+    == unary_pairs(operator, embedding.spread(operand)).intersection(embedding.there())
 
   closure_spreads(embedding, operand)
   same_pairs(
     embedding.spread(unary_pairs(operator, operand)),
-    unary_pairs(operator, embedding.spread(operand)).intersection(embedding.present()),
+    unary_pairs(operator, embedding.spread(operand)).intersection(embedding.there()),
   )
 }
 

@@ -1,8 +1,9 @@
 // Applies a model to a whole family of placements at once, to learn why one of them failed.
 //
-// Each of their graphs is made of some of the same events: those of all the sites. A step of the
-// model is then known to lie between two relations on those events. That holds for any model, even
-// one in which a barrier allows more, or a fence matters just by being an event.
+// Each of their graphs is made of some of the same events: those of all the sites. Each step of the
+// model gets a span on those events, which has the pairs that any of the graphs may have, and those
+// that each has if it has both events. That holds for any model, even one in which a barrier allows
+// more, or a fence matters just by being an event.
 import ./embeddings { Embedding }
 import ./filter
 import ./graphs { Draft, Graph }
@@ -92,7 +93,7 @@ pub fn Sketch.family_around(self, placement: [Size], model: Model, is_allowed: B
 
   menu = @layout.menu
   var family = menu.family_of(placement)
-  if @verdict(family, model) != is_allowed { return none }
+  if @is_allowed_in(family, model) != is_allowed { return none }
 
   // It's more use to know that a placement needs a dear barrier than a cheap one.
   others = menu.options_outside(family).sorted_by(at => menu.options[at].cost)
@@ -100,14 +101,14 @@ pub fn Sketch.family_around(self, placement: [Size], model: Model, is_allowed: B
   family
 }
 
-// Adds those of the options that keep the verdict. Most do, so it tries many at a time.
+// Adds those of the options that keep that answer sure. Most do, so it tries many at a time.
 fn Sketch.widen(self, edit family: Family, options: [Size], model: Model, is_allowed: Bool) {
   proved require @is_sure_of(family, model, is_allowed)
   claim @is_sure_of(family, model, is_allowed)
 
   var wider = copy family
   for at in options { wider[at] = true }
-  if @verdict(wider, model) == is_allowed {
+  if @is_allowed_in(wider, model) == is_allowed {
     family = wider
   } else if options.size > 1 {
     @widen(edit family, options[..options.size / 2], model, is_allowed)
@@ -116,16 +117,16 @@ fn Sketch.widen(self, edit family: Family, options: [Size], model: Model, is_all
 }
 
 // Whether the model allows the sketch's graphs, if that's sure to be the same for the whole family.
-fn Sketch.verdict(self, family: [Bool], model: Model) -> Bool? {
+fn Sketch.is_allowed_in(self, family: [Bool], model: Model) -> Bool? {
   claim if result is some(is_allowed) { @is_sure_of(family, model, is_allowed) }
 
-  present = @present_pairs(family)
+  presence = @presence_in(family)
   var values = List<Span>()
   for at in 0..model.steps.size {
     invariant values.size == at
       and every done in 0..at { @is_span_of(values[done], done, family, model) }
 
-    values.push(@evaluate(model, values, family, present))
+    values.push(@evaluate(model, values, family, presence))
   }
 
   var is_sure = true
@@ -134,9 +135,9 @@ fn Sketch.verdict(self, family: [Bool], model: Model) -> Bool? {
       every done in 0..index { @is_always(model.rules[done], true, family, model) }
     }
 
-    is_met = values[rule.step].meets(rule.demand, present)
+    is_met = values[rule.step].meets(rule.demand, presence)
     proof if is_met is some(always) {
-      rule_is_settled(self, rule, values[rule.step], present, always, family, model)
+      rule_is_settled(self, rule, values[rule.step], presence, always, family, model)
     }
 
     if is_met == false { return false }
@@ -146,8 +147,8 @@ fn Sketch.verdict(self, family: [Bool], model: Model) -> Bool? {
   if is_sure { true } else { none }
 }
 
-// The pairs of events that are both there.
-fn Sketch.present_pairs(self, family: [Bool]) -> Presence {
+// Which events are sure to be there, and which may be, in the sketch's graphs of this family.
+fn Sketch.presence_in(self, family: [Bool]) -> Presence {
   claim @is_presence(result, family)
 
   is_bare = @layout.menu.agreement(family, none)
@@ -177,8 +178,8 @@ fn Sketch.present_pairs(self, family: [Bool]) -> Presence {
 }
 
 // Works out the step that comes after those whose values are given.
-fn Sketch.evaluate(self, model: Model, values: [Span], family: [Bool], present: Presence) -> Span {
-  proved require @is_presence(present, family) and values.size < model.steps.size
+fn Sketch.evaluate(self, model: Model, values: [Span], family: [Bool], presence: Presence) -> Span {
+  proved require @is_presence(presence, family) and values.size < model.steps.size
   proved require every done, value in values { @is_span_of(value, done, family, model) }
   claim every placement: List<Size>, draft: Draft {
     if @layout.menu.is_in(family, placement) and @covers(placement, draft) {
@@ -189,10 +190,10 @@ fn Sketch.evaluate(self, model: Model, values: [Span], family: [Bool], present: 
   }
 
   match model.steps[values.size] {
-    :builtin(builtin) => @builtin_span(builtin).within(present)
-    :barrier(name) => @barrier_span(name, family).within(present)
-    :unary(operator, operand) => values[operand].unary(operator, present)
-    :binary(operator, left, right) => values[left].binary(operator, values[right], present)
+    :builtin(builtin) => @builtin_span(builtin).within(presence)
+    :barrier(name) => @barrier_span(name, family).within(presence)
+    :unary(operator, operand) => values[operand].unary(operator, presence)
+    :binary(operator, left, right) => values[left].binary(operator, values[right], presence)
   }
 }
 

@@ -1,4 +1,5 @@
-// Relations that are known only to lie between two others.
+// What's known of a relation when it isn't even sure which events are there: the pairs that it may
+// have, and those that it has whenever both of their events are there.
 import ./filter { apply_binary, apply_unary }
 import ./meaning { binary_pairs, is_met, unary_pairs }
 import ./models { Binary, Demand, Unary }
@@ -40,49 +41,52 @@ pub fn Span.unknown(size: Size) -> Span {
 }
 
 // Leaves out the events that can't be there.
-pub fn Span.within(self, present: Presence) -> Span {
+pub fn Span.within(self, presence: Presence) -> Span {
   claim every actual: Pairs, there: Pairs {
-    if @bounds(actual, there) and present.bounds(there) { result.bounds(actual, there) }
+    if @bounds(actual, there) and presence.bounds(there) { result.bounds(actual, there) }
   }
 
-  Span { least: @least.intersection(present.possible), most: @most.intersection(present.possible) }
+  Span {
+    least: @least.intersection(presence.possible),
+    most: @most.intersection(presence.possible),
+  }
 }
 
 // The pairs that the relation has, whichever events are there. Only these are sure to join up.
-fn Span.sure_pairs(self, present: Presence) -> Relation {
+fn Span.sure_pairs(self, presence: Presence) -> Relation {
   claim every actual: Pairs, there: Pairs {
-    if @bounds(actual, there) and present.bounds(there) { actual.includes(result.pairs()) }
+    if @bounds(actual, there) and presence.bounds(there) { actual.includes(result.pairs()) }
   }
 
-  @least.intersection(present.sure)
+  @least.intersection(presence.sure)
 }
 
-pub fn Span.unary(self, operator: Unary, present: Presence) -> Span {
+pub fn Span.unary(self, operator: Unary, presence: Presence) -> Span {
   claim every actual: Pairs, there: Pairs {
-    if @bounds(actual, there) and present.bounds(there) {
+    if @bounds(actual, there) and presence.bounds(there) {
       result.bounds(unary_pairs(operator, actual).intersection(there), there)
     }
   } by {
-    unary_keeps_floor(operator, @least.pairs(), actual, present.sure.pairs(), there)
+    unary_keeps_floor(operator, @least.pairs(), actual, presence.sure.pairs(), there)
     filter.unary_grows(operator, actual, @most.pairs())
   }
 
   least = match operator {
     :inverse | :optional => apply_unary(operator, @least)
-    :one_or_more | :any_number => apply_unary(operator, @sure_pairs(present)).union(@least)
+    :one_or_more | :any_number => apply_unary(operator, @sure_pairs(presence)).union(@least)
   }
 
-  Span { least, most: apply_unary(operator, @most).intersection(present.possible) }
+  Span { least, most: apply_unary(operator, @most).intersection(presence.possible) }
 }
 
-pub fn Span.binary(self, operator: Binary, other: Span, present: Presence) -> Span {
+pub fn Span.binary(self, operator: Binary, other: Span, presence: Presence) -> Span {
   claim every left: Pairs, right: Pairs, there: Pairs {
-    if @bounds(left, there) and other.bounds(right, there) and present.bounds(there) {
+    if @bounds(left, there) and other.bounds(right, there) and presence.bounds(there) {
       result.bounds(binary_pairs(operator, left, right), there)
     }
   } by {
     if operator == :sequence {
-      sure = present.sure.pairs()
+      sure = presence.sure.pairs()
       sequence_is_there(left, right, there)
       sequence_keeps_floor(
         @least.pairs().intersection(sure),
@@ -97,22 +101,25 @@ pub fn Span.binary(self, operator: Binary, other: Span, present: Presence) -> Sp
     }
   }
 
+  // The more that a difference takes away, the less is left, so it crosses the two bounds.
   least = match operator {
     :union | :intersection => apply_binary(operator, @least, other.least)
-    :sequence => @sure_pairs(present).then(other.sure_pairs(present))
-    // The more that's taken away, the less is left.
-    :difference => {
-      return Span { least: @least.difference(other.most), most: @most.difference(other.least) }
-    }
+    :sequence => @sure_pairs(presence).then(other.sure_pairs(presence))
+    :difference => @least.difference(other.most)
   }
 
-  Span { least, most: apply_binary(operator, @most, other.most) }
+  most = match operator {
+    :union | :intersection | :sequence => apply_binary(operator, @most, other.most)
+    :difference => @most.difference(other.least)
+  }
+
+  Span { least, most }
 }
 
 // Whether the relation meets the demand, if that's sure.
-pub fn Span.meets(self, demand: Demand, present: Presence) -> Bool? {
+pub fn Span.meets(self, demand: Demand, presence: Presence) -> Bool? {
   claim every actual: Pairs, there: Pairs {
-    if @bounds(actual, there) and present.bounds(there) and result is some(is_sure_to) {
+    if @bounds(actual, there) and presence.bounds(there) and result is some(is_sure_to) {
       is_sure_to == is_met(demand, actual)
     }
   } by {
@@ -122,10 +129,10 @@ pub fn Span.meets(self, demand: Demand, present: Presence) -> Bool? {
       filter.more_pairs_mend_nothing(demand, actual, @most.pairs())
     }
 
-    sure = @least.pairs().intersection(present.sure.pairs())
+    sure = @least.pairs().intersection(presence.sure.pairs())
     if not is_met(demand, sure) { filter.more_pairs_mend_nothing(demand, sure, actual) }
   }
 
   if filter.meets(@most, demand) { return true }
-  if filter.meets(@sure_pairs(present), demand) { none } else { false }
+  if filter.meets(@sure_pairs(presence), demand) { none } else { false }
 }

@@ -1,4 +1,4 @@
-// Why a sketch's verdict holds for each graph that it covers.
+// Why what a sketch says of a model holds for each graph that it covers.
 part of sketches
 
 spec fn are_builtins(fixed: [Relation], layout: Layout) -> Bool {
@@ -15,7 +15,7 @@ spec fn are_builtins(fixed: [Relation], layout: Layout) -> Bool {
 // The span bounds a relation of this graph of the placement, among the events that are there.
 spec fn Sketch.frames(self, span: Span, pairs: Pairs, placement: [Size], draft: Draft) -> Bool {
   embedding = @layout.embedding_of(placement, draft)
-  span.bounds(embedding.spread(pairs), embedding.present())
+  span.bounds(embedding.spread(pairs), embedding.there())
 }
 
 // It's a graph of the placement, and all that the sketch says is true of it.
@@ -66,12 +66,12 @@ spec fn Sketch.is_span_of(self, span: Span, step: Int, family: [Bool], model: Mo
   }
 }
 
-spec fn Sketch.is_presence(self, present: Presence, family: [Bool]) -> Bool {
+spec fn Sketch.is_presence(self, presence: Presence, family: [Bool]) -> Bool {
   opaque
 
   every placement: List<Size>, draft: Draft {
     if @layout.menu.is_in(family, placement) and @covers(placement, draft) {
-      present.bounds(@layout.embedding_of(placement, draft).present())
+      presence.bounds(@layout.embedding_of(placement, draft).there())
     }
   }
 }
@@ -143,14 +143,14 @@ proof fn rule_is_settled(
   sketch: Sketch,
   rule: models.Rule,
   span: Span,
-  present: Presence,
+  presence: Presence,
   is_met: Bool,
   family: [Bool],
   model: Model,
 ) {
-  require sketch.is_span_of(span, rule.step, family, model), sketch.is_presence(present, family)
+  require sketch.is_span_of(span, rule.step, family, model), sketch.is_presence(presence, family)
   require every actual: Pairs, there: Pairs {
-    if span.bounds(actual, there) and present.bounds(there) {
+    if span.bounds(actual, there) and presence.bounds(there) {
       meaning.is_met(rule.demand, actual) == is_met
     }
   }
@@ -183,7 +183,7 @@ proof fn step_spreads(sketch: Sketch, model: Model, at: Int, placement: [Size], 
     :unary(operator, operand) => meaning.binary_pairs(
       :intersection,
       meaning.unary_pairs(operator, sketch.actual(model, operand, placement, draft)),
-      embedding.present(),
+      embedding.there(),
     )
     :binary(operator, left, right) => meaning.binary_pairs(
       operator,

@@ -1,4 +1,4 @@
-// Why each operator keeps a relation between the ends of its span.
+// Why a span still bounds its relation after each operator.
 part of spans
 
 // The relation has each of these pairs whose events are both there.
