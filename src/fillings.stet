@@ -5,7 +5,7 @@ import ./models { Model }
 
 // It's the test with each of its sites filled in some way, and nothing else changed.
 pub spec fn is_placement(litmus: Test, model: Model, placed: Test) -> Bool {
-  sites = sites_of(litmus, model.vocabulary.fences)
+  sites = sites_of(litmus, model.vocabulary.fences.map(fence => fence.name))
   placed == Test { ..litmus, instructions: placed.instructions } and any barriers: List<Text?> {
     barriers.size == sites.size
       and (every at, site in sites { can_have(site, barriers[at], model) })
@@ -67,7 +67,11 @@ pub spec fn with_fences(
 pub spec fn can_have(site: Instruction, barrier: Text?, model: Model) -> Bool {
   name = barrier else return true
   if keywords.has(name) { return false }
-  if site.action is :fence { site.barrier == name } else { model.vocabulary.marks.has(name) }
+  if site.action is :fence {
+    site.barrier == name
+  } else {
+    model.vocabulary.marks.any(mark => mark.name == name)
+  }
 }
 
 // What the first `count` sites become with these barriers.
@@ -89,7 +93,8 @@ pub spec fn filled(sites: [Instruction], barriers: [Text?], count: Int) -> [Inst
 
 pub spec fn price_of(barrier: Text?, model: Model) -> Int {
   name = barrier else return 0
-  model.prices.first_where(price => price.barrier == name)?.cost else 0
+  declared = model.vocabulary.fences + model.vocabulary.marks
+  declared.first_where(each => each.name == name)?.cost else 0
 }
 
 pub spec fn cost_of(instructions: [Instruction], model: Model) -> Int {

@@ -3,7 +3,7 @@ import scan { Scanner }
 import ./litmus {
   Action, Comparison, Condition, Guard, Instruction, Location, Place, Test, Variable, keywords,
 }
-import ./models { Vocabulary }
+import ./models { Barrier, Vocabulary }
 import ./source { Name, eat_keyword, expect_symbol, expected, next_offset, read_number }
 
 type Parser {
@@ -145,10 +145,10 @@ fn Parser.read_register(edit self) -> Size {
 }
 
 // A barrier that the model didn't know would order nothing, and so would look unnecessary.
-fn Parser.read_barrier(edit self, sort: Str, declared: [Text]) -> Text {
+fn Parser.read_barrier(edit self, sort: Str, declared: [Barrier]) -> Text {
   name = @read_name("a {sort}'s name")
-  if not declared.has(name.text) {
-    known = if declared.is_empty() { "none" } else { declared.join(", ") }
+  if not declared.any(barrier => barrier.name == name.text) {
+    known = if declared.is_empty() { "none" } else { declared.map(each => each.name).join(", ") }
     fail @error(name, "isn't a {sort} in the model, which has {known}")
   }
 

@@ -1,7 +1,12 @@
 import random
+import ./plain/rules { declarations }
+import ./testing/inputs { parse_both }
 import ./testing/samples
 
-const vocabulary = Vocabulary { fences: ["mb", "wmb"], marks: ["strong"] }
+const vocabulary = Vocabulary {
+  fences: [Barrier { name: "mb", cost: 1 }, Barrier { name: "wmb", cost: 1 }],
+  marks: [Barrier { name: "strong", cost: 1 }],
+}
 
 fn problem_in(text: Str) -> Text {
   _ = parse(text, vocabulary) catch scan.ParseError(e) { return "{e.line}:{e.column}: {e.message}" }
@@ -106,8 +111,8 @@ test "writing a test out changes only its layout" {
   var rng = random.new(1)
   for _ in 0..500 {
     written = samples.random_program(edit rng, 1 + rng.below(12)).source()
-    barriers = Vocabulary { fences: ["mb", "wmb"], marks: ["acquire", "release"] }
-    expect parse(written, barriers).source().words().list() == written.words().list()
+    (parsed, _) = parse_both(written, declarations)
+    expect parsed.source().words().list() == written.words().list()
   }
 }
 

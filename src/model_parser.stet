@@ -1,6 +1,6 @@
 // Reads a memory model. README.md describes the language.
 import scan { Scanner }
-import ./models { Binary, Builtin, Cost, Demand, Model, Price, Rule, Step, Unary, Vocabulary }
+import ./models { Barrier, Binary, Builtin, Cost, Demand, Model, Rule, Step, Unary, Vocabulary }
 import ./source { Name, eat_keyword, expect_symbol, expected, next_offset }
 
 const keywords: List<Text> = ["fences", "marks", "let", "acyclic", "irreflexive", "empty", "as"]
@@ -24,7 +24,6 @@ data Term { step: Size, is_set: Bool }
 type Parser {
   names: Map<Text, Term> = Map(),
   vocabulary: Vocabulary = Vocabulary {},
-  prices: List<Price> = [],
   steps: List<Step> = [],
   rules: List<Rule> = [],
 }
@@ -37,12 +36,7 @@ pub fn parse(text: Str) -> Model {
 
   parser.read_statements(shorthands)
   parser.read_statements(text)
-  Model {
-    vocabulary: parser.vocabulary,
-    prices: parser.prices,
-    steps: parser.steps,
-    rules: parser.rules,
-  }
+  Model { vocabulary: parser.vocabulary, steps: parser.steps, rules: parser.rules }
 }
 
 fn Parser.add_step(edit self, step: Step, is_set: Bool) -> Term {
@@ -79,14 +73,13 @@ fn Parser.read_new_name(self, edit input: Scanner) -> Name {
 }
 
 // Each barrier's name stands for the set of the events that have it.
-fn Parser.read_barriers(edit self, edit input: Scanner) -> List<Text> {
-  var declared = List<Text>()
+fn Parser.read_barriers(edit self, edit input: Scanner) -> List<Barrier> {
+  var declared = List<Barrier>()
   loop {
     name = @read_new_name(edit input)
     @names[name.text] = @add_step(:barrier(name.text), true)
-    declared.push(name.text)
     cost = if input.eat_token("=") { read_cost(edit input) } else { 1 }
-    @prices.push(Price { barrier: name.text, cost })
+    declared.push(Barrier { name: name.text, cost })
     if not input.eat_token(",") { return declared }
   }
 }

@@ -37,17 +37,21 @@ test "a rule has a name and a demand, and may use earlier definitions" {
     == ["coherence acyclic ((po & loc) | (rf | co))", "other irreflexive ((rf^-1 ; co) & ext)"]
 }
 
+fn listed(barriers: [Barrier]) -> List<(Text, Int)> {
+  barriers.map(barrier => (barrier.name, barrier.cost))
+}
+
 test "a model declares its barriers" {
-  expect parse("fences mb, wmb  marks acquire  fences rmb").vocabulary
-    == Vocabulary { fences: ["mb", "wmb", "rmb"], marks: ["acquire"] }
+  declared = parse("fences mb, wmb  marks acquire  fences rmb").vocabulary
+  expect listed(declared.fences) == [("mb", 1), ("wmb", 1), ("rmb", 1)]
+  expect listed(declared.marks) == [("acquire", 1)]
   expect problem_in("fences mb  marks mb") == "1:18: 'mb' is already defined"
 }
 
 test "a barrier costs what's declared, or 1" {
   model = parse("fences mb = 1000000, rmb,wmb=3  marks acquire = 1 # cheap\n , _release = 6")
-  expect model.vocabulary
-    == Vocabulary { fences: ["mb", "rmb", "wmb"], marks: ["acquire", "_release"] }
-  expect model.prices.map(price => model.cost_of(price.barrier)) == [1_000_000, 1, 3, 1, 6]
+  expect listed(model.vocabulary.fences) == [("mb", 1_000_000), ("rmb", 1), ("wmb", 3)]
+  expect listed(model.vocabulary.marks) == [("acquire", 1), ("_release", 6)]
 }
 
 test "a cost is a whole number from 1 to a million" {

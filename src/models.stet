@@ -3,21 +3,20 @@
 // A set of events is kept as the relation that pairs each member with itself, so the same steps
 // serve for both.
 
-pub data Model { vocabulary: Vocabulary, prices: List<Price>, steps: List<Step>, rules: List<Rule> }
+pub data Model { vocabulary: Vocabulary, steps: List<Step>, rules: List<Rule> }
 
 // The barriers that a model declares, which are the only ones that a test may use.
-pub data Vocabulary { fences: List<Text> = [], marks: List<Text> = [] }
+pub data Vocabulary { fences: List<Barrier> = [], marks: List<Barrier> = [] }
+
+pub data Barrier { name: Text, cost: Cost }
 
 pub const max_cost = 1_000_000
 
 pub type Cost = Int where 1 <= it <= max_cost
 
-// A model has one of these for each barrier that it declares.
-pub data Price { barrier: Text, cost: Cost }
-
-pub fn Model.cost_of(self, barrier: Text) -> Cost {
-  @prices.first_where(price => price.barrier == barrier)?.cost
-    else panic("a test has only the barriers that its model declares")
+pub fn Vocabulary.find(self, name: Text) -> read Barrier? {
+  @fences.first_where(fence => fence.name == name)
+    else @marks.first_where(mark => mark.name == name)
 }
 
 // One operation. Its operands are the positions of earlier steps.

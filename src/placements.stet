@@ -1,7 +1,7 @@
 // The placements of a test: what it can become once its barriers are removed and any are put in.
 import ./fillings { can_have, filled, is_placement, price_of, unmarked_accesses }
 import ./litmus { Instruction, Test, keywords }
-import ./models { Model }
+import ./models { Cost, Model }
 
 part proofs/placements
 
@@ -32,7 +32,7 @@ pub fn Menu.new(litmus: Test, model: Model) -> Menu {
   from litmus
   claim result.litmus == litmus and result.is_priced_by(model)
 
-  sites = sites_of(litmus, model.vocabulary.fences)
+  sites = sites_of(litmus, model.vocabulary.fences.map(fence => fence.name))
   var options = List<Option>()
   for site, instruction in sites { options.append(options_at(site, instruction, model)) }
   Menu { litmus, sites, options }
@@ -54,12 +54,12 @@ fn options_at(site: Size, instruction: Instruction, model: Model) -> List<Option
   barriers = if instruction.action is :fence {
     [instruction.barrier else panic("every fence has a kind")]
   } else {
-    model.vocabulary.marks
+    model.vocabulary.marks.map(mark => mark.name)
   }
 
   writable = barriers.filter(barrier => not keywords.has(barrier))
   [Option { site, barrier: none, cost: 0 }]
-    + writable.map(barrier => Option { site, barrier, cost: model.cost_of(barrier) })
+    + writable.map(barrier => Option { site, barrier, cost: barrier_cost(barrier, model) })
 }
 
 fn sites_of(litmus: Test, kinds: [Text]) -> List<Instruction> {
@@ -236,8 +236,12 @@ pub fn cost_of(litmus: Test, model: Model) -> Int {
 
   var total = 0
   for instruction in litmus.instructions {
-    if instruction.barrier is some(barrier) { total += model.cost_of(barrier) }
+    if instruction.barrier is some(barrier) { total += barrier_cost(barrier, model) }
   }
 
   total
+}
+
+fn barrier_cost(name: Text, model: Model) -> Cost {
+  model.vocabulary.find(name)?.cost else panic("a test is read with its model's vocabulary")
 }

@@ -21,7 +21,7 @@ spec fn are_options(options: [Option], sites: [Instruction], count: Int, model: 
 pub spec fn Menu.is_priced_by(self, model: Model) -> Bool {
   opaque
 
-  @sites == fillings.sites_of(@litmus, model.vocabulary.fences)
+  @sites == fillings.sites_of(@litmus, model.vocabulary.fences.map(fence => fence.name))
     and are_options(@options, @sites, @sites.size, model)
 }
 
@@ -109,7 +109,7 @@ pub proof fn only_barriers_change(litmus: Test, model: Model, placed: Test) {
   require is_placement(litmus, model, placed)
   claim unmarked_accesses(placed.instructions) == unmarked_accesses(litmus.instructions)
 
-  kinds = model.vocabulary.fences
+  kinds = model.vocabulary.fences.map(fence => fence.name)
   sites = fillings.sites_of(litmus, kinds)
   sites_have_the_accesses(litmus, kinds, litmus.instructions.size)
   fences_are_no_accesses(
