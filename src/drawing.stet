@@ -55,7 +55,7 @@ fn arrows_of(graph: Graph) -> List<Arrow> {
   seen + overwritten + missed
 }
 
-pub fn event_name(at: Size) -> Text { "e{at + 1}" }
+fn event_name(at: Size) -> Text { "e{at + 1}" }
 
 fn describe_event(litmus: Test, graph: Graph, at: Size) -> Text {
   event = graph.choices.events[at]
@@ -66,10 +66,7 @@ fn describe_event(litmus: Test, graph: Graph, at: Size) -> Text {
 
   if event.ends_swap() { return "  and the swap's write" }
   seen = if graph.choices.value_read(at) is some(value) { ", sees {value}" } else { "" }
-  guards = instruction.guards.map(guard => {
-    "if {litmus.describe(:compare(:register(guard.register), guard.comparison))}: "
-  })
-
+  guards = instruction.guards.map(guard => "if {litmus.describe(guard.condition())}: ")
   guards.join("") + litmus.spell(instruction) + seen
 }
 
