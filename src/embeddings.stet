@@ -71,6 +71,10 @@ pub spec fn Embedding.there(self) -> Pairs {
   Pairs.of(@ranks.size, (x, y) => @rank_of(x) >= 0 and @rank_of(y) >= 0)
 }
 
+pub proof fn spread_pairs_are_there(embedding: Embedding, pairs: Pairs) {
+  claim embedding.there().includes(embedding.spread(pairs))
+}
+
 proof fn spreading_loses_nothing(embedding: Embedding, pairs: Pairs) {
   require pairs.size() == embedding.origins.size
   claim every a in 0..pairs.size() {

@@ -39,6 +39,16 @@ pub fn Sketch.of_all(menu: Menu) -> Sketch {
   layout = Layout.new(menu)
   draft = Draft.new(layout.events, menu.litmus.locations.size)
   unknown = Span.unknown(layout.events.size)
+
+  // It bounds any relation of any graph. The prover can find that alone, but takes a minute.
+  prove every embedding: Embedding, pairs: Pairs {
+    if embedding.ranks.size == layout.events.size {
+      unknown.bounds(embedding.spread(pairs), embedding.there())
+    }
+  } by {
+    embeddings.spread_pairs_are_there(embedding, pairs)
+  }
+
   Sketch {
     layout,
     is_reached: menu.sites.map(site => if site.guards.is_empty() { some(true) } else { none }),
