@@ -1,4 +1,4 @@
-// Rule 12: tests and models whose lines end in every way.
+// Rule 11: tests and models whose lines end in every way.
 import random { Rng }
 import server/scenarios { CommandResult }
 import ../plain/rules { model_source }
