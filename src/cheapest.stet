@@ -232,6 +232,7 @@ fn lower_bound(menu: Menu, family: [Bool], cheapest: [Size], unmet: [Need]) -> I
   var bound = cheapest.sum(at => menu.options[at].cost)
   var extras = menu.options.map(option => option.cost - menu.options[cheapest[option.site]].cost)
   for index, need in unmet {
+    // Each option has its extra cost, and the bound only ever rises.
     invariant extras.size == menu.options.size and bound >= menu.total(cheapest)
     invariant every at in 0..extras.size { family.get(at) != true or extras[at] >= 0 }
     invariant every placement: List<Size> {

@@ -41,6 +41,8 @@ pub fn Filter.new(model: Model, draft: Draft) -> Filter {
   var trends = List<Trend>(), values = List<Relation>()
   for at, step in model.steps {
     invariant trends.size == at and values.size == at and are_trends(trends, model.steps)
+
+    // A step that no choice can change already has its final value.
     invariant every done in 0..at {
       if trends[done] == :fixed { values[done].pairs() == step_pairs(model.steps, done, draft) }
     }

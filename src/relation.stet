@@ -282,7 +282,6 @@ pub fn Relation.closure(self) -> Relation {
   claim result.pairs() == @pairs().closure()
 
   var closed = copy self
-  proof closure_begins(@pairs())
   for middle in 0..@size {
     // No pair is needless, and every route through the events below `middle` has its shortcut.
     invariant closed.size == @size and is_closed_below(closed.pairs(), @pairs(), middle)

@@ -96,14 +96,6 @@ proof fn merging_word(
   }
 }
 
-proof fn lowest_bit(word: u64, shift: Int, k: Int) {
-  require 0 <= shift < 64, shift <= k < 64
-
-  spec rest = word >> shift
-  claim if rest == 0 or k < shift + rest.trailing_zeros() { not has_bit(word, k) } by bits
-  claim if rest != 0 { has_bit(word, shift + rest.trailing_zeros()) } by bits
-}
-
 proof fn scanning_word(words: [u64], size: Int, row_words: Int, from: Int, start: Int) {
   require words.size == size * row_words, 0 <= from < size, 0 <= start < row_words * 64
 
@@ -117,8 +109,6 @@ proof fn scanning_word(words: [u64], size: Int, row_words: Int, from: Int, start
 
   claim every b in start..start / 64 * 64 + 64 {
     if rest == 0 or b < start + rest.trailing_zeros() { not bit_at(words, row_words, from, b) }
-  } by {
-    lowest_bit(words[index], start % 64, b % 64)
   }
 
   reading_word(words, size, row_words, from, start / 64)
@@ -142,8 +132,6 @@ spec fn is_closed_below(closed: Pairs, steps: Pairs, end: Int) -> Bool {
     }
   }
 }
-
-proof fn closure_begins(steps: Pairs) { claim is_closed_below(steps, steps, 0) }
 
 proof fn closure_grows(before: Pairs, after: Pairs, steps: Pairs, middle: Int) {
   require is_closed_below(before, steps, middle),
