@@ -39,5 +39,10 @@ expect_text out 'the model allows no graph at all'
 expect_exit 2 "$PROGRAM" missing.litmus weak.model
 expect_text err 'no such file or folder'
 
+if [ -c /dev/full ]; then
+  expect_exit 3 sh -c '"$PROGRAM" stale.litmus strong.model > /dev/full'
+  expect_text err 'the output is incomplete'
+fi
+
 expect_exit 0 "$PROGRAM" --help
 expect_text out usage
